@@ -1,0 +1,35 @@
+# Notes
+
+## Open questions
+- **Would a party share a table with strangers?** The brief doesn't say. The charts assume so, and five empty seats at one table then hold two parties of two. A second switch counts only the tables that are wholly free, at one party each.
+- **How big is a family?** Four, unless the reader picks two or three.
+- **Can there be two rounds in an hour?** No. The chart is by the hour, so each hour has one round, and whoever starts it second joins the first.
+- **What's "every table" when the furniture changes?** The tables that were listed when the round began.
+
+## Rules that must always hold
+Who may do what:
+- Nobody sees anything without signing in, and nobody gets an account without a manager's invitation.
+- A **viewer**, such as a trustee, sees the charts and downloads their figures. They change nothing, and never learn who counted a table.
+- **Staff** also start this hour's round, and count its tables while it's open.
+- Only a **manager** changes the tables or the time zone, invites people and gives roles, adds a round for an earlier hour, corrects a closed round or deletes one.
+
+Counting:
+- Nobody replaces a table's count without having seen it first.
+- A count never has more people and belongings than its table has seats.
+- A count is in the name of whoever made it, and only goes when its round is deleted.
+- An hour has at most one round, and an hour that hasn't come has none.
+- A round keeps the hour and the tables that it began with, so changing the furniture never rewrites the past.
+
+The charts:
+- A round joins the charts only when every one of its tables has been counted.
+- A party is never split across tables, and never takes a seat that holds a person.
+- A seat that holds only belongings isn't empty, until the switch clears them away. Clearing never leaves less room, and changes nothing that's saved.
+
+## Other rules that you'd notice
+- A round belongs to the hour on the library's clock in which it's started, so one begun at 2:55 is the 2 PM round. It can't start until there's a time zone and a table.
+- A round closes to staff 60 minutes after it's started, so that it stays a picture of one moment.
+- A round that a manager adds for an earlier hour, as from a paper sheet, has today's tables.
+- Changing the time zone moves no round that's already there.
+- Parties of two, three and four are alternatives. Each figure supposes that only parties of that size came.
+- An hour is marked "No table" when there were enough empty seats for the family but no table for it, and "Half empty" as well when at least half of all seats were empty. With too few empty seats, it's "Full".
+- A library has up to 200 tables, each with 1 to 20 seats and a name of its own, whatever the capitals.
