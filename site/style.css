@@ -11,3 +11,7 @@
 .sign-in-again::backdrop { background: var(--background) }
 fieldset[name=code] { display: contents }
 .me { display: flex; align-items: center; gap: 0.5rem; color: inherit; text-decoration: none }
+
+/* A screen's main content, with its forms in a narrow column beside it. */
+.with-aside { display: grid; grid-template-columns: minmax(0, 1fr); gap: 2rem; align-items: start }
+@media (width >= 56rem) { .with-aside { grid-template-columns: minmax(0, 1fr) 21rem } }

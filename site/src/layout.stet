@@ -1,6 +1,8 @@
 // What the screens share.
 import avatar { Avatar }
 import icons { Icon }
+import router
+import widgets/toasts
 import ./sign_in { SignInAgain }
 import ../../src/account
 
@@ -23,21 +25,36 @@ pub view Porch(children: view()) in Layout {
 
 // Goes around the screens that need an account.
 pub view Shell(children: view()) in Layout {
-  live name = await Server.account.my_name()
+  live me = await Server.account.me()
 
   <div class="shell">
     <header>
       <a class="brand" href="/"><Icon name={icons.armchair}/>"Empty Seats"</a>
+      <nav>
+        if @me.may_manage {
+          <NavLink href="/people" section="people"><Icon name={icons.users}/>"People"</NavLink>
+        }
+      </nav>
       <div class="row end">
         <a href="/account" class="me" aria-label="Your account">
-          <Avatar name={@name}/>
-          <span class="wide-only">{@name}</span>
+          <Avatar name={@me.name}/>
+          <span class="wide-only">{@me.name}</span>
         </a>
         <button class="ghost small" on.click={Server.sign_out("/")}>"Sign out"</button>
       </div>
     </header>
     <main class="flow">children()</main>
   </div>
+  <toasts.ToastList/>
+}
+
+// `section` is the first part of the addresses that the link stands for.
+view NavLink(section: Str, children: view(), ...a) {
+  live is_current = (router.segments().first() else "") == section
+
+  <a aria-current={if @is_current { "page" }} ...>
+    children()
+  </a>
 }
 
 // An input and its label. If what's typed is refused, Stet puts the reason after the label, inside
