@@ -9,3 +9,10 @@ pub type TableName = Text
 pub type Seats = Int where 1 <= it <= max_seats, "A table has from 1 to 20 seats."
 
 pub data Table { key id: Text, name: TableName, seats: Seats }
+
+// Returns the tables with one of them put just ahead of another. It goes last if that isn't there.
+pub fn moved(tables: [Table], id: Str, before: Text?) -> List<Table> {
+  others = tables.filter(it => it.id != id)
+  place = others.find_where(it => it.id == before) else others.size
+  others[..place] + tables.filter(it => it.id == id) + others[place..]
+}

@@ -1,7 +1,14 @@
 @import "stet/look";
 
-/* The build works out the page's colors from this one. `stet doc PAGE-PARTS.look` has the other settings, and the classes. */
-@palette { color: #0f766e }
+@palette { color: #1f6b5c; gray: warm }
+
+:root {
+  --font-heading: "Iowan Old Style", "Palatino Linotype", Charter, Georgia, serif;
+  --seat: 1.5rem;
+  --wood: light-dark(#e2cba6, #6d5a3f);
+  --person: light-dark(#46525f, #b4c0cc);
+  --belongings: #f0b03c;
+}
 
 .sign-in { width: 100%; max-width: 24rem; margin-inline: auto }
 .signed-out { visibility: hidden }
@@ -15,3 +22,4 @@ fieldset[name=code] { display: contents }
 /* A screen's main content, with its forms in a narrow column beside it. */
 .with-aside { display: grid; grid-template-columns: minmax(0, 1fr); gap: 2rem; align-items: start }
 @media (width >= 56rem) { .with-aside { grid-template-columns: minmax(0, 1fr) 21rem } }
+.pair { display: grid; grid-template-columns: 1fr 1fr; gap: 0.75rem }

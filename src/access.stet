@@ -26,7 +26,7 @@ pub fn permit(rank: Int, action: Action) {
 }
 
 // The library's tables, in the order that staff walk past them.
-pub fn tables(db: State, _user: User) -> List<Table> {
+pub fn listed_tables(db: State, _user: User) -> List<Table> {
   in_order = db.tables.all().to_list().sorted_by(((_, listed)) => listed.position)
   in_order.map(((id, listed)) => Table { id, name: listed.name, seats: listed.seats })
 }

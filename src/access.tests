@@ -1,45 +1,64 @@
+import calls { Edit }
 import server/access_test { Customer }
-import server/scenarios { anonymous }
+import server/scenarios { TestClient, anonymous }
 import server/two_worlds
 import ./account { signed_in }
 import ./main { play }
 import ./people { invited }
+import ./tables { Details }
+
+with scenarios
 
 // This finds each export by itself, and fails if someone can use one that their role rules out.
-test "each route keeps users apart" with scenarios {
+// Everyone works on the same library, so there are no customers to keep apart.
+test "each role is refused every route that isn't listed for it" {
   set_time_limit(5m)
-  access_test.run(play, set_up_users, [:shared("/_calls/reset/*")])
+  access_test.run(play, set_up_users, [:shared("/*")])
+}
+
+// These list what a role may use, so that a route that's added later starts out refused.
+const for_visitors = "/_calls/account/sign_in /_calls/reset/* /_calls/session /_calls/sign_out"
+const for_viewers = "{for_visitors} /_calls/account/*"
+const for_staff = "{for_viewers}"
+
+// This is called twice on one server.
+fn set_up_users(name: Str) -> Customer {
+  manager = signed_in("manager")
+  (leaver, leaver_id) = invited("left-{name}", :manager)
+  manager.send(Server.people.set_disabled(leaver_id, true))
+  signed_out = invited("old-{name}", :manager).0
+  expect signed_out.post("/_calls/sign_out", "").status() == 204
+  (viewer, clerk) = (invited(name).0, invited("clerk-{name}", :staff).0)
+  manager.send(Server.tables.add(name, 4, 2))
+  Customer {
+    people: [manager, copy clerk, copy viewer],
+    refused: [
+      (leaver, "/_calls/* except {for_visitors}"),
+      (signed_out, "/_calls/* except {for_visitors}"),
+      (viewer, "/_calls/* except {for_viewers}"),
+      (clerk, "/_calls/* except {for_staff}"),
+    ],
+  }
 }
 
 // This plays a scene twice, changing only a secret, and fails if any route then sends an outsider
 // something different.
-test "only a manager can tell what someone's email address is" with scenarios {
+test "only a manager can tell what someone's email address is" {
   set_time_limit(5m)
   two_worlds.run(play, worlds => {
     (manager, (bo, _)) = (signed_in("manager"), invited("bo", :staff))
     _ = worlds.secretly_either(
       owner: manager,
-      outsiders: [bo, anonymous()],
+      outsiders: [copy bo, anonymous()],
       () => manager.post_call(Server.people.invite("Ann", "ann@example.com", :viewer)),
       () => manager.post_call(Server.people.invite("Ann", "amy@example.com", :viewer)),
     )
+    try_awkward_calls(bo)
   })
 }
 
-const only_for_managers = "/_calls/people/*"
-
-// This is called for each of two users, on one server. If the test can't make an export work, it
-// prints a line to add here, and a release waits for that.
-fn set_up_users(name: Str) -> Customer {
-  (user, signed_out, manager) = (invited(name).0, invited("old-{name}").0, signed_in("manager"))
-  expect signed_out.post("/_calls/sign_out", "").status() == 204
-  ((clerk, _), (leaver, leaver_id)) =
-    (invited("clerk-{name}", :staff), invited("left-{name}", :staff))
-  Customer {
-    people: [user],
-    staff: [copy manager, copy clerk],  // They may see every user's data.
-    staff_only: ["/_calls/people/*"],
-    refused: [(signed_out, "/_calls/account/me"), (clerk, only_for_managers)],
-    leavers: [(leaver, manager.new_call(Server.people.set_disabled(leaver_id, true)))],
-  }
+// two_worlds can't make up arguments that fit these.
+fn try_awkward_calls(outsider: TestClient) {
+  details = Details { name: "Bay", seats: 4 }
+  _ = outsider.post_call(Server.tables.update("bay", Edit.of(details, details)))
 }

@@ -2,7 +2,9 @@
 import avatar { Avatar }
 import icons { Icon }
 import router
+import widgets/dialog
 import widgets/toasts
+import widgets/tooltips
 import ./sign_in { SignInAgain }
 import ../../src/account
 
@@ -32,6 +34,9 @@ pub view Shell(children: view()) in Layout {
       <a class="brand" href="/"><Icon name={icons.armchair}/>"Empty Seats"</a>
       <nav>
         if @me.may_manage {
+          <NavLink href="/tables" section="tables">
+            <Icon name={icons.layout_grid}/>"Tables"
+          </NavLink>
           <NavLink href="/people" section="people"><Icon name={icons.users}/>"People"</NavLink>
         }
       </nav>
@@ -45,7 +50,9 @@ pub view Shell(children: view()) in Layout {
     </header>
     <main class="flow">children()</main>
   </div>
+  <dialog.ConfirmDialog/>
   <toasts.ToastList/>
+  <tooltips.Tooltips/>
 }
 
 // `section` is the first part of the addresses that the link stands for.
