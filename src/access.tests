@@ -6,6 +6,7 @@ import ./account { signed_in }
 import ./main { play }
 import ./people { invited }
 import ./tables { Details }
+import ./time_zone { set_zone }
 
 with scenarios
 
@@ -29,6 +30,7 @@ fn set_up_users(name: Str) -> Customer {
   signed_out = invited("old-{name}", :manager).0
   expect signed_out.post("/_calls/sign_out", "").status() == 204
   (viewer, clerk) = (invited(name).0, invited("clerk-{name}", :staff).0)
+  set_zone(manager, "UTC")
   manager.send(Server.tables.add(name, 4, 2))
   Customer {
     people: [manager, copy clerk, copy viewer],

@@ -3,10 +3,11 @@ import server/backend
 import server/http
 import ./account
 import ./account_mail
-import ./tables
 import ./people
 import ./reset
 import ./state { database }
+import ./tables
+import ./time_zone
 
 // To keep one user from filling the server, add `calls_per_tenant` (`stet doc OVERLOAD`).
 pub fn config() -> http.Config {
@@ -21,6 +22,7 @@ pub fn add(edit router: backend.Router) {
   people.add_routes(edit router)
   reset.add_routes(edit router)
   tables.add_routes(edit router)
+  time_zone.add_routes(edit router)
   backend.add_sign_out(edit router, database)
   router.background(() => account_mail.send_links(database))
 }

@@ -26,6 +26,7 @@ pub type State {
   // By user id. Show these to others, and not email addresses.
   pub names: store.Table<Text, UserName> = store.Table(),
   pub tables: store.Table<Text, ListedTable, store.InMemory, TableIndexes> = store.Table(),
+  pub zone_name: Text? = none,
 }
 
 pub State is store.Tables
@@ -50,14 +51,17 @@ pub State is saved_state.Stored {
   // This runs after every change, whichever mutation made it. If a rule is broken, nothing is
   // saved.
   fn rules(before: State, after: State, edit tx: saved_state.Tx) {
-    State { names, tables } = after
+    State { names, tables, zone_name } = after
     is_manager = tx.role >= Role.manager.rank()
 
     only_own_name = names.all_changes(before.names, (member_id, _, _) => member_id == tx.user_id)
     tx.guard_rule("only a manager sets someone else's name", is_manager or only_own_name)
 
     same_tables = tables.all_changes(before.tables, (_, _, _) => false)
-    kept_tables = tx.keeps_rule("only a manager changes the tables", is_manager or same_tables)
+    kept_tables = tx.keeps_rule(
+      "only a manager changes the tables or the time zone",
+      is_manager or (same_tables and zone_name == before.zone_name),
+    )
     proved require kept_tables
   }
 }

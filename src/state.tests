@@ -16,7 +16,8 @@ test "only a manager sets someone else's name" {
   expect is_allowed("bo", Role.manager.rank(), current => current.names.put("ann", "Ann"))
 }
 
-test "only a manager changes the tables" {
+test "only a manager changes the tables or the time zone" {
+  expect not is_allowed("ann", Role.staff.rank(), current => { current.zone_name = "UTC" })
   window = ListedTable { name: "Window", seats: 4, position: 0 }
   expect is_allowed("meg", Role.manager.rank(), current => current.tables.put("1", window))
   expect not is_allowed("ann", Role.staff.rank(), current => current.tables.put("1", window))

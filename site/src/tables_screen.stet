@@ -8,9 +8,13 @@ import ../../src/tables
 import ./layout { Shell }
 import ./table_forms { NewTableForm, TableEditor }
 import ./table_picture { TablePicture }
+import ./time_zone_form { TimeZoneForm }
+import ../../src/time_zone
 
 view TablesScreen() at "/tables" in Shell {
   live saved = await Server.tables.list()
+  live zone_name = await Server.time_zone.chosen()
+  live zone_names = await Server.time_zone.names()
   live seats = @saved.sum(it => Int(it.seats))
 
   <title>"Tables"</title>
@@ -24,7 +28,10 @@ view TablesScreen() at "/tables" in Shell {
   </header>
   <div class="with-aside">
     <WalkingOrder saved={@saved}/>
-    <div class="stack"><NewTableForm/></div>
+    <div class="stack">
+      <NewTableForm/>
+      <TimeZoneForm saved={@zone_name} names={@zone_names}/>
+    </div>
   </div>
 }
 
