@@ -20,7 +20,7 @@ test "each role is refused every route that isn't listed for it" {
 // These list what a role may use, so that a route that's added later starts out refused.
 const for_visitors = "/_calls/account/sign_in /_calls/reset/* /_calls/session /_calls/sign_out"
 const for_viewers = "{for_visitors} /_calls/account/*"
-const for_staff = "{for_viewers}"
+const for_staff = "{for_viewers} /_calls/rounds/start"
 
 // This is called twice on one server.
 fn set_up_users(name: Str) -> Customer {
@@ -63,4 +63,5 @@ test "only a manager can tell what someone's email address is" {
 fn try_awkward_calls(outsider: TestClient) {
   details = Details { name: "Bay", seats: 4 }
   _ = outsider.post_call(Server.tables.update("bay", Edit.of(details, details)))
+  _ = outsider.post_call(Server.time_zone.choose(Edit.of(none, some(Text("UTC")))))
 }

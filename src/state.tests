@@ -1,24 +1,52 @@
-// These tests break each rule in `State.rules` on purpose. The mutations never do, so nothing else
-// would notice if a rule were weakened or removed.
+// These tests break each rule on purpose. The mutations never do, so nothing else would notice if a
+// rule were weakened or removed.
 
-// Returns whether the rules let `user_id` make this edit.
-fn is_allowed(user_id: Str, role: Int = 0, make_edit: fn(edit State)) -> Bool {
-  before = State {}
-  var after = copy before, tx = saved_state.fake_tx(user_id, Moment.epoch(), role)
+// It's 9 AM, and a round of one table was started at 8:30.
+const now = Moment.epoch() + 9h
+
+fn sample_state() -> State {
+  var sample = State { zone_name: "UTC" }
+  sample.tables.insert("bay", ListedTable { name: "Bay", seats: 4, position: 0 })
+  sample.rounds.insert("eight", Round { ..round_for(8), started_at: now - 30m })
+  sample
+}
+
+fn round_for(hour: time.Hour) -> Round {
+  slot = Slot { date: time.date(now), hour }
+  Round { slot, started_at: now, tables: [Table { id: "bay", name: "Bay", seats: 4 }] }
+}
+
+// Returns whether the rules let Ann make this edit, if she has this role.
+fn is_allowed(role: Role, at: Moment = now, make_edit: fn(edit State)) -> Bool {
+  before = sample_state()
+  var after = copy before, tx = saved_state.fake_tx("ann", at, role.rank())
   make_edit(edit after)
   saved_state.run_rules(before, after, edit tx)
-  tx.broken_rule is none  // It's an Error, whose text() is the rule's message, or else its name.
+  tx.broken_rule is none
 }
 
 test "only a manager sets someone else's name" {
-  expect is_allowed("ann", current => current.names.put("ann", "Ann"))
-  expect not is_allowed("bo", Role.staff.rank(), current => current.names.put("ann", "Ann"))
-  expect is_allowed("bo", Role.manager.rank(), current => current.names.put("ann", "Ann"))
+  expect is_allowed(:viewer, db => db.names.put("ann", "Ann"))
+  expect is_allowed(:manager, db => db.names.put("bo", "Bo"))
+  expect not is_allowed(:staff, db => db.names.put("bo", "Bo"))
 }
 
 test "only a manager changes the tables or the time zone" {
-  expect not is_allowed("ann", Role.staff.rank(), current => { current.zone_name = "UTC" })
-  window = ListedTable { name: "Window", seats: 4, position: 0 }
-  expect is_allowed("meg", Role.manager.rank(), current => current.tables.put("1", window))
-  expect not is_allowed("ann", Role.staff.rank(), current => current.tables.put("1", window))
+  expect is_allowed(:manager, db => db.tables.remove("bay"))
+  expect not is_allowed(:staff, db => db.tables.remove("bay"))
+  expect not is_allowed(:staff, db => { db.zone_name = "Asia/Tokyo" })
+}
+
+test "staff start this hour's round, and only a manager an earlier one" {
+  expect is_allowed(:staff, db => db.rounds.put("new", round_for(9)))
+  expect is_allowed(:manager, db => db.rounds.put("new", round_for(7)))
+  expect not is_allowed(:viewer, db => db.rounds.put("new", round_for(9)))
+  expect not is_allowed(:staff, db => db.rounds.put("new", round_for(7)))
+  expect not is_allowed(:manager, db => db.rounds.put("new", round_for(10)))
+}
+
+test "a round is never edited, and only a manager deletes one" {
+  expect not is_allowed(:manager, db => db.rounds.put("eight", round_for(8)))
+  expect not is_allowed(:staff, db => db.rounds.remove("eight"))
+  expect is_allowed(:manager, db => db.rounds.remove("eight"))
 }
