@@ -2,9 +2,10 @@
 // test the user themselves.
 import calls
 import server/backend { User }
+import server/private_rows
 import ../share/furniture { Table }
 import ./roles { Role }
-import ./state { State }
+import ./state { Count, Round, Signature, State }
 
 // Anyone who's signed in may see the charts. These take more.
 pub type Action = count | manage
@@ -29,4 +30,30 @@ pub fn permit(rank: Int, action: Action) {
 pub fn listed_tables(db: State, _user: User) -> List<Table> {
   in_order = db.tables.all().to_list().sorted_by(((_, listed)) => listed.position)
   in_order.map(((id, listed)) => Table { id, name: listed.name, seats: listed.seats })
+}
+
+pub fn round(db: State, rank: Int, id: Str) -> Round {
+  permit(rank, :count)
+  db.rounds.get(id) else fail calls.not_found("That round has been deleted.")
+}
+
+pub fn may_count_in(saved: Round, rank: Int, now: Moment) -> Bool {
+  may(rank, if saved.is_open(now) { :count } else { :manage })
+}
+
+pub fn round_to_count(db: State, rank: Int, now: Moment, id: Str) -> Round {
+  saved = round(db, rank, id)
+  if not may_count_in(saved, rank, now) {
+    fail calls.forbidden("This round has closed. Only a manager can change it now.")
+  }
+
+  saved
+}
+
+// Who made a count and when, or none if the user may not know.
+pub fn signature(user: User, count: Count) -> Signature? {
+  claim if result is not none { user.role >= Role.staff.rank() }
+
+  if not may(user.role, :count) { return none }
+  count.signature.read(private_rows.read_as("staff"))
 }

@@ -3,10 +3,12 @@ import server/access_test { Customer }
 import server/scenarios { TestClient, anonymous }
 import server/two_worlds
 import ./account { signed_in }
+import ./counting { saving }
 import ./main { play }
 import ./people { invited }
 import ./tables { Details }
 import ./time_zone { set_zone }
+import ./rounds
 
 with scenarios
 
@@ -20,7 +22,7 @@ test "each role is refused every route that isn't listed for it" {
 // These list what a role may use, so that a route that's added later starts out refused.
 const for_visitors = "/_calls/account/sign_in /_calls/reset/* /_calls/session /_calls/sign_out"
 const for_viewers = "{for_visitors} /_calls/account/*"
-const for_staff = "{for_viewers} /_calls/rounds/start"
+const for_staff = "{for_viewers} /_calls/rounds/start /_calls/counting/*"
 
 // This is called twice on one server.
 fn set_up_users(name: Str) -> Customer {
@@ -32,6 +34,8 @@ fn set_up_users(name: Str) -> Customer {
   (viewer, clerk) = (invited(name).0, invited("clerk-{name}", :staff).0)
   set_zone(manager, "UTC")
   manager.send(Server.tables.add(name, 4, 2))
+  round = clerk.send(Server.rounds.start())
+  clerk.send(saving(round, clerk.send(Server.counting.sheet(round)).lines[0], 1))
   Customer {
     people: [manager, copy clerk, copy viewer],
     refused: [

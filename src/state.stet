@@ -4,10 +4,12 @@ import time
 import tzdata
 import unicode
 import server/members
+import server/private_rows { Private }
 import server/saved_state
 import server/store
 import ../share/furniture { Seats, Table, TableName }
 import ../share/hours { Slot }
+import ../share/seating { Tally }
 import ./roles { Role }
 
 // A form shows the message that follows each `where`.
@@ -29,6 +31,15 @@ pub TableIndexes is store.Indexes<Text, ListedTable> {
 pub data Round { slot: Slot, started_at: Moment, tables: List<Table> } where not tables.is_empty()
 
 pub fn Round.closes_at(self) -> Moment { @started_at + 1h }
+pub fn Round.is_open(self, now: Moment) -> Bool { now < @closes_at() }
+
+pub fn Round.seats_at(self, table_id: Str) -> Seats? {
+  claim if result is some(seats) {
+    any it in @tables { it.id == table_id and it.seats == seats }
+  }
+
+  @tables.first_where(it => it.id == table_id)?.seats
+}
 
 pub data RoundIndexes { slot: store.Index<(time.Date, Int)> }
 
@@ -38,12 +49,19 @@ pub RoundIndexes is store.Indexes<Text, Round> {
   }
 }
 
+pub data Signature { counter_id: Text, at: Moment }
+
+// Each save makes a count with a new id. `replaces` is the id of the one that its counter had seen.
+// The signature is private, since it shows who was at work and when.
+pub data Count { id: Text, replaces: Text?, tally: Tally, signature: Private<Signature> }
+
 pub type State {
   // By user id. Show these to others, and not email addresses.
   pub names: store.Table<Text, UserName> = store.Table(),
   pub tables: store.Table<Text, ListedTable, store.InMemory, TableIndexes> = store.Table(),
   pub zone_name: Text? = none,
   pub rounds: store.Table<Text, Round, store.InMemory, RoundIndexes> = store.Table(),
+  pub counts: store.Table<(Text, Text), Count> = store.Table(),  // by round and table
 }
 
 pub State is store.Tables
@@ -78,7 +96,7 @@ pub State is saved_state.Stored {
   // This runs after every change, whichever mutation made it. If a rule is broken, nothing is
   // saved.
   fn rules(before: State, after: State, edit tx: saved_state.Tx) {
-    State { names, tables, zone_name, rounds } = after
+    State { names, tables, zone_name, rounds, counts } = after
     is_staff = tx.role >= Role.staff.rank()
     is_manager = tx.role >= Role.manager.rank()
 
@@ -110,5 +128,49 @@ pub State is saved_state.Stored {
 
     kept_fixed = tx.keeps_rule("a round is never edited, and only a manager deletes one", is_fixed)
     proved require kept_fixed
+
+    was_seen = counts.all_changes(before.counts, (key, old_count, new_count) => match new_count {
+      some(count) => count.replaces == old_count?.id
+      none => not rounds.has(key.0)
+    })
+
+    kept_seen = tx.keeps_rule(
+      "a count stays until someone who saw it replaces it, or its round goes",
+      was_seen,
+    )
+    proved require kept_seen
+
+    is_in_time = counts.all_changes(before.counts, (key, _, _) => {
+      is_manager or (is_staff and rounds.get(key.0) is some(round) and round.is_open(tx.now))
+    })
+
+    kept_in_time =
+      tx.keeps_rule("only staff count, and only a manager in a closed round", is_in_time)
+    proved require kept_in_time
+
+    is_signed = counts.all_changes(before.counts, (_, _, new_count) => {
+      count = new_count else return true
+      count.signature.read(private_rows.read_as("staff"))?.counter_id == tx.user_id
+    })
+
+    kept_signed = tx.keeps_rule("a count is in the name of whoever made it", is_signed)
+    proved require kept_signed
+  }
+
+  fn invariants(before: State, after: State, edit checks: saved_state.Checks) {
+    State { rounds, counts, .. } = after
+
+    fits = counts.all_changes(before.counts, (key, _, new_count) => {
+      count = new_count else return true
+      round = rounds.get(key.0) else return false
+      round.seats_at(key.1) is some(seats) and count.tally.people + count.tally.belongings <= seats
+    })
+
+    kept_fits = checks.keeps_rule("a count fits a table in its round", fits)
+    proved require kept_fits
+
+    none_left =
+      rounds.all_changes(before.rounds, (id, _, _) => rounds.has(id) or counts.count_under(id) == 0)
+    checks.guard_rule("a round's counts go with it", none_left)
   }
 }

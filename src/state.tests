@@ -1,14 +1,34 @@
 // These tests break each rule on purpose. The mutations never do, so nothing else would notice if a
 // rule were weakened or removed.
 
-// It's 9 AM, and a round of one table was started at 8:30.
+// It's 9 AM, and a round of one table was started at 8:30. Bo has counted it.
 const now = Moment.epoch() + 9h
 
 fn sample_state() -> State {
   var sample = State { zone_name: "UTC" }
   sample.tables.insert("bay", ListedTable { name: "Bay", seats: 4, position: 0 })
   sample.rounds.insert("eight", Round { ..round_for(8), started_at: now - 30m })
+  sample.counts.insert(("eight", "bay"), Count {
+    ..recount(counter_id: "bo"),
+    id: "first",
+    replaces: none,
+  })
+
   sample
+}
+
+fn recount(counter_id: Str = "ann", replaces: Text? = "first", belongings: Int = 2) -> Count {
+  signature = Private("staff", Signature { counter_id, at: now })
+  Count { id: "second", replaces, tally: Tally { people: 2, belongings }, signature }
+}
+
+fn may_save(role: Role, count: Count, at: Moment = now) -> Bool {
+  is_allowed(role, at, db => db.counts.put(("eight", "bay"), count))
+}
+
+fn delete_round(edit db: State) {
+  db.rounds.remove("eight")
+  db.counts.remove(("eight", "bay"))
 }
 
 fn round_for(hour: time.Hour) -> Round {
@@ -47,6 +67,29 @@ test "staff start this hour's round, and only a manager an earlier one" {
 
 test "a round is never edited, and only a manager deletes one" {
   expect not is_allowed(:manager, db => db.rounds.put("eight", round_for(8)))
-  expect not is_allowed(:staff, db => db.rounds.remove("eight"))
-  expect is_allowed(:manager, db => db.rounds.remove("eight"))
+  expect not is_allowed(:staff, db => delete_round(edit db))
+  expect is_allowed(:manager, db => delete_round(edit db))
+}
+
+test "a count stays until someone who saw it replaces it, or its round goes" {
+  expect may_save(:staff, recount())
+  expect not may_save(:manager, recount(replaces: none))
+  expect not may_save(:manager, recount(replaces: "another"))
+  expect not is_allowed(:manager, db => db.counts.remove(("eight", "bay")))
+}
+
+test "only staff count, and only a manager in a closed round" {
+  expect not may_save(:viewer, recount())
+  expect not may_save(:staff, recount(), at: now + 30m)
+  expect may_save(:manager, recount(), at: now + 30m)
+}
+
+test "a count is in the name of whoever made it" {
+  expect not may_save(:manager, recount(counter_id: "bo"))
+}
+
+test "a count fits a table in its round, and goes with that round" {
+  expect not may_save(:manager, recount(belongings: 3))
+  expect not is_allowed(:manager, db => db.counts.put(("eight", "sofa"), recount(replaces: none)))
+  expect not is_allowed(:manager, db => db.rounds.remove("eight"))
 }

@@ -1,0 +1,85 @@
+// Filling in a round, one table at a time.
+import calls { Seen }
+import server/backend { Now, Tx, User }
+import server/private_rows { Private }
+import ../share/furniture { Table }
+import ../share/hours { Slot }
+import ../share/seating { Tally }
+import ./access
+import ./account
+import ./state { Count, Signature, State }
+
+// A count's id can't be guessed, so whoever has one has been sent that count.
+pub data ShownCount { id: Text, tally: Tally, counter: Text, at: Moment }
+
+pub data Line { table: Table, count: ShownCount? }
+
+pub data Sheet {
+  id: Text,
+  slot: Slot,
+  lines: List<Line>,
+  closes_at: Moment,
+  is_open: Bool,
+  may_count: Bool,
+  may_delete: Bool,
+}
+
+export query sheet(user: User, db: State, now: Now, round_id: Text) -> Sheet {
+  round = access.round(db, user.role, round_id)
+  Sheet {
+    id: round_id,
+    slot: round.slot,
+    lines: round.tables.map(it => Line {
+      table: it,
+      count: shown_count(db, user, round_id, it.id),
+    }),
+    closes_at: round.closes_at(),
+    is_open: round.is_open(now),
+    may_count: access.may_count_in(round, user.role, now),
+    may_delete: access.may(user.role, :manage),
+  }
+}
+
+fn shown_count(db: State, user: User, round_id: Str, table_id: Str) -> ShownCount? {
+  count = try db.counts.get((round_id, table_id))
+  signature = try access.signature(user, count)
+  counter = account.name_of(db, signature.counter_id)
+  ShownCount { id: count.id, tally: count.tally, counter, at: signature.at }
+}
+
+// `seen` is the id of the count that the person was shown for this table, or none if they saw it
+// uncounted.
+export mutation save(
+  edit db: State,
+  edit tx: Tx,
+  round_id: Text,
+  table_id: Text,
+  seen: Seen<Text?>,
+  tally: Tally,
+) {
+  // Nobody replaces a count that they haven't seen.
+  claim if succeeds { (old db).counts.row((round_id, table_id))?.id == seen.value }
+
+  // What's saved is what they reported, and no other table is touched.
+  claim if succeeds { db.counts.row((round_id, table_id))?.tally == tally }
+  claim db.counts.differs_only_at(old db.counts, (round_id, table_id))
+
+  round = access.round_to_count(db, tx.role, tx.now, round_id)
+  seats = round.seats_at(table_id) else fail calls.not_found("That table isn't in this round.")
+  if tally.people + tally.belongings > seats {
+    fail calls.invalid("That table only has {seats.with_noun("seat", "seats")}.")
+  }
+
+  seen.check_unchanged(
+    db.counts.get((round_id, table_id))?.id,
+    "Someone has just counted this table. Look at their count before you replace it.",
+  )
+
+  signature = Private("staff", Signature { counter_id: tx.user_id, at: tx.now })
+  db.counts.put((round_id, table_id), Count {
+    id: tx.new_id(),
+    replaces: seen.value,
+    tally,
+    signature,
+  })
+}
