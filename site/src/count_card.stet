@@ -1,0 +1,138 @@
+// One table of a round: its count, or the buttons that make one.
+import calls { Seen }
+import icons { Icon }
+import widgets/relative_time { RelativeTime }
+import ../../share/furniture { Table }
+import ../../share/seating { Tally }
+import ../../src/counting { Line, ShownCount }
+import ./table_picture { TablePicture }
+import ./words { tally_words }
+
+// A count that hasn't been saved. `seen` is the id of the one that was showing when it was begun.
+data Entry { tally: Tally, seen: Text? }
+
+pub view CountCard(round_id: Text, line: Line, may_count: Bool) {
+  var begun: Entry? = none
+  live entry = @begun else Entry { tally: line.count?.tally else Tally {}, seen: line.count?.id }
+  live is_counting = may_count and (@begun is not none or line.count is none)
+  live shown = if @is_counting { some(@entry.tally) } else { line.count?.tally }
+
+  fn save(seen: Seen<Text?>) {
+    await Server.counting.save(round_id, line.table.id, seen, @entry.tally)
+    @begun = none
+  }
+
+  <li class="card" class.settled={not @is_counting} aria-label={line.table.name} tabindex="-1">
+    <div class="heading">
+      <div>
+        <h2>{line.table.name}</h2>
+        <small class="muted">{line.table.seats.with_noun("seat", "seats")}</small>
+      </div>
+      if @shown is some(tally) {
+        <TablePicture seats={line.table.seats} people={tally.people} belongings={tally.belongings}/>
+      }
+    </div>
+    if not @is_counting {
+      <Saved line={line} may_count={may_count} on.recount={@begun = @entry}/>
+    } else if line.count is some(theirs) and theirs.id != @entry.seen {
+      <Clash
+        seats={line.table.seats}
+        theirs={theirs}
+        mine={@entry.tally}
+        on.keep={@begun = none}
+        on.replace={await save(value)}
+      />
+    } else {
+      <form on.submit={await save(Seen.of(@entry.seen))}>
+        <TallyPicker
+          counted={line.table}
+          tally={@entry.tally}
+          on.pick={@begun = Entry { tally: value, seen: @entry.seen }}
+        />
+        <div class="buttons">
+          if line.count is not none {
+            <button type="button" on.click={@begun = none}>"Cancel"</button>
+          }
+          <button class.primary={@begun is not none}>
+            if @entry.tally == Tally {} { "Save as empty" } else { "Save" }
+          </button>
+        </div>
+      </form>
+    }
+  </li>
+}
+
+view Saved(line: Line, may_count: Bool, on.recount) {
+  if line.count is some(count) {
+    <div class="saved">
+      <Icon name={icons.circle_check} class="success"/>
+      <div>
+        <p>{tally_words(line.table.seats, count.tally)}</p>
+        <small class="muted">
+          "{count.counter}, " <RelativeTime at={count.at} is_past={true}/>
+        </small>
+      </div>
+      if may_count {
+        <button class="small" on.click={on.recount()}>"Change"</button>
+      }
+    </div>
+  } else {
+    <p class="muted">"Not counted"</p>
+  }
+}
+
+// Someone else has counted the table meanwhile. If they change that count again, the decision stops
+// the next press of Replace.
+view Clash(seats: Int, theirs: ShownCount, mine: Tally, on.keep, on.replace: Seen<Text?>) {
+  live decision = calls.deciding_on(some(theirs.id))
+
+  <div class="clash" role="alert">
+    <strong>"{theirs.counter} has just counted this table."</strong>
+    <p>"Theirs: {tally_words(seats, theirs.tally)}"</p>
+    <p>"Yours: {tally_words(seats, mine)}"</p>
+    <div class="buttons">
+      <button on.click={on.keep()}>"Keep theirs"</button>
+      <button on.click={await on.replace(@decision.seen)}>"Replace with mine"</button>
+    </div>
+  </div>
+}
+
+view TallyPicker(counted: Table, tally: Tally, on.pick: Tally) {
+  <NumberRow
+    label="People"
+    seats={counted.seats}
+    most={counted.seats}
+    chosen={tally.people}
+    on.pick={on.pick(Tally {
+      people: value,
+      belongings: min(tally.belongings, counted.seats - value),
+    })}
+  />
+  <NumberRow
+    label="Only belongings"
+    seats={counted.seats}
+    most={counted.seats - tally.people}
+    chosen={tally.belongings}
+    on.pick={on.pick(Tally { people: tally.people, belongings: value })}
+  />
+}
+
+// There's a button for each number, so that a table takes two taps on a phone.
+view NumberRow(label: Str, seats: Int, most: Int, chosen: Int, on.pick: Int) {
+  <div role="group" aria-label={label}>
+    <small>{label}</small>
+    <div class="numbers">
+      for number in 0..=seats {
+        <button
+          type="button"
+          aria-label="{label}: {number}"
+          aria-pressed={number == chosen}
+          disabled={number > most}
+          on.click={on.pick(number)}
+        >
+          "{number}"
+        </button>
+      }
+    </div>
+  </div>
+}

@@ -1,0 +1,58 @@
+// One round, as staff fill it in. Each sees the others' counts as they're saved.
+import icons { Icon }
+import widgets/relative_time { RelativeTime }
+import ../../share/hours { hour_name }
+import ../../src/counting { Sheet }
+import ./count_card { CountCard }
+import ./layout { Shell }
+import ./table_picture { SeatKey }
+import ./words { day_name }
+
+view SheetScreen(id: Text) at "/rounds/{id}" in Shell {
+  live sheet = await Server.counting.sheet(id)
+
+  task live { await Server.follow_changes() }
+
+  <title>"{hour_name(@sheet.slot.hour)} round"</title>
+  <header>
+    <hgroup>
+      <h1>"{hour_name(@sheet.slot.hour)} round"</h1>
+      <p>{day_name(@sheet.slot.date)}</p>
+    </hgroup>
+  </header>
+  <Progress sheet={@sheet}/>
+  <SeatKey/>
+  <ul class="sheet">
+    for line in @sheet.lines key line.table.id {
+      <CountCard round_id={id} line={line} may_count={@sheet.may_count}/>
+    }
+  </ul>
+}
+
+view Progress(sheet: Sheet) {
+  live counted = sheet.lines.count(line => line.count is not none)
+  live is_complete = @counted == sheet.lines.size
+
+  <div class="progress">
+    <p role="status">
+      <strong>"{@counted} of {sheet.lines.size.with_noun("table", "tables")} counted"</strong>
+    </p>
+    if @is_complete {
+      <a class="button primary small" href="/?date={sheet.slot.date}&hour={sheet.slot.hour}">
+        <Icon name={icons.chart_column}/>"See it on the chart"
+      </a>
+    } else if sheet.is_open {
+      <small class="muted">"Closes " <RelativeTime at={sheet.closes_at}/></small>
+    }
+    <progress aria-label="Tables counted" value={@counted} max={sheet.lines.size}></progress>
+  </div>
+  if not sheet.is_open {
+    <p class="alert" class.warning={not @is_complete}>
+      if @is_complete {
+        "This round has closed. Only a manager can correct it."
+      } else {
+        "This round closed unfinished, so it isn't on the charts. Only a manager can finish it."
+      }
+    </p>
+  }
+}

@@ -1,0 +1,129 @@
+// The screen where a round is filled in, used by two people at once.
+import sim { always }
+import test_tabs { BrowserTab, css, in_row }
+import server/scenarios { TestClient, becomes_true, wait }
+import ./counting { count, line_for }
+import ./main { play }
+import ./people { invited }
+import ./rounds
+import ./rounds { small_library }
+
+with scenarios, test_tabs
+
+// Returns a round's id, Ann's tab with that round open, and her colleague Bo.
+fn shared_round() -> (Text, BrowserTab, TestClient) {
+  round = small_library().send(Server.rounds.start())
+  (copy round, invited("Ann", :staff).0.open_tab("/rounds/{round}"), invited("Bo", :staff).0)
+}
+
+fn pick(tab: BrowserTab, name: Str, people: Int, belongings: Int) {
+  tab.click(in_row(name, "People: {people}"))
+  tab.click(in_row(name, "Only belongings: {belongings}"))
+}
+
+fn saved_counts(tab: BrowserTab) -> List<Text> { tab.texts(css(".saved p")) }
+
+test "two people fill in one round, and each sees the other's tables" {
+  play(() => {
+    (round, ann, bo) = shared_round()
+    pick(ann, "Window", 1, 2)
+    ann.click(in_row("Window", "Save"))
+    count(bo, round, "Oak", 6)
+    wait(2s)
+    expect saved_counts(ann) == ["1 person, 2 with belongings, 1 empty", "6 people, none empty"]
+    expect ann.texts(css(".saved small")) == ["Ann, now", "Bo, now"]
+    expect ann.count(css(".sheet .holds-person")) == 7
+      and ann.count(css(".sheet .holds-belongings")) == 2
+    expect ann.is_visible("2 of 3 tables counted") and not ann.is_visible("See it on the chart")
+
+    ann.click("Save as empty")
+    expect ann.is_visible("3 of 3 tables counted") and ann.is_visible("See it on the chart")
+  })
+}
+
+test "the buttons can't put more on a table than it has seats for" {
+  play(() => {
+    (_, ann, _) = shared_round()
+    pick(ann, "Window", 1, 3)
+    expect ann.is_disabled(in_row("Window", "Only belongings: 4"))
+    ann.click(in_row("Window", "People: 3"))
+    ann.click(in_row("Window", "Save"))
+    expect saved_counts(ann) == ["3 people, 1 with belongings, none empty"]
+  })
+}
+
+test "a count that comes while Ann is counting is shown, and she chooses which stands" {
+  play(() => {
+    (round, ann, bo) = shared_round()
+    pick(ann, "Oak", 2, 0)
+    count(bo, round, "Oak", 3, 1)
+    wait(2s)
+    expect ann.is_visible("Bo has just counted this table.")
+    expect ann.texts(css(".clash p"))
+      == ["Theirs: 3 people, 1 with belongings, 2 empty", "Yours: 2 people, 4 empty"]
+
+    (button, people) = each(("Keep theirs", 3), ("Replace with mine", 2))
+    ann.click(button)
+    expect line_for(bo, round, "Oak").count?.tally.people == people
+    expect saved_counts(ann).size == 1
+  })
+}
+
+test "a slow save that's overtaken doesn't overwrite the count that got there first" {
+  play(() => {
+    (round, ann, bo) = shared_round()
+    pick(ann, "Oak", 2, 0)
+    ann.set_network(:late_request(1s))
+    ann.click(in_row("Oak", "Save"))
+    count(bo, round, "Oak", 5)
+    expect becomes_true(20s, () => ann.is_visible("Theirs: 5 people, 1 empty"))
+    expect line_for(bo, round, "Oak").count?.tally.people == 5
+  })
+}
+
+test "Replace is stopped once if the other count has changed again" {
+  play(() => {
+    (round, ann, bo) = shared_round()
+    pick(ann, "Oak", 2, 0)
+    for people in [3, 4] {
+      count(bo, round, "Oak", people)
+      wait(3s)
+    }
+
+    ann.click("Replace with mine")
+    expect line_for(bo, round, "Oak").count?.tally.people == 4
+    ann.click("Replace with mine")
+    expect line_for(bo, round, "Oak").count?.tally.people == 2
+  })
+}
+
+test "a correction is saved whatever the network does, and isn't taken for someone else's" {
+  play(() => {
+    (round, ann, bo) = shared_round()
+    count(bo, round, "Oak", 3, 1)
+    wait(2s)
+    ann.click("Change")
+    ann.click(in_row("Oak", "People: 4"))
+    ann.set_network(each(:lost_request(1), :lost_reply(1), :repeat(5s)))
+    always(
+      () => ann.count(css(".clash")) == 0,
+      () => {
+        ann.click(in_row("Oak", "Save"))
+        wait(45s)
+      },
+    )
+    expect saved_counts(ann) == ["4 people, 1 with belongings, 1 empty"]
+  })
+}
+
+test "a round that closes while it's on the screen says so, and offers no more buttons" {
+  play(() => {
+    (_, ann, _) = shared_round()
+    pick(ann, "Oak", 2, 0)
+    ann.hide()
+    wait(1h)
+    ann.show()
+    expect becomes_true(5s, () => ann.has_text(css("main"), "This round closed unfinished"))
+    expect ann.count(css(".sheet button")) == 0
+  })
+}
