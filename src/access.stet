@@ -32,6 +32,24 @@ pub fn listed_tables(db: State, _user: User) -> List<Table> {
   in_order.map(((id, listed)) => Table { id, name: listed.name, seats: listed.seats })
 }
 
+// The latest hour comes first.
+pub fn round_ids(db: State, user: User) -> List<Text> {
+  permit(user.role, :count)
+  db.rounds.all_by(it => it.slot).reversed().keys()
+}
+
+// Ids sort by when their rounds were started, so the open ones are the last.
+pub fn open_round_ids(db: State, user: User, now: Moment) -> List<Text> {
+  permit(user.role, :count)
+  var ids = List<Text>()
+  for row in db.rounds.all().reversed() {
+    if not row.value().is_open(now) { break }
+    ids.push(row.key())
+  }
+
+  ids
+}
+
 pub fn round(db: State, rank: Int, id: Str) -> Round {
   permit(rank, :count)
   db.rounds.get(id) else fail calls.not_found("That round has been deleted.")

@@ -1,4 +1,4 @@
-import calls { Edit }
+import calls { Edit, Seen }
 import server/access_test { Customer }
 import server/scenarios { TestClient, anonymous }
 import server/two_worlds
@@ -6,9 +6,9 @@ import ./account { signed_in }
 import ./counting { saving }
 import ./main { play }
 import ./people { invited }
-import ./tables { Details }
-import ./time_zone { set_zone }
-import ./rounds
+import ./tables { Details, table_named }
+import ./time_zone
+import ./rounds { on_date, small_library }
 
 with scenarios
 
@@ -16,15 +16,24 @@ with scenarios
 // Everyone works on the same library, so there are no customers to keep apart.
 test "each role is refused every route that isn't listed for it" {
   set_time_limit(5m)
-  access_test.run(play, set_up_users, [:shared("/*")])
+  access_test.run(play_in_library, set_up_users, [:shared("/*")])
 }
 
 // These list what a role may use, so that a route that's added later starts out refused.
 const for_visitors = "/_calls/account/sign_in /_calls/reset/* /_calls/session /_calls/sign_out"
 const for_viewers = "{for_visitors} /_calls/account/*"
-const for_staff = "{for_viewers} /_calls/rounds/start /_calls/counting/*"
+const for_staff = """
+  {for_viewers} /_calls/counting/* /_calls/rounds/desk /_calls/rounds/history /_calls/rounds/start
+  """
 
-// This is called twice on one server.
+fn play_in_library(scene: fn()) {
+  play(() => {
+    _ = small_library()
+    scene()
+  })
+}
+
+// This is called twice on one server. It also makes the calls that the test can't make up.
 fn set_up_users(name: Str) -> Customer {
   manager = signed_in("manager")
   (leaver, leaver_id) = invited("left-{name}", :manager)
@@ -32,10 +41,13 @@ fn set_up_users(name: Str) -> Customer {
   signed_out = invited("old-{name}", :manager).0
   expect signed_out.post("/_calls/sign_out", "").status() == 204
   (viewer, clerk) = (invited(name).0, invited("clerk-{name}", :staff).0)
-  set_zone(manager, "UTC")
-  manager.send(Server.tables.add(name, 4, 2))
   round = clerk.send(Server.rounds.start())
   clerk.send(saving(round, clerk.send(Server.counting.sheet(round)).lines[0], 1))
+  oak = Details { name: "Oak", seats: 6 }
+  _ = manager.send(Server.tables.update(table_named(manager, "Oak").id, Edit.of(oak, oak)))
+  spare = manager.send(Server.rounds.add_earlier(on_date("2027-02-01"), 9))
+  lines = manager.send(Server.counting.sheet(spare)).lines
+  manager.send(Server.rounds.delete(spare, Seen.of(lines.map(line => line.count?.id))))
   Customer {
     people: [manager, copy clerk, copy viewer],
     refused: [

@@ -1,6 +1,8 @@
 import tasks
+import test_tabs { css }
 import server/scenarios { TestClient, wait }
 import ./account { signed_in }
+import ./counting { count, line_for, saving }
 import ./main { play }
 import ./people { invited }
 import ./tables
@@ -57,5 +59,64 @@ test "hours go by the library's clock, and one that's taken or hasn't come is re
     adding = Server.rounds.add_earlier(sunday, 22)
     expect invited("ann", :staff).0.send(adding) fails e and e.kind is :forbidden
     _ = manager.send(adding)
+  })
+}
+
+test "a round isn't deleted over a count that the manager hasn't seen, or counted afterward" {
+  play(() => {
+    (manager, (ann, _)) = (small_library(), invited("ann", :staff))
+    round = ann.send(Server.rounds.start())
+    count(ann, round, "Oak", 1)
+    expect manager.send(Server.rounds.delete(round, Seen.of([none, none, none]))) fails e
+      and e.code == "changed_elsewhere"
+
+    oak = line_for(manager, round, "Oak")
+    deleting = Server.rounds.delete(round, Seen.of([none, oak.count?.id, none]))
+    expect ann.send(deleting) fails e and e.kind is :forbidden
+    manager.send(deleting)
+    expect ann.send(saving(round, oak, 2)) fails e and e.message == "That round has been deleted."
+  })
+}
+
+test "Ann starts a round, and Bo can still join it once the hour has turned" with test_tabs {
+  play(() => {
+    (manager, (ann, _), (bo, _)) = (small_library(), invited("Ann", :staff), invited("Bo", :staff))
+    wait(55m)
+    first = ann.open_tab("/rounds")
+    expect not first.is_visible("Add an earlier round")
+    first.click("Start counting")
+    expect first.texts(css("h1")) == ["9 AM round"] and not first.is_visible("Delete round")
+    first.close()
+    round = ann.send(Server.rounds.start())
+    count(manager, round, "Window", 1)
+    count(ann, round, "Oak", 1)
+
+    wait(10m)
+    second = bo.open_tab("/rounds")
+    expect second.texts(css(".call hgroup > *"))
+      == ["10 AM round", "Nobody has started it yet.", "9 AM round", "2 of 3 tables counted"]
+    expect second.texts(css("tbody tr > *"))
+      == ["Mar 1, 2027, 9 AM", "1 table not counted", "Ann and Manager"]
+    second.click("Join in")
+    expect second.address() == "/rounds/{round}"
+  })
+}
+
+test "a manager adds a round from paper, which is listed by its hour, and deletes it"
+    with test_tabs {
+  play(() => {
+    manager = small_library()
+    _ = manager.send(Server.rounds.start())
+    tab = manager.open_tab("/rounds")
+    tab.click("Add an earlier round")
+    tab.type("Day", "2027-02-27")
+    tab.type("Hour", "15")
+    tab.click("Add round")
+    tab.click("Rounds")
+    expect tab.texts(css(".row-link")) == ["Mar 1, 2027, 9 AM", "Feb 27, 2027, 3 PM"]
+    tab.click("Feb 27, 2027, 3 PM")
+    tab.click("Delete round")
+    tab.click("Delete")
+    expect tab.texts(css(".row-link")) == ["Mar 1, 2027, 9 AM"]
   })
 }

@@ -5,6 +5,7 @@ import site
 import ./layout { Porch }
 import ./account_screen
 import ./day_screen
+import ./rounds_screen
 import ./sheet_screen
 import ./tables_screen
 import ./people_screen

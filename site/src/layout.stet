@@ -33,6 +33,11 @@ pub view Shell(children: view()) in Layout {
     <header>
       <a class="brand" href="/"><Icon name={icons.armchair}/>"Empty Seats"</a>
       <nav>
+        if @me.may_count {
+          <NavLink href="/rounds" section="rounds">
+            <Icon name={icons.clipboard_list}/>"Rounds"
+          </NavLink>
+        }
         if @me.may_manage {
           <NavLink href="/tables" section="tables">
             <Icon name={icons.layout_grid}/>"Tables"

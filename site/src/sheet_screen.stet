@@ -1,8 +1,12 @@
 // One round, as staff fill it in. Each sees the others' counts as they're saved.
+import calls
 import icons { Icon }
+import router
+import widgets/dialog
 import widgets/relative_time { RelativeTime }
 import ../../share/hours { hour_name }
 import ../../src/counting { Sheet }
+import ../../src/rounds
 import ./count_card { CountCard }
 import ./layout { Shell }
 import ./table_picture { SeatKey }
@@ -19,6 +23,7 @@ view SheetScreen(id: Text) at "/rounds/{id}" in Shell {
       <h1>"{hour_name(@sheet.slot.hour)} round"</h1>
       <p>{day_name(@sheet.slot.date)}</p>
     </hgroup>
+    if @sheet.may_delete { <DeleteButton sheet={@sheet}/> }
   </header>
   <Progress sheet={@sheet}/>
   <SeatKey/>
@@ -55,4 +60,18 @@ view Progress(sheet: Sheet) {
       }
     </p>
   }
+}
+
+view DeleteButton(sheet: Sheet) {
+  live decision = calls.deciding_on(sheet.lines.map(line => line.count?.id))
+
+  fn delete() {
+    detail = "Its counts will be gone for good, and it will leave the charts."
+    if await dialog.confirm("Delete this round?", detail, accept: "Delete", is_destructive: true) {
+      await Server.rounds.delete(sheet.id, @decision.seen)
+      router.replace("/rounds")
+    }
+  }
+
+  <button class="ghost" on.click={await delete()}><Icon name={icons.trash}/>"Delete round"</button>
 }
