@@ -1,10 +1,14 @@
 // Who may see and do what. Queries and mutations get their rows from these functions, and don't
 // test the user themselves.
 import calls
+import time
 import server/backend { User }
 import server/private_rows
 import ../share/furniture { Table }
+import ../share/hours { Slot }
+import ../share/seating { Room }
 import ./roles { Role }
+import ./rooms
 import ./state { Count, Round, Signature, State }
 
 // Anyone who's signed in may see the charts. These take more.
@@ -30,6 +34,18 @@ pub fn permit(rank: Int, action: Action) {
 pub fn listed_tables(db: State, _user: User) -> List<Table> {
   in_order = db.tables.all().to_list().sorted_by(((_, listed)) => listed.position)
   in_order.map(((id, listed)) => Table { id, name: listed.name, seats: listed.seats })
+}
+
+// The rounds of these days in order, each with its room if it's finished. Every chart is made from
+// this, which names nobody.
+pub fn rounds_between(
+  db: State,
+  _user: User,
+  first: time.Date,
+  last: time.Date,
+) -> List<(Slot, Room?)> {
+  rows = db.rounds.all_by(it => it.slot).from((first, 0)).through((last, 23)).to_list()
+  rows.map(((id, saved)) => (saved.slot, rooms.counted_room(db, id, saved)))
 }
 
 // The latest hour comes first.

@@ -2,8 +2,9 @@ import calls { Edit, Seen }
 import server/access_test { Customer }
 import server/scenarios { TestClient, anonymous }
 import server/two_worlds
+import ../share/seating { Tally }
 import ./account { signed_in }
-import ./counting { saving }
+import ./counting { count, line_for, saving }
 import ./main { play }
 import ./people { invited }
 import ./tables { Details, table_named }
@@ -21,7 +22,7 @@ test "each role is refused every route that isn't listed for it" {
 
 // These list what a role may use, so that a route that's added later starts out refused.
 const for_visitors = "/_calls/account/sign_in /_calls/reset/* /_calls/session /_calls/sign_out"
-const for_viewers = "{for_visitors} /_calls/account/*"
+const for_viewers = "{for_visitors} /_calls/account/* /_calls/day/on"
 const for_staff = """
   {for_viewers} /_calls/counting/* /_calls/rounds/desk /_calls/rounds/history /_calls/rounds/start
   """
@@ -64,7 +65,7 @@ fn set_up_users(name: Str) -> Customer {
 test "only a manager can tell what someone's email address is" {
   set_time_limit(5m)
   two_worlds.run(play, worlds => {
-    (manager, (bo, _)) = (signed_in("manager"), invited("bo", :staff))
+    (manager, (bo, _)) = (small_library(), invited("bo", :staff))
     _ = worlds.secretly_either(
       owner: manager,
       outsiders: [copy bo, anonymous()],
@@ -75,9 +76,27 @@ test "only a manager can tell what someone's email address is" {
   })
 }
 
+test "a viewer can't tell who counted a table" {
+  set_time_limit(5m)
+  two_worlds.run(play, worlds => {
+    (manager, (ann, _), (viewer, _)) = (small_library(), invited("ann", :staff), invited("vi"))
+    round = manager.send(Server.rounds.start())
+    for name in ["Window", "Nook"] { count(manager, round, name, 1) }
+    call = saving(round, line_for(manager, round, "Oak"), 2)
+    _ = worlds.secretly_either(
+      owner: manager,
+      outsiders: [copy viewer, anonymous()],
+      () => manager.post_call(call),
+      () => ann.post_call(call),
+    )
+    try_awkward_calls(viewer)
+  })
+}
+
 // two_worlds can't make up arguments that fit these.
 fn try_awkward_calls(outsider: TestClient) {
   details = Details { name: "Bay", seats: 4 }
   _ = outsider.post_call(Server.tables.update("bay", Edit.of(details, details)))
+  _ = outsider.post_call(Server.counting.save("round", "bay", Seen.of(none), Tally {}))
   _ = outsider.post_call(Server.time_zone.choose(Edit.of(none, some(Text("UTC")))))
 }

@@ -4,6 +4,7 @@ import server/http
 import ./account
 import ./account_mail
 import ./counting
+import ./day
 import ./people
 import ./reset
 import ./rounds
@@ -22,6 +23,7 @@ pub fn config() -> http.Config {
 pub fn add(edit router: backend.Router) {
   account.add_routes(edit router)
   counting.add_routes(edit router)
+  day.add_routes(edit router)
   people.add_routes(edit router)
   reset.add_routes(edit router)
   rounds.add_routes(edit router)

@@ -1,0 +1,36 @@
+// One day's rounds, for the chart. The page works out the figures, so that its switches act at
+// once.
+import time
+import server/backend { Now, User }
+import ../share/seating { Room }
+import ./access
+import ./state { State }
+
+// `room` is none until every table has been counted.
+pub data HourRound { key hour: time.Hour, room: Room? }
+
+// `earlier` and `later` are the nearest days that are worth a look.
+pub data Day {
+  date: time.Date,
+  today: time.Date,
+  earlier: time.Date?,
+  later: time.Date?,
+  rounds: List<HourRound>,
+}
+
+// With no date, this gives today's. It's none until the library has a time zone.
+export query on(user: User, db: State, now: Now, wanted: time.Date?) -> Day? {
+  today = (try db.slot_at(now)).date
+  date = wanted else today
+  rounds = access.rounds_between(db, user, date, date)
+    .map(((slot, room)) => HourRound { hour: slot.hour, room })
+  earlier = db.rounds.all_by(it => it.slot).before((date, 0)).reversed().first()?.value().slot.date
+  next = db.rounds.all_by(it => it.slot).after((date, 23)).first()?.value().slot.date
+  Day {
+    date,
+    today,
+    earlier,
+    later: if next is none and date < today { today } else { next },
+    rounds,
+  }
+}
