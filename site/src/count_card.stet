@@ -43,6 +43,7 @@ pub view CountCard(round_id: Text, line: Line, may_count: Bool) {
         on.replace={await save(value)}
       />
     } else {
+      // allow(unchecked-edit): an entry keeps the id that it began with, whatever a refresh brings.
       <form on.submit={await save(Seen.of(@entry.seen))}>
         <TallyPicker
           counted={line.table}

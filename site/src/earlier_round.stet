@@ -14,6 +14,7 @@ pub view EarlierRoundButton(today: time.Date) {
     <dialog.Dialog aria-label="An earlier round" on.close={@is_open = false}>
       <form
         on.submit={
+          // allow(unchecked-edit): this only adds a round, and today's date is a suggestion.
           id = await Server.rounds.add_earlier(form)
           router.push("/rounds/{id}")
         }
