@@ -23,3 +23,10 @@ fieldset[name=code] { display: contents }
 .with-aside { display: grid; grid-template-columns: minmax(0, 1fr); gap: 2rem; align-items: start }
 @media (width >= 56rem) { .with-aside { grid-template-columns: minmax(0, 1fr) 21rem } }
 .pair { display: grid; grid-template-columns: 1fr 1fr; gap: 0.75rem }
+
+/* What a chart comes to, in a sentence or two. */
+.finding { display: grid; gap: 0.5rem }
+.finding h2 { font-size: clamp(1.3rem, 2.1vw, 1.7rem); font-weight: 500; line-height: 1.25; color: var(--primary-text) }
+
+.key { display: flex; flex-wrap: wrap; gap: 0.4rem 1.25rem; padding: 0; list-style: none; font-size: 0.85rem; color: var(--muted-foreground) }
+.key li { --seat: 1.15rem; display: flex; align-items: center; gap: 0.4rem; margin: 0 }

@@ -33,6 +33,7 @@ pub view Shell(children: view()) in Layout {
     <header>
       <a class="brand" href="/"><Icon name={icons.armchair}/>"Empty Seats"</a>
       <nav>
+        <NavLink href="/" section=""><Icon name={icons.chart_column}/>"By day"</NavLink>
         if @me.may_count {
           <NavLink href="/rounds" section="rounds">
             <Icon name={icons.clipboard_list}/>"Rounds"

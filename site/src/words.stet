@@ -1,7 +1,8 @@
 // Wording that several screens share.
 import locale
 import time
-import ../../share/seating { Tally }
+import ../../share/figures { ShutOut }
+import ../../share/seating { PartySize, Tally }
 
 pub fn day_name(date: time.Date) -> Text { locale.date(date, :full) }
 
@@ -14,4 +15,23 @@ pub fn tally_words(seats: Int, tally: Tally) -> Text {
   if tally.belongings > 0 { parts.push("{tally.belongings} with belongings") }
   parts.push(if empty == 0 { "none empty" } else { "{empty} empty" })
   parts.join(", ")
+}
+
+pub table family_name(size: PartySize) -> Str {
+  2    => "family of two"
+  3    => "family of three"
+  else => "family of four"
+}
+
+pub fn shut_out_words(shut_out: ShutOut, family: PartySize) -> Text {
+  ShutOut { rounds, found, cleared } = shut_out
+  if found == 0 { return "A {family_name(family)} had a table in every round." }
+
+  with_clearing = if cleared == found {
+    Text("Clearing belongings wouldn't have changed that.")
+  } else {
+    "With belongings cleared, that would be {cleared}."
+  }
+
+  "A {family_name(family)} had no table in {found} of {rounds.with_noun("round", "rounds")}. {with_clearing}"
 }

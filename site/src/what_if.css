@@ -1,0 +1,11 @@
+.controls {
+  display: flex;
+  flex-wrap: wrap;
+  align-items: center;
+  gap: 0.75rem 2rem;
+  padding: 0.75rem 1rem;
+  border-radius: var(--radius);
+  background: var(--muted);
+}
+
+@media (width >= 56rem) { .family { margin-inline-start: auto } }

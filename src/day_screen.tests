@@ -1,0 +1,115 @@
+// These read the day's chart back, and compare it with figures that were worked out by hand.
+import test_tabs { BrowserTab, css }
+import server/scenarios { becomes_true }
+import ./account { signed_in }
+import ./counting { count }
+import ./day { add_round }
+import ./main { play }
+import ./people { invited }
+import ./rounds
+import ./rounds { small_library }
+
+with scenarios, test_tabs
+
+// The comments give each table's empty seats as found, and then with belongings cleared.
+fn busy_saturday() -> BrowserTab {
+  manager = small_library()
+  add_round(manager, "2027-02-27", 10, [(0, 0), (0, 0), (1, 0)])  // 4 6 1, and the same
+  add_round(manager, "2027-02-27", 11, [(1, 0), (1, 2), (0, 1)])  // 3 3 1, and 3 5 2
+  add_round(manager, "2027-02-27", 13, [(0, 0), (0, 0)])
+  add_round(manager, "2027-02-27", 14, [(2, 0), (4, 0), (1, 1)])  // 2 2 0, and 2 2 1
+  add_round(manager, "2027-02-27", 15, [(0, 4), (5, 0), (2, 0)])  // 0 1 0, and 4 1 0
+  invited("vi").0.open_tab("/?date=2027-02-27")
+}
+
+fn bars(tab: BrowserTab, series: Str) -> Text { tab.texts(css(".bar.series-{series}")).join(" ") }
+
+fn captions(tab: BrowserTab) -> Text { tab.texts(css(".caption > *")).join(", ") }
+
+test "each finished hour has its empty seats and its parties, and the others have no bars" {
+  play(() => {
+    tab = busy_saturday()
+    expect bars(tab, "empty") == "11 7 4 1"
+    expect bars(tab, "twos") == "5 2 2 0"
+    expect bars(tab, "threes") == "3 2 0 0"
+    expect bars(tab, "fours") == "2 0 0 0"
+    expect captions(tab)
+      == "10 AM, 11 AM, No table, Half empty, 12 PM, No round, 1 PM, Unfinished, 2 PM, No table, 3 PM, Full"
+    expect tab.texts(css(".finding > *")) == [
+      "At 11 AM, 7 of 12 seats were empty, with nowhere for a family of four to sit.",
+      "A family of four had no table in 3 of 4 rounds. With belongings cleared, that would be 1.",
+    ]
+
+    // The tallest bar is 11, so 7 seats reach 63.6% of the way, and half of the room 54.5%.
+    expect tab.attribute(css(".chosen .series-empty"), "style")?.contains("63.6%") == true
+    expect tab.attribute(css(".chosen .half"), "style")?.contains("54.5") == true
+  })
+}
+
+test "the switch shows the day with belongings cleared, and goes back" {
+  play(() => {
+    tab = busy_saturday()
+    tab.click("Clear unattended belongings")
+    expect bars(tab, "empty") == "11 10 5 5"
+    expect bars(tab, "twos") == "5 4 2 2"
+    expect bars(tab, "threes") == "3 2 0 1"
+    expect bars(tab, "fours") == "2 1 0 1"
+    expect tab.count(css(".gain")) == 8
+    expect tab.attribute(css(".chosen .series-empty .gain"), "style")?.contains("30%") == true
+    expect captions(tab) == "10 AM, 11 AM, 12 PM, No round, 1 PM, Unfinished, 2 PM, No table, 3 PM"
+    expect tab.is_visible(
+      "Clearing belongings at 11 AM would have left 10 of 12 seats empty, with room for a family of four."
+    )
+
+    tab.click("Clear unattended belongings")
+    expect bars(tab, "empty") == "11 7 4 1" and tab.count(css(".gain")) == 0
+  })
+}
+
+test "parties who won't share need a wholly free table, and take all of it" {
+  play(() => {
+    tab = busy_saturday()
+    tab.click("Parties won't share a table")
+    expect bars(tab, "empty") == "11 7 4 1" and bars(tab, "twos") == "2 0 0 0"
+    tab.click("Clear unattended belongings")
+    expect bars(tab, "twos") == "2 1 0 1" and bars(tab, "fours") == "2 0 0 1"
+  })
+}
+
+test "a smaller family is shut out of fewer hours, and any hour can be picked" {
+  play(() => {
+    tab = busy_saturday()
+    tab.click("Family of 3")
+    expect tab.texts(css(".finding > *")) == [
+      "At 2 PM, 4 of 12 seats were empty, with nowhere for a family of three to sit.",
+      "A family of three had no table in 2 of 4 rounds. With belongings cleared, that would be 1.",
+    ]
+    tab.click("3 PM")
+    expect tab.is_visible("At 3 PM, 1 of 12 seats was empty, too few for a family of three.")
+  })
+}
+
+test "a chart that's open gains a round as its last table is counted" {
+  play(() => {
+    tab = busy_saturday()
+    tab.click("Later day")
+    expect tab.is_visible("No rounds on this day") and not tab.is_visible("Go and count")
+    manager = signed_in("manager")
+    round = manager.send(Server.rounds.start())
+    for name in ["Window", "Oak"] { count(manager, round, name, 1) }
+    expect becomes_true(5s, () => tab.is_visible("No finished rounds on this day"))
+    count(manager, round, "Nook", 2)
+    expect becomes_true(5s, () => bars(tab, "empty") == "8")
+    tab.click("Earlier day")
+    expect bars(tab, "empty") == "11 7 4 1"
+  })
+}
+
+test "a new manager is shown where to begin" {
+  play(() => {
+    tab = signed_in("manager").open_tab("/")
+    tab.click("Set up the library")
+    expect tab.address() == "/tables"
+    expect small_library().open_tab("/").is_visible("Go and count")
+  })
+}
