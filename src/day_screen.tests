@@ -89,6 +89,21 @@ test "a smaller family is shut out of fewer hours, and any hour can be picked" {
   })
 }
 
+test "the room shows each seat of the chosen hour, and the tables that a family could take" {
+  play(() => {
+    tab = busy_saturday()
+    expect tab.texts(css(".stats dd")) == ["2", "3", "7", "0"]
+    expect tab.count(css(".plan .holds-person")) == 2
+      and tab.count(css(".plan .holds-nothing")) == 7
+    tab.click("Clear unattended belongings")
+    expect tab.texts(css(".stats dd")) == ["2", "3", "10", "1"]
+    expect tab.count(css(".plan .holds-nothing")) == 10
+      and tab.texts(css(".has-room .name")) == ["Oak"]
+    tab.click("10 AM")
+    expect tab.texts(css(".has-room .name")) == ["Window", "Oak"]
+  })
+}
+
 test "a chart that's open gains a round as its last table is counted" {
   play(() => {
     tab = busy_saturday()

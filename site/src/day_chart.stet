@@ -5,6 +5,7 @@ import ../../share/hours { hour_name }
 import ../../share/seating { Outcome, PartySize, Room, WhatIf }
 import ../../src/day { HourRound }
 import ./hour_chart { HourChart }
+import ./room_plan { RoomPlan }
 import ./what_if
 import ./words { family_name, shut_out_words }
 
@@ -30,6 +31,7 @@ pub view DayChart(rounds: List<HourRound>, edit wanted_hour: Int?) {
         />
       }
     </HourChart>
+    <RoomPlan hour={chosen.hour} room={room}/>
   }
 }
 
