@@ -8,6 +8,7 @@
   --wood: light-dark(#e2cba6, #6d5a3f);
   --person: light-dark(#46525f, #b4c0cc);
   --belongings: #f0b03c;
+  --shut-out: light-dark(#f08a78, #a3362b);
 }
 
 .sign-in { width: 100%; max-width: 24rem; margin-inline: auto }

@@ -5,6 +5,7 @@ import ./account
 import ./account_mail
 import ./counting
 import ./day
+import ./patterns
 import ./people
 import ./reset
 import ./rounds
@@ -24,6 +25,7 @@ pub fn add(edit router: backend.Router) {
   account.add_routes(edit router)
   counting.add_routes(edit router)
   day.add_routes(edit router)
+  patterns.add_routes(edit router)
   people.add_routes(edit router)
   reset.add_routes(edit router)
   rounds.add_routes(edit router)

@@ -5,12 +5,13 @@ import site
 import ./layout { Porch }
 import ./account_screen
 import ./day_screen
-import ./rounds_screen
-import ./sheet_screen
-import ./tables_screen
+import ./patterns_screen
 import ./people_screen
 import ./reset_screens
+import ./rounds_screen
+import ./sheet_screen
 import ./sign_in { SignInForm }
+import ./tables_screen
 
 // The page's settings, which an ordinary app leaves as they are.
 const config = site.Config {}

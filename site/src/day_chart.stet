@@ -22,7 +22,8 @@ pub view DayChart(rounds: List<HourRound>, edit wanted_hour: Int?) {
     </div>
     <what_if.Controls/>
     <HourChart hours={@hours} is_cleared={what_if.switches.is_cleared} chosen={chosen.hour}>
-      view caption(hour) {
+      view caption(column) {
+        hour = column.hour
         <Caption
           hour={hour}
           round={rounds.first_where(it => it.hour == hour)}

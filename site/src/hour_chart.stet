@@ -1,5 +1,4 @@
 // Each hour's empty seats, beside the parties that could have sat together.
-import time
 import ../../share/figures { Figures, HourFigures }
 
 table Series | label: Str {
@@ -23,7 +22,7 @@ pub view HourChart(
   hours: List<HourFigures>,
   is_cleared: Bool,
   chosen: Int? = none,
-  caption: view(time.Hour),
+  caption: view(HourFigures),
 ) {
   // The scale doesn't depend on the switch, so that the bars can be seen to grow.
   live top =
@@ -41,7 +40,7 @@ pub view HourChart(
               }
             }
           </div>
-          <div class="caption">caption(hour.hour)</div>
+          <div class="caption">caption(hour)</div>
         </li>
       }
     </ol>

@@ -34,6 +34,9 @@ pub view Shell(children: view()) in Layout {
       <a class="brand" href="/"><Icon name={icons.armchair}/>"Empty Seats"</a>
       <nav>
         <NavLink href="/" section=""><Icon name={icons.chart_column}/>"By day"</NavLink>
+        <NavLink href="/patterns" section="patterns">
+          <Icon name={icons.calendar_range}/>"Patterns"
+        </NavLink>
         if @me.may_count {
           <NavLink href="/rounds" section="rounds">
             <Icon name={icons.clipboard_list}/>"Rounds"

@@ -11,15 +11,22 @@ pub view RoomPlan(hour: time.Hour, room: Room) {
   live with_room = room.tables.count(it => it.parties(what_if.family, what_if.switches) > 0)
 
   <section>
-    <h2>"The room at {hour_name(hour)}" if @is_cleared { ", with belongings cleared" }</h2>
+    <h2>
+      "The room at {hour_name(hour)}" if @is_cleared { ", with belongings cleared" }
+    </h2>
     <dl class="stats">
       <div><dt>"People"</dt><dd>"{room.people()}"</dd></div>
       <div>
-        <dt>if @is_cleared { "Seats freed by clearing" } else { "Seats holding belongings" }</dt>
+        <dt>
+          if @is_cleared { "Seats freed by clearing" } else { "Seats holding belongings" }
+        </dt>
         <dd>"{room.belongings()}"</dd>
       </div>
       <div><dt>"Empty seats"</dt><dd>"{room.empty_seats(what_if.switches)}"</dd></div>
-      <div><dt>"Tables for a {family_name(what_if.family)}"</dt><dd class.danger={@with_room == 0}>"{@with_room}"</dd></div>
+      <div>
+        <dt>"Tables for a {family_name(what_if.family)}"</dt>
+        <dd class.danger={@with_room == 0}>"{@with_room}"</dd>
+      </div>
     </dl>
     <ul class="plan">
       for counted in room.tables { <PlannedTable counted={counted}/> }

@@ -1,0 +1,18 @@
+.week :global(:is(th, td):not(:first-child)) { padding: 2px; text-align: center }
+
+.heat {
+  display: block;
+  padding: 0.45rem 0.5rem;
+  border-radius: 4px;
+  background: color-mix(in oklab, var(--shut-out) var(--share), var(--muted));
+  print-color-adjust: exact;
+}
+
+.share { display: inline-flex; align-items: center; gap: 0.5rem }
+
+.share span {
+  width: clamp(2rem, 7vw, 6rem);
+  height: 0.5rem;
+  border-radius: 1rem;
+  background: linear-gradient(to right, currentColor var(--share), var(--accent) 0);
+}

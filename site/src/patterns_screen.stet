@@ -1,0 +1,71 @@
+// The last few weeks taken together: an average day, the worst hours, and how each table is used.
+import calls
+import icons { Icon }
+import ../../share/hours { hour_name }
+import ../../src/patterns { Patterns, Weeks }
+import ./hour_chart { HourChart }
+import ./layout { Shell }
+import ./pattern_tables { TableUses, WeekGrid }
+import ./what_if
+import ./words { family_name, shut_out_words }
+
+const periods: List<Weeks> = [1, 4, 12]
+
+// This screen doesn't follow changes, since its query reads weeks of counts.
+view PatternsScreen(edit weeks: Weeks = 4) at "/patterns" in Shell {
+  live asked = Server.patterns.over(@weeks, what_if.family, what_if.switches.needs_own_table)
+  live shown = calls.keep_previous(@asked)
+
+  <title>"Patterns"</title>
+  <header>
+    <hgroup><h1>"Patterns"</h1><p>"The last {7 * @weeks} days, including today"</p></hgroup>
+    <div class="segmented">
+      for period in periods {
+        <button aria-pressed={period == @weeks} on.click={@weeks = period}>
+          {period.with_noun("week", "weeks")}
+        </button>
+      }
+    </div>
+  </header>
+  if @asked.failure is some(failure) {
+    <p class="alert danger">{failure.message}</p>
+  } else if @shown.value is some(found) {
+    if found.shut_out.rounds > 0 { <Findings found={found}/> } else { <NoPatterns/> }
+  }
+}
+
+view Findings(found: Patterns) {
+  <div class="finding"><h2>{shut_out_words(found.shut_out, what_if.family)}</h2></div>
+  <what_if.Controls/>
+  <section>
+    <h2>"An average day"</h2>
+    <HourChart hours={found.hours} is_cleared={what_if.switches.is_cleared}>
+      view caption(hour) {
+        <strong>{hour_name(hour.hour)}</strong>
+        <small class="muted">{hour.rounds.with_noun("round", "rounds")}</small>
+      }
+    </HourChart>
+  </section>
+  <section>
+    <h2>
+      "Rounds with no table for a {family_name(what_if.family)}"
+      if what_if.switches.is_cleared { ", even with belongings cleared" }
+    </h2>
+    <WeekGrid hours={found.hours.map(it => it.hour)} week={found.week}/>
+  </section>
+  <section>
+    <hgroup>
+      <h2>"How staff found each table"</h2>
+      <p>"A large table that often has one person at it may serve better as two small ones."</p>
+    </hgroup>
+    <TableUses tables={found.tables}/>
+  </section>
+}
+
+view NoPatterns() {
+  <div class="empty">
+    <Icon name={icons.calendar_range}/>
+    <h2>"No finished rounds in this time"</h2>
+    <p>"After a few days of rounds, this shows which hours and tables leave families standing."</p>
+  </div>
+}

@@ -1,0 +1,71 @@
+import test_tabs { BrowserTab, css }
+import server/scenarios { TestClient }
+import ./account { signed_in }
+import ./day { add_round }
+import ./main { play }
+import ./people { invited }
+import ./rounds { small_library }
+
+with scenarios, test_tabs
+
+// Returns a viewer. The comments give each table's empty seats as found, and then cleared.
+pub fn month_of_rounds() -> TestClient {
+  manager = small_library()
+  add_round(manager, "2027-02-01", 14, [(4, 0), (6, 0), (2, 0)])  // a day too old for four weeks
+  add_round(manager, "2027-02-02", 15, [(0, 0), (0, 0), (0, 0)])  // Tuesday: 4 6 2, and the same
+  add_round(manager, "2027-02-20", 14, [(1, 0), (1, 2), (0, 1)])  // Saturday: 3 3 1, and 3 5 2
+  add_round(manager, "2027-02-27", 14, [(1, 1), (4, 0), (1, 1)])  // Saturday: 2 2 0, and 3 2 1
+  add_round(manager, "2027-02-27", 15, [(4, 0), (6, 0)])          // unfinished
+  invited("vi").0
+}
+
+fn bars(tab: BrowserTab) -> Text { tab.texts(css(".bar")).join(" ") }
+
+fn weekday(tab: BrowserTab, number: Int) -> List<Text> {
+  tab.texts(css(".week tbody tr > *"))[3 * number - 3..3 * number]
+}
+
+test "an average day is made of the finished rounds in the period" {
+  play(() => {
+    tab = month_of_rounds().open_tab("/patterns")
+    expect tab.texts(css(".caption > *")) == ["2 PM", "2 rounds", "3 PM", "1 round"]
+    expect bars(tab) == "5.5 2 1 0 12 6 3 2"
+    expect tab.is_visible(
+      "A family of four had no table in 2 of 3 rounds. With belongings cleared, that would be 1."
+    )
+    tab.click("Clear unattended belongings")
+    expect bars(tab) == "8 3 1.5 0.5 12 6 3 2"
+    tab.click("Parties won't share a table")
+    expect bars(tab) == "8 0.5 0 0 12 3 2 2"
+    tab.click("1 week")
+    expect bars(tab) == "6 0 0 0"
+    tab.click("12 weeks")
+    expect bars(tab) == "5.3 0.3 0 0 12 3 2 2"
+  })
+}
+
+test "each hour of the week says how often a family was shut out" {
+  play(() => {
+    tab = month_of_rounds().open_tab("/patterns")
+    expect weekday(tab, 1) == ["Mon", "–", "–"] and weekday(tab, 2) == ["Tue", "–", "0 of 1"]
+    expect weekday(tab, 6) == ["Sat", "2 of 2", "–"]
+    tab.click("Clear unattended belongings")
+    expect weekday(tab, 6) == ["Sat", "1 of 2", "–"]
+    tab.click("Family of 3")
+    expect weekday(tab, 6) == ["Sat", "0 of 2", "–"]
+  })
+}
+
+test "the tables that most often had belongings come first" {
+  play(() => {
+    cells = month_of_rounds().open_tab("/patterns").texts(css(".table-uses tbody tr > *"))
+    expect cells.chunks(6).map(row => row.join(" "))
+      == ["Nook 2 3 33% 67% 33%", "Window 4 3 67% 33% 33%", "Oak 6 3 33% 33% 33%"]
+  })
+}
+
+test "a new library has no patterns" {
+  play(() => {
+    expect signed_in("manager").open_tab("/patterns").is_visible("No finished rounds in this time")
+  })
+}
