@@ -22,7 +22,10 @@ test "each role is refused every route that isn't listed for it" {
 
 // These list what a role may use, so that a route that's added later starts out refused.
 const for_visitors = "/_calls/account/sign_in /_calls/reset/* /_calls/session /_calls/sign_out"
-const for_viewers = "{for_visitors} /_calls/account/* /_calls/day/on /_calls/patterns/over"
+
+const for_viewers =
+  "{for_visitors} /_calls/account/* /_calls/day/on /_calls/patterns/over /_calls/spreadsheet/*"
+
 const for_staff = """
   {for_viewers} /_calls/counting/* /_calls/rounds/desk /_calls/rounds/history /_calls/rounds/start
   """

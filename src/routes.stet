@@ -9,6 +9,7 @@ import ./patterns
 import ./people
 import ./reset
 import ./rounds
+import ./spreadsheet
 import ./state { database }
 import ./tables
 import ./time_zone
@@ -29,6 +30,7 @@ pub fn add(edit router: backend.Router) {
   people.add_routes(edit router)
   reset.add_routes(edit router)
   rounds.add_routes(edit router)
+  spreadsheet.add_routes(edit router)
   tables.add_routes(edit router)
   time_zone.add_routes(edit router)
   backend.add_sign_out(edit router, database)

@@ -1,8 +1,10 @@
 // The last few weeks taken together: an average day, the worst hours, and how each table is used.
+import browser
 import calls
 import icons { Icon }
 import ../../share/hours { hour_name }
 import ../../src/patterns { Patterns, Weeks }
+import ../../src/spreadsheet
 import ./hour_chart { HourChart }
 import ./layout { Shell }
 import ./pattern_tables { TableUses, WeekGrid }
@@ -16,6 +18,11 @@ view PatternsScreen(edit weeks: Weeks = 4) at "/patterns" in Shell {
   live asked = Server.patterns.over(@weeks, what_if.family, what_if.switches.needs_own_table)
   live shown = calls.keep_previous(@asked)
 
+  fn download() {
+    text = await Server.spreadsheet.of_rounds(@weeks, what_if.switches.needs_own_table)
+    Files.download(File([text], "empty-seats.csv"))
+  }
+
   <title>"Patterns"</title>
   <header>
     <hgroup><h1>"Patterns"</h1><p>"The last {7 * @weeks} days, including today"</p></hgroup>
@@ -26,6 +33,9 @@ view PatternsScreen(edit weeks: Weeks = 4) at "/patterns" in Shell {
         </button>
       }
     </div>
+    <button class="ghost" on.click={await download()}>
+      <Icon name={icons.download}/>"Download CSV"
+    </button>
   </header>
   if @asked.failure is some(failure) {
     <p class="alert danger">{failure.message}</p>
