@@ -21,10 +21,17 @@ export query desk(user: User, db: State, now: Now) -> Desk? {
   open_ids = access.open_round_ids(db, user, now)
   if db.tables.size() == 0 { return none }
   slot = try db.slot_at(now)
-  var rounds = open_ids.map(id => summary(db, user, id))
+  var rounds =
+    open_ids.filter(id => not is_from_paper(db, user, id)).map(id => summary(db, user, id))
   rounds.retain(round => round.slot != slot and round.counted < round.tables)
   if db.round_id_for(slot) is some(id) { rounds.insert(0, summary(db, user, id)) }
   Desk { slot, rounds }
+}
+
+// Staff aren't asked to join such a round, since they might fill it with the room as it is now.
+fn is_from_paper(db: State, user: User, id: Str) -> Bool {
+  round = access.round(db, user.role, id)
+  db.slot_at(round.started_at) != round.slot
 }
 
 // The latest hour comes first.

@@ -114,6 +114,7 @@ test "a manager adds a round from paper, which is listed by its hour, and delete
     tab.click("Add round")
     tab.click("Rounds")
     expect tab.texts(css(".row-link")) == ["Mar 1, 2027, 9 AM", "Feb 27, 2027, 3 PM"]
+    expect tab.texts(css(".call h2")) == ["9 AM round"]
     tab.click("Feb 27, 2027, 3 PM")
     tab.click("Delete round")
     tab.click("Delete")
