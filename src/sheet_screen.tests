@@ -69,6 +69,17 @@ test "a count that comes while Ann is counting is shown, and she chooses which s
   })
 }
 
+test "counted tables can be hidden, but not one that Ann is in the middle of" {
+  play(() => {
+    (round, ann, bo) = shared_round()
+    ann.click("Hide counted tables")
+    pick(ann, "Oak", 2, 0)
+    for name in ["Window", "Oak"] { count(bo, round, name, 3) }
+    wait(2s)
+    expect ann.texts(css(".sheet h2")) == ["Oak", "Nook"]
+  })
+}
+
 test "a slow save that's overtaken doesn't overwrite the count that got there first" {
   play(() => {
     (round, ann, bo) = shared_round()

@@ -22,7 +22,12 @@ pub view CountCard(round_id: Text, line: Line, may_count: Bool) {
     @begun = none
   }
 
-  <li class="card" class.settled={not @is_counting} aria-label={line.table.name} tabindex="-1">
+  <li
+    class="card"
+    class.settled={line.count is not none and not @is_counting}
+    aria-label={line.table.name}
+    tabindex="-1"
+  >
     <div class="heading">
       <div>
         <h2>{line.table.name}</h2>

@@ -20,3 +20,5 @@
 }
 
 progress { width: 100% }
+.tools { justify-content: space-between }
+.hides-counted :global(.settled) { display: none }

@@ -14,6 +14,8 @@ import ./words { day_name }
 
 view SheetScreen(id: Text) at "/rounds/{id}" in Shell {
   live sheet = await Server.counting.sheet(id)
+  live has_uncounted = @sheet.lines.any(line => line.count is none)
+  var hides_counted = false
 
   task live { await Server.follow_changes() }
 
@@ -26,8 +28,17 @@ view SheetScreen(id: Text) at "/rounds/{id}" in Shell {
     if @sheet.may_delete { <DeleteButton sheet={@sheet}/> }
   </header>
   <Progress sheet={@sheet}/>
-  <SeatKey/>
-  <ul class="sheet">
+  <div class="row tools">
+    <SeatKey/>
+    if @has_uncounted {
+      <label>
+        <input type="checkbox" role="switch" checked={edit @hides_counted}/>"Hide counted tables"
+      </label>
+    }
+  </div>
+
+  // A style does the hiding, so that a table stays if someone else counts it during an entry.
+  <ul class="sheet" class.hides-counted={@hides_counted and @has_uncounted}>
     for line in @sheet.lines key line.table.id {
       <CountCard round_id={id} line={line} may_count={@sheet.may_count}/>
     }
