@@ -4,6 +4,7 @@
 
 :root {
   --font-heading: "Iowan Old Style", "Palatino Linotype", Charter, Georgia, serif;
+  --top-bar: 3.25rem;
   --seat: 1.5rem;
   --wood: light-dark(#e2cba6, #6d5a3f);
   --person: light-dark(#46525f, #b4c0cc);
@@ -11,6 +12,16 @@
   --shut-out: light-dark(#f08a78, #a3362b);
 }
 
+.front-door {
+  --seat: 2rem;
+  display: grid;
+  justify-items: center;
+  gap: 1.25rem;
+  margin-block: 6vh 2rem;
+  text-align: center;
+}
+
+.front-door .row { gap: 2rem }
 .sign-in { width: 100%; max-width: 24rem; margin-inline: auto }
 .signed-out { visibility: hidden }
 .sign-in-again { width: 26rem; border: 0; background: none; box-shadow: none }
@@ -27,7 +38,24 @@ fieldset[name=code] { display: contents }
 
 /* What a chart comes to, in a sentence or two. */
 .finding { display: grid; gap: 0.5rem }
-.finding h2 { font-size: clamp(1.3rem, 2.1vw, 1.7rem); font-weight: 500; line-height: 1.25; color: var(--primary-text) }
 
-.key { display: flex; flex-wrap: wrap; gap: 0.4rem 1.25rem; padding: 0; list-style: none; font-size: 0.85rem; color: var(--muted-foreground) }
+.finding h2 {
+  margin: 0;
+  font-family: var(--font-heading);
+  font-size: clamp(1.3rem, 2.1vw, 1.65rem);
+  font-weight: 500;
+  line-height: 1.25;
+  color: var(--primary-text);
+}
+
+.key {
+  display: flex;
+  flex-wrap: wrap;
+  gap: 0.4rem 1.25rem;
+  padding: 0;
+  list-style: none;
+  font-size: 0.85rem;
+  color: var(--muted-foreground);
+}
+
 .key li { --seat: 1.15rem; display: flex; align-items: center; gap: 0.4rem; margin: 0 }

@@ -1,5 +1,4 @@
-// The page. Each screen is a view with an address. To add one, write it in a file of its own and
-// import that file here.
+// The page. Each screen is a view with an address.
 import calls { CallError }
 import site
 import ./layout { Porch }
@@ -10,7 +9,7 @@ import ./people_screen
 import ./reset_screens
 import ./rounds_screen
 import ./sheet_screen
-import ./sign_in { SignInForm }
+import ./sign_in { FrontDoor }
 import ./tables_screen
 
 // The page's settings, which an ordinary app leaves as they are.
@@ -21,7 +20,7 @@ const config = site.Config {}
 view ErrorPage(error: CallError) at else in Porch {
   // If a session has just ended, the layout is already offering a sign-in.
   if error.kind is :signed_out and not Server.session_ended {
-    <SignInForm/>
+    <FrontDoor/>
   } else {
     <h1>{error.message}</h1>
     <a href="/">"Go to the first screen"</a>

@@ -125,9 +125,11 @@ view TallyPicker(counted: Table, tally: Tally, on.pick: Tally) {
 
 // There's a button for each number, so that a table takes two taps on a phone.
 view NumberRow(label: Str, seats: Int, most: Int, chosen: Int, on.pick: Int) {
+  live lines = (seats + 1).ceil_div(7)  // Seven buttons fit across a phone.
+
   <div role="group" aria-label={label}>
     <small>{label}</small>
-    <div class="numbers">
+    <div class="numbers" style.--columns="{(seats + 1).ceil_div(@lines)}">
       for number in 0..=seats {
         <button
           type="button"

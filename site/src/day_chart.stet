@@ -36,7 +36,7 @@ pub view DayChart(rounds: List<HourRound>, edit wanted_hour: Int?) {
   }
 }
 
-view Caption(hour: time.Hour, round: HourRound?, is_chosen: Bool, on.pick) {
+view Caption(hour: time.Hour, round: read HourRound?, is_chosen: Bool, on.pick) {
   if round?.room is some(room) {
     <button class="plain" aria-pressed={is_chosen} on.click={on.pick()}>{hour_name(hour)}</button>
     <Flags outcome={room.outcome(what_if.family, what_if.switches)}/>

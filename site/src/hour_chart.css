@@ -4,7 +4,10 @@ figure { display: grid; gap: 1rem; margin-inline: 0; container-type: inline-size
 .series-twos { background: light-dark(#7cc7b0, #2f7d6c) }
 .series-threes { background: light-dark(#2f8f86, #4db8b0) }
 .series-fours { background: light-dark(#173f5c, #b5e3f2) }
-.gain, .gained { background: repeating-linear-gradient(135deg, var(--belongings) 0 4px, transparent 4px 6px) }
+
+.gain, .gained {
+  background: repeating-linear-gradient(135deg, var(--belongings) 0 4px, transparent 4px 6px);
+}
 
 .swatch { width: 0.9rem; height: 0.9rem; border-radius: 3px }
 .swatch.dashed { width: 1.2rem; height: 0; border-top: 1px dashed var(--input); border-radius: 0 }
@@ -27,8 +30,22 @@ figure { display: grid; gap: 1rem; margin-inline: 0; container-type: inline-size
 /* With room for it, the hours run across. */
 @container (width >= 52rem) {
   .chart { overflow-x: auto }
-  .chart > li { flex: 1 0 4.2rem; flex-direction: column; max-width: 12rem; padding: 1.75rem 0 0.5rem }
-  .plot { align-items: end; justify-content: center; height: 14rem; padding-inline: 0.4rem; border-bottom: 1px solid var(--input) }
+
+  .chart > li {
+    flex: 1 0 4.2rem;
+    flex-direction: column;
+    max-width: 12rem;
+    padding: 1.75rem 0 0.5rem;
+  }
+
+  .plot {
+    align-items: end;
+    justify-content: center;
+    height: 14rem;
+    padding-inline: 0.4rem;
+    border-bottom: 1px solid var(--input);
+  }
+
   .caption { justify-items: center; padding-top: 0.5rem; text-align: center }
   .bar { flex: 0 1 1.5rem; height: var(--share); border-radius: 3px 3px 0 0 }
   .bar.series-empty { flex-basis: 2.2rem }
@@ -41,8 +58,22 @@ figure { display: grid; gap: 1rem; margin-inline: 0; container-type: inline-size
 @container (width < 52rem) {
   .chart { flex-direction: column }
   .chart > li { flex-direction: row-reverse; padding-inline: 0.5rem 2rem }
-  .plot { flex: 1; flex-direction: column; justify-content: center; padding-block: 0.6rem; border-left: 1px solid var(--input) }
-  .caption { place-content: center start; justify-items: start; width: 5.75rem; padding-block: 0.4rem }
+
+  .plot {
+    flex: 1;
+    flex-direction: column;
+    justify-content: center;
+    padding-block: 0.6rem;
+    border-left: 1px solid var(--input);
+  }
+
+  .caption {
+    place-content: center start;
+    justify-items: start;
+    width: 5.75rem;
+    padding-block: 0.4rem;
+  }
+
   .bar { width: var(--share); height: 0.75rem; border-radius: 0 3px 3px 0 }
   .bar b { left: calc(100% + 4px) }
   .gain { inset: 0 0 0 auto; width: var(--share) }

@@ -29,6 +29,7 @@ pub view HourChart(
     hours.map(it => average(it, max(it.cleared.empty_seats, it.seats.ceil_div(2)))).max() else 0.0
 
   <figure>
+    <figcaption><ChartKey is_cleared={is_cleared}/></figcaption>
     <ol class="chart">
       for hour in hours {
         <li class.chosen={hour.hour == chosen}>
@@ -44,7 +45,6 @@ pub view HourChart(
         </li>
       }
     </ol>
-    <figcaption><ChartKey is_cleared={is_cleared}/></figcaption>
   </figure>
 }
 

@@ -8,7 +8,7 @@
 
 .progress {
   position: sticky;
-  top: 0;
+  top: var(--top-bar);
   z-index: 1;
   display: flex;
   flex-wrap: wrap;
@@ -22,3 +22,4 @@
 progress { width: 100% }
 .tools { justify-content: space-between }
 .hides-counted :global(.settled) { display: none }
+.progress p { margin: 0 }

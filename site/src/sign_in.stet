@@ -1,8 +1,22 @@
 // Signing in, which loads the page afresh at the same address.
 import ../../src/account
 import ./layout { Field }
+import ./table_picture { TablePicture }
 
-pub view SignInForm() {
+pub view FrontDoor() {
+  <div class="front-door">
+    <h1>"Empty seats, no free table"</h1>
+    <div class="row" aria-hidden="true">
+      <TablePicture seats={4} people={1}/>
+      <TablePicture seats={4} people={1} belongings={2}/>
+      <TablePicture seats={4} belongings={1}/>
+    </div>
+    <p class="muted">"See when a half-empty library has nowhere for a family to sit."</p>
+  </div>
+  <SignInForm/>
+}
+
+view SignInForm() {
   <form class="card sign-in" on.submit={await Server.account.sign_in(form)}>
     <h2>"Welcome back"</h2>
     <Field label="Email" name="email" type="email" required autocomplete="username"/>

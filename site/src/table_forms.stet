@@ -15,12 +15,12 @@ pub view NewTableForm() {
     }
   >
     <h2>"Add tables"</h2>
-    <Field label="Name" name="name" placeholder="Window" required autocomplete="off"/>
+    <Field label="Name" name="name" placeholder="Such as Window" required autocomplete="off"/>
     <div class="pair">
       <Field label="Seats at each" name="seats" type="number" value="4" required/>
       <Field label="How many" name="how_many" type="number" value="1" required/>
     </div>
-    <small class="muted">"Several at once are numbered: Window 1, Window 2 and so on."</small>
+    <small class="muted">"Tables that are added together get a number after their name."</small>
     <button class="primary">"Add"</button>
   </form>
 }

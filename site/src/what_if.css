@@ -8,4 +8,7 @@
   background: var(--muted);
 }
 
-@media (width >= 56rem) { .family { margin-inline-start: auto } }
+@media (width >= 56rem) {
+  .controls { position: sticky; top: var(--top-bar); z-index: 3 }
+  .family { margin-inline-start: auto }
+}
