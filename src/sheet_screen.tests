@@ -57,8 +57,9 @@ test "a count that comes while Ann is counting is shown, and she chooses which s
     (round, ann, bo) = shared_round()
     pick(ann, "Oak", 2, 0)
     count(bo, round, "Oak", 3, 1)
+    expect becomes_true(2s, () => ann.is_visible("Bo has just counted this table."))
+    expect ann.is_disabled("Replace with mine")
     wait(2s)
-    expect ann.is_visible("Bo has just counted this table.")
     expect ann.texts(css(".clash p"))
       == ["Theirs: 3 people, 1 with belongings, 2 empty", "Yours: 2 people, 4 empty"]
 

@@ -91,6 +91,13 @@ view Saved(line: Line, may_count: Bool, on.recount) {
 // the next press of Replace.
 view Clash(seats: Int, theirs: ShownCount, mine: Tally, on.keep, on.replace: Seen<Text?>) {
   live decision = calls.deciding_on(some(theirs.id))
+  var has_just_appeared = true
+
+  // Replace appears about where Save was, so it mustn't take a tap that was meant for that.
+  task allow_time_to_read {
+    await sleep(1.5s)
+    @has_just_appeared = false
+  }
 
   <div class="clash" role="alert">
     <strong>"{theirs.counter} has just counted this table."</strong>
@@ -98,7 +105,9 @@ view Clash(seats: Int, theirs: ShownCount, mine: Tally, on.keep, on.replace: See
     <p>"Yours: {tally_words(seats, mine)}"</p>
     <div class="buttons">
       <button on.click={on.keep()}>"Keep theirs"</button>
-      <button on.click={await on.replace(@decision.seen)}>"Replace with mine"</button>
+      <button disabled={@has_just_appeared} on.click={await on.replace(@decision.seen)}>
+        "Replace with mine"
+      </button>
     </div>
   </div>
 }
