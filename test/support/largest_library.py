@@ -1,0 +1,104 @@
+"""Fills the built server with the largest library, restarts it, and checks its figures.
+
+Usage: largest_library.py PROGRAM DAYS
+"""
+import contextlib
+import datetime
+import http.client
+import json
+import socket
+import subprocess
+import sys
+import tempfile
+import time
+from concurrent.futures import ThreadPoolExecutor
+
+EMAIL, PASSWORD = "manager@example.com", "a-long-password"
+
+
+class Client:
+    def __init__(self, port, cookie=""):
+        self.port, self.cookie = port, cookie
+        self.connection = http.client.HTTPConnection("127.0.0.1", port, timeout=60)
+
+    def call(self, export, **arguments):
+        headers = {
+            "content-type": "application/json",
+            "origin": f"http://127.0.0.1:{self.port}",
+            "cookie": self.cookie,
+        }
+        self.connection.request("POST", f"/_calls/{export}", json.dumps(arguments), headers)
+        reply = self.connection.getresponse()
+        body = reply.read()
+        assert reply.status == 200, (export, reply.status, body)
+        if cookies := reply.headers.get_all("set-cookie"):
+            self.cookie = "; ".join(cookie.split(";")[0] for cookie in cookies)
+        return json.loads(body)
+
+
+def wait_for(port):
+    for _ in range(600):
+        with contextlib.suppress(ConnectionRefusedError):
+            return socket.create_connection(("127.0.0.1", port)).close()
+        time.sleep(0.1)
+    sys.exit("the server didn't start")
+
+
+@contextlib.contextmanager
+def running(program, folder):
+    """Gives a signed-in manager, and kills the server afterward."""
+    with socket.create_server(("127.0.0.1", 0)) as spare:
+        port = spare.getsockname()[1]
+    settings = {"PORT": str(port), "DATA": folder, "ADMIN_EMAIL": EMAIL, "ADMIN_PASSWORD": PASSWORD}
+    with subprocess.Popen([program], env=settings, stderr=subprocess.DEVNULL) as server:
+        try:
+            wait_for(port)
+            manager = Client(port)
+            manager.call("account/sign_in", email=EMAIL, password=PASSWORD)
+            yield manager
+        finally:
+            server.kill()
+
+
+def count_round(manager, date, hour):
+    """Leaves three seats empty at every table, or nine once it's cleared."""
+    client = Client(manager.port, manager.cookie)
+    round_id = client.call("rounds/add_earlier", date=date, hour=hour)
+    tally = {"people": 11, "belongings": 6}
+    for line in client.call("counting/sheet", round_id=round_id)["lines"]:
+        table_id = line["table"]["id"]
+        client.call("counting/save", round_id=round_id, table_id=table_id, seen=None, tally=tally)
+
+
+def fill(manager, dates):
+    manager.call("time_zone/choose", change={"was": None, "now": "UTC"})
+    manager.call("tables/add", name="Table", seats=20, how_many=200)
+    slots = [(date, hour) for date in dates for hour in range(24)]
+    with ThreadPoolExecutor(8) as pool:
+        list(pool.map(lambda slot: count_round(manager, *slot), slots))
+
+
+def check(manager, dates):
+    days, started = len(dates), time.monotonic()
+    patterns = manager.call("patterns/over", weeks=12, family=4, needs_own_table=False)
+    print(f"patterns of {days * 24} rounds took {time.monotonic() - started:.2f} s")
+    assert patterns["shut_out"] == {"rounds": days * 24, "found": days * 24, "cleared": 0}
+    assert [hour["found"]["empty_seats"] for hour in patterns["hours"]] == [days * 600] * 24
+    assert [hour["cleared"]["fours"] for hour in patterns["hours"]] == [days * 400] * 24
+    rounds = manager.call("day/on", wanted=dates[0])["rounds"]
+    assert [len(it["room"]["tables"]) for it in rounds] == [200] * 24
+    sheet = manager.call("spreadsheet/of_rounds", weeks=12, needs_own_table=False)
+    assert len(sheet.splitlines()) == days * 24 + 1
+
+
+def main(program, days):
+    today = datetime.datetime.now(datetime.timezone.utc).date()
+    dates = [str(today - datetime.timedelta(ago + 1)) for ago in range(days)]
+    with tempfile.TemporaryDirectory() as folder:
+        with running(program, folder) as manager:
+            fill(manager, dates)
+        with running(program, folder) as manager:
+            check(manager, dates)
+
+
+main(sys.argv[1], int(sys.argv[2]))
