@@ -3,6 +3,7 @@ import server/scenarios { TestClient, anonymous }
 import ./account { signed_in }
 import ./main { play }
 import ./people { invited }
+import ./rounds { small_library }
 
 with scenarios
 
@@ -82,6 +83,19 @@ test "a table moves ahead of another, or to the end" {
     expect manager.send(Server.tables.list()).map(it => it.name) == ["T 1", "T 3", "T 2"]
     manager.send(Server.tables.move(ids[0], none))
     expect manager.send(Server.tables.list()).map(it => it.name) == ["T 3", "T 2", "T 1"]
+  })
+}
+
+test "the order that a manager makes on the page is the next round's" with test_tabs {
+  set_time_limit(2m)
+  play(() => {
+    manager = small_library()
+    tab = open_tables(manager)
+    tab.focus(css("main li:first-child > button"))
+    for key in ["space", "down", "space"] { tab.press(key) }
+    tab.click("Rounds")
+    tab.click("Start counting")
+    expect tab.texts(css(".sheet h2")) == ["Oak", "Window", "Nook"]
   })
 }
 

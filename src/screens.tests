@@ -1,0 +1,42 @@
+// What has to be true of every screen.
+import test_tabs { css }
+import server/scenarios
+import ./counting { count }
+import ./main { play }
+import ./people { invited }
+import ./rounds
+import ./rounds { small_library }
+import ./tables
+
+with scenarios, test_tabs
+
+test "each role is offered its own screens, and is told why it can't open the others" {
+  play(() => {
+    manager = small_library().open_tab("/")
+    (staff, viewer) = (invited("ann", :staff).0.open_tab("/"), invited("vi").0.open_tab("/"))
+    expect manager.texts(css("nav a")) == ["By day", "Patterns", "Rounds", "Tables", "People"]
+    expect staff.texts(css("nav a")) == ["By day", "Patterns", "Rounds"]
+    expect viewer.texts(css("nav a")) == ["By day", "Patterns"]
+    staff.visit("/tables")
+    expect staff.is_visible("Only a manager can do that.")
+    viewer.visit("/rounds")
+    expect viewer.is_visible("Only the library's staff can see rounds and count tables.")
+  })
+}
+
+test "every screen fits a small phone, even with the longest name on the largest table" {
+  set_time_limit(2m)
+  play(() => {
+    (manager, name) = (small_library(), "W".repeat(40))
+    manager.send(Server.tables.add(name, 20, 1))
+    round = manager.send(Server.rounds.start())
+    for listed in manager.send(Server.tables.list()) { count(manager, round, listed.name, 1, 1) }
+    tab = manager.open_tab("/")
+    tab.resize(360, 740)
+    screens: List<Text> = ["/", "/patterns", "/rounds", "/rounds/{round}", "/tables", "/people"]
+    for address in screens {
+      tab.visit(address)
+      expect not tab.overflows_horizontally(css("html"))
+    }
+  })
+}
