@@ -73,6 +73,7 @@ test "parties who won't share need a wholly free table, and take all of it" {
     expect bars(tab, "empty") == "11 7 4 1" and bars(tab, "twos") == "2 0 0 0"
     tab.click("Clear unattended belongings")
     expect bars(tab, "twos") == "2 1 0 1" and bars(tab, "fours") == "2 0 0 1"
+    expect tab.has_text(css(".finding p"), "With belongings cleared, that would be 2.")
   })
 }
 

@@ -121,3 +121,17 @@ test "a manager adds a round from paper, which is listed by its hour, and delete
     expect tab.texts(css(".row-link")) == ["Mar 1, 2027, 9 AM"]
   })
 }
+
+test "the second page of rounds starts where the first ends" with test_tabs {
+  play(() => {
+    manager = small_library()
+    for day in 1..=27 {
+      _ = manager.send(Server.rounds.add_earlier(on_date("2027-02-01").with_day(day), 9))
+    }
+
+    tab = manager.open_tab("/rounds")
+    expect tab.texts(css(".row-link")).last() == "Feb 3, 2027, 9 AM"
+    tab.click("Next page")
+    expect tab.texts(css(".row-link")) == ["Feb 2, 2027, 9 AM", "Feb 1, 2027, 9 AM"]
+  })
+}

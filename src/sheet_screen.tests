@@ -3,6 +3,7 @@ import sim { always }
 import test_tabs { BrowserTab, css, in_row }
 import server/scenarios { TestClient, becomes_true, wait }
 import ./counting { count, line_for }
+import ./day { add_round }
 import ./main { play }
 import ./people { invited }
 import ./rounds
@@ -78,6 +79,32 @@ test "counted tables can be hidden, but not one that Ann is in the middle of" {
     for name in ["Window", "Oak"] { count(bo, round, name, 3) }
     wait(2s)
     expect ann.texts(css(".sheet h2")) == ["Oak", "Nook"]
+  })
+}
+
+test "a correction that crosses with another is stopped too" {
+  play(() => {
+    (round, ann, bo) = shared_round()
+    count(bo, round, "Oak", 3)
+    wait(2s)
+    ann.click("Change")
+    count(bo, round, "Oak", 4)
+    expect becomes_true(2s, () => ann.is_visible("Theirs: 4 people, 2 empty"))
+  })
+}
+
+test "a finished round is listed as charted, and leads to its own hour on the chart" {
+  play(() => {
+    manager = small_library()
+    for hour in [10, 11] {
+      add_round(manager, "2027-02-27", hour, [(0, 0), (1, 0), (2, 0)])
+    }
+
+    tab = manager.open_tab("/rounds")
+    expect tab.texts(css("tbody .status")) == ["On the charts", "On the charts"]
+    tab.click("Feb 27, 2027, 10 AM")
+    tab.click("See it on the chart")
+    expect tab.is_visible("The room at 10 AM")
   })
 }
 
