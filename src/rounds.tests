@@ -24,13 +24,15 @@ pub fn on_date(text: Str) -> time.Date { time.Date.parse(text) else panic("not a
 
 test "staff who start a round at the same time get the same one, until the hour turns" {
   play(() => {
+    staff = [small_library(), invited("ann", :staff).0, invited("bo", :staff).0]
     simulate(only: [], () => {
-      staff = [small_library(), invited("ann", :staff).0, invited("bo", :staff).0]
       ids = tasks.map_index(staff.size, i => staff[i].send(Server.rounds.start()))
       expect ids[0] == ids[1] and ids[1] == ids[2]
-      wait(1h)
-      expect staff[1].send(Server.rounds.start()) != ids[0]
     })
+
+    first = staff[0].send(Server.rounds.start())
+    wait(1h)
+    expect staff[1].send(Server.rounds.start()) != first
   })
 }
 
