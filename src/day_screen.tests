@@ -105,6 +105,26 @@ test "the room shows each seat of the chosen hour, and the tables that a family 
   })
 }
 
+test "the room marks just the tables that a family could take, whichever switches are on" {
+  play(() => {
+    manager = small_library()
+    add_round(manager, "2027-03-01", 9, [(0, 1), (1, 0), (0, 0)])  // 3 5 2, and 4 5 2
+    tab = manager.open_tab("/")
+    for (control, marked) in [
+      ("Family of 4", "1: Oak, Room for 4"),
+      ("Parties won't share a table", "0: "),
+      ("Family of 2", "1: Nook, Room for 2"),
+      ("Clear unattended belongings", "2: Window, Room for 2, Nook, Room for 2"),
+      ("Family of 4", "1: Window, Room for 4"),
+      ("Parties won't share a table", "2: Window, Room for 4, Oak, Room for 4"),
+    ] {
+      tab.click(control)
+      marks = tab.texts(css(".has-room .name, .plan small")).join(", ")
+      expect "{tab.texts(css(".stats dd"))[3]}: {marks}" == marked
+    }
+  })
+}
+
 test "a chart that's open gains a round as its last table is counted" {
   play(() => {
     tab = busy_saturday()

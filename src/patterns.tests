@@ -1,10 +1,14 @@
+import calls { Edit }
 import test_tabs { BrowserTab, css }
 import server/scenarios { TestClient }
 import ./account { signed_in }
+import ./counting { count }
 import ./day { add_round }
 import ./main { play }
 import ./people { invited }
 import ./rounds { small_library }
+import ./tables { Details, table_named }
+import ./spreadsheet
 
 with scenarios, test_tabs
 
@@ -23,6 +27,11 @@ fn bars(tab: BrowserTab) -> Text { tab.texts(css(".bar")).join(" ") }
 
 fn weekday(tab: BrowserTab, number: Int) -> List<Text> {
   tab.texts(css(".week tbody tr > *"))[3 * number - 3..3 * number]
+}
+
+fn table_rows(client: TestClient) -> List<Text> {
+  cells = client.open_tab("/patterns").texts(css(".table-uses tbody tr > *"))
+  cells.chunks(6).map(row => row.join(" "))
 }
 
 test "an average day is made of the finished rounds in the period" {
@@ -58,9 +67,52 @@ test "each hour of the week says how often a family was shut out" {
 
 test "the tables that most often had belongings come first" {
   play(() => {
-    cells = month_of_rounds().open_tab("/patterns").texts(css(".table-uses tbody tr > *"))
-    expect cells.chunks(6).map(row => row.join(" "))
+    expect table_rows(month_of_rounds())
       == ["Nook 2 3 33% 67% 33%", "Window 4 3 67% 33% 33%", "Oak 6 3 33% 33% 33%"]
+  })
+}
+
+test "a week is today and the six days before it, from the first hour to the latest" {
+  play(() => {
+    manager = small_library()
+    for (date, hour) in [("2027-02-22", 23), ("2027-02-23", 0), ("2027-03-01", 9)] {
+      add_round(manager, date, hour, [(0, 0), (0, 0), (0, 0)])
+    }
+
+    week = manager.send(Server.patterns.over(1, 4, false)).week
+    expect week.map(it => (it.weekday, Int(it.hour))) == [(2, 0), (1, 9)]
+    rows = manager.send(Server.spreadsheet.of_rounds(1, false))
+    expect rows.lines()[1..] == [
+      "2027-02-23,0,12,0,0,yes,12,6,3,2,12,6,3,2",
+      "2027-03-01,9,12,0,0,yes,12,6,3,2,12,6,3,2",
+    ]
+  })
+}
+
+test "an average of ten or more is a whole number, and a smaller one isn't" {
+  play(() => {
+    manager = small_library()
+    add_round(manager, "2027-02-25", 14, [(0, 0), (0, 0), (2, 0)])  // 4 6 0
+    add_round(manager, "2027-02-26", 14, [(0, 0), (0, 0), (1, 0)])  // 4 6 1
+    add_round(manager, "2027-02-27", 14, [(1, 0), (0, 0), (0, 0)])  // 3 6 2
+    expect bars(manager.open_tab("/patterns")) == "11 5 3 1.7"
+  })
+}
+
+test "a table that was renamed and resized has one row, as its last finished round found it" {
+  play(() => {
+    manager = small_library()
+    add_round(manager, "2027-02-26", 14, [(0, 0), (1, 2), (2, 0)])
+    change = Edit.of(Details { name: "Oak", seats: 6 }, Details { name: "Elm", seats: 8 })
+    _ = manager.send(Server.tables.update(table_named(manager, "Oak").id, change))
+    round = manager.send(Server.rounds.start())
+    for name in ["Window", "Elm"] { count(manager, round, name, 0) }
+    expect table_rows(manager)
+      == ["Oak 6 1 100% 100% 0%", "Window 4 1 0% 0% 100%", "Nook 2 1 0% 0% 0%"]
+
+    count(manager, round, "Nook", 1)
+    expect table_rows(manager)
+      == ["Elm 8 2 50% 50% 50%", "Window 4 2 0% 0% 100%", "Nook 2 2 50% 0% 0%"]
   })
 }
 
