@@ -1,0 +1,110 @@
+// Hours and days go by the library's clock. Most other scenes keep UTC, where that doesn't show.
+import test_tabs { css }
+import time
+import server/scenarios { TestClient, move_clock, wait }
+import ./account { signed_in }
+import ./counting { count }
+import ./day { add_round }
+import ./main { play }
+import ./people { invited }
+import ./rounds
+import ./rounds { on_date, small_library }
+import ./spreadsheet
+import ./time_zone { set_zone }
+
+with scenarios
+
+// Sets up the small library in this time zone, skips ahead to this moment, and returns the manager.
+fn library_at(zone_name: Str, moment: Str) -> TestClient {
+  set_zone(small_library(), zone_name)
+  move_clock((time.parse(moment) else panic("not a moment")) - Clock.now())
+  signed_in("manager")
+}
+
+// Counts every table in this hour's round, and returns its id.
+fn walk_round(client: TestClient) -> Text {
+  round = client.send(Server.rounds.start())
+  for name in ["Window", "Oak", "Nook"] { count(client, round, name, 1) }
+  round
+}
+
+// The date and hour of each row in the last week's CSV file.
+fn week_of_rounds(client: TestClient) -> List<Text> {
+  rows = client.send(Server.spreadsheet.of_rounds(1, false))
+  rows.lines()[1..].map(row => row.split(',').list()[..2].join(" "))
+}
+
+test "today is the library's, whether UTC is a day ahead of it or a day behind" with test_tabs {
+  play(() => {
+    (zone_name, moment, day, hour) = each(
+      ("Pacific/Honolulu", "2027-03-01T16:00:00-10:00", "Monday, March 1, 2027", "4 PM"),
+      ("Pacific/Auckland", "2027-03-02T10:00:00+13:00", "Tuesday, March 2, 2027", "10 AM"),
+    )
+    manager = library_at(zone_name, moment)
+    _ = walk_round(manager)
+    tab = manager.open_tab("/")
+    expect tab.texts(css("hgroup > *")) == ["Today", day] and tab.is_disabled("Later day")
+    expect tab.is_visible("The room at {hour}")
+    tab.click("Patterns")
+    expect tab.texts(css(".caption > *")) == [hour, "1 round"]
+  })
+}
+
+test "the hour, the day and the week turn at midnight on a clock that's off UTC's hours" {
+  play(() => {
+    (zone_name, offset) =
+      each(("Asia/Kolkata", "+05:30"), ("Asia/Kathmandu", "+05:45"), ("America/St_Johns", "-03:30"))
+    manager = library_at(zone_name, "2027-03-01T23:01:00{offset}")
+    add_round(manager, "2027-02-23", 12, [(0, 0), (0, 0), (0, 0)])
+    first = walk_round(manager)
+    wait(58m)
+    expect manager.send(Server.rounds.start()) == first
+    expect manager.send(Server.day.on(none))?.date == on_date("2027-03-01")
+    expect week_of_rounds(manager) == ["2027-02-23 12", "2027-03-01 23"]
+
+    wait(1m)
+    _ = walk_round(manager)
+    expect manager.send(Server.day.on(none))?.date == on_date("2027-03-02")
+    expect week_of_rounds(manager) == ["2027-03-01 23", "2027-03-02 0"]
+  })
+}
+
+test "when summer time begins, an hour is skipped, and a round still has its 60 minutes" {
+  play(() => {
+    manager = library_at("America/New_York", "2027-03-14T01:50:00-05:00")
+    (ann, _) = invited("ann", :staff)
+    first = walk_round(ann)
+    wait(59m)  // It's 3:49 now.
+    count(ann, first, "Oak", 2)
+    _ = walk_round(ann)
+    wait(1m)
+    expect count(ann, first, "Oak", 3) fails e and e.message.starts_with("This round has closed.")
+    expect week_of_rounds(manager) == ["2027-03-14 1", "2027-03-14 3"]
+  })
+}
+
+test "when summer time ends, the hour that comes twice has one round, which closes as usual" {
+  play(() => {
+    manager = library_at("Australia/Adelaide", "2027-04-04T02:10:00+10:30")
+    (ann, _) = invited("ann", :staff)
+    first = walk_round(ann)
+    wait(1h)  // It's 2:10 again.
+    expect ann.send(Server.rounds.start()) == first
+    expect count(ann, first, "Oak", 3) fails e and e.message.starts_with("This round has closed.")
+    wait(50m)
+    _ = walk_round(ann)
+    expect week_of_rounds(manager) == ["2027-04-04 2", "2027-04-04 3"]
+  })
+}
+
+test "a week is seven of the library's days, even if the clocks changed in it" {
+  play(() => {
+    // Six times 24 hours ago, it was still Monday the 8th.
+    manager = library_at("America/New_York", "2027-03-15T00:30:00-04:00")
+    for date in ["2027-03-08", "2027-03-09"] {
+      add_round(manager, date, 23, [(0, 0), (0, 0), (0, 0)])
+    }
+
+    expect week_of_rounds(manager) == ["2027-03-09 23"]
+  })
+}
