@@ -5,6 +5,7 @@
 - **How big is a family?** Four, unless the reader picks two or three.
 - **Can there be two rounds in an hour?** No. The chart is by the hour, so each hour has one round, and whoever starts it second joins the first.
 - **What's "every table" when the furniture changes?** The tables that were listed when the round began.
+- **What if a manager corrects the time zone to one that's behind?** A recent round could then be for an hour that hasn't come, and would keep staff from counting that hour. So the change is refused until the round is deleted or its hour comes.
 
 ## Rules that must always hold
 Who may do what:
@@ -30,7 +31,7 @@ The charts:
 - When summer time ends, the hour that comes twice has one round.
 - A round closes to staff 60 minutes after it's started, so that it stays a picture of one moment.
 - A round that a manager adds for an earlier hour, as from a paper sheet, has today's tables.
-- Changing the time zone moves no round that's already there.
+- Changing the time zone moves no round that's already there, and is refused while that would leave one in the future.
 - Parties of two, three and four are alternatives. Each figure supposes that only parties of that size came.
 - An hour is marked "No table" when there were enough empty seats for the family but no table for it, and "Half empty" as well when at least half of all seats were empty. With too few empty seats, it's "Full".
 - A day opens on its emptiest "No table" hour, as staff found it, or else on its latest finished round.

@@ -108,3 +108,18 @@ test "a week is seven of the library's days, even if the clocks changed in it" {
     expect week_of_rounds(manager) == ["2027-03-09 23"]
   })
 }
+
+test "a new time zone moves no round, and is refused while it would put one in the future" {
+  play(() => {
+    manager = small_library()
+    _ = walk_round(manager)
+    expect set_zone(manager, "Atlantic/Azores") fails e  // It's 8 AM there.
+      and e.message.starts_with("The latest round's hour hasn't come yet in that time zone.")
+    expect manager.send(Server.time_zone.chosen()) == "UTC"
+
+    wait(1h)
+    for zone_name in ["Atlantic/Azores", "Europe/Berlin"] { set_zone(manager, zone_name) }
+    _ = walk_round(manager)
+    expect week_of_rounds(manager) == ["2027-03-01 9", "2027-03-01 11"]
+  })
+}

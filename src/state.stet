@@ -76,6 +76,12 @@ pub fn State.round_id_for(self, slot: Slot) -> Text? {
   @rounds.find(it => it.slot, (slot.date, slot.hour))?.0
 }
 
+// Whether there's a round for an hour that the library's clock hasn't reached.
+pub fn State.has_future_round(self, now: Moment) -> Bool {
+  current = @slot_at(now) else return @rounds.size() > 0
+  not @rounds.all_by(it => it.slot).after((current.date, current.hour)).keys().is_empty()
+}
+
 pub const database = saved_state.Database<State>.new()
 
 // Users sign in with an email address that they've shown is theirs. Their session is in a cookie.
@@ -121,6 +127,12 @@ pub State is saved_state.Stored {
     kept_timely =
       tx.keeps_rule("staff start this hour's round, and only a manager an earlier one", is_timely)
     proved require kept_timely
+
+    kept_in_past = tx.keeps_rule(
+      "a new time zone puts no round in the future",
+      zone_name == before.zone_name or not after.has_future_round(tx.now),
+    )
+    proved require kept_in_past
 
     is_fixed = rounds.all_changes(before.rounds, (_, old_round, new_round) => {
       old_round is none or (new_round is none and is_manager)

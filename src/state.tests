@@ -65,6 +65,13 @@ test "staff start this hour's round, and only a manager an earlier one" {
   expect not is_allowed(:manager, db => db.rounds.put("new", round_for(10)))
 }
 
+test "a new time zone puts no round in the future" {
+  expect is_allowed(:manager, db => { db.zone_name = "Etc/GMT+1" })  // It's 8 AM there.
+  expect not is_allowed(:manager, db => { db.zone_name = "Etc/GMT+2" })
+  expect not is_allowed(:manager, db => { db.zone_name = "Etc/GMT+10" })  // 11 PM, the day before
+  expect not is_allowed(:manager, db => { db.zone_name = none })
+}
+
 test "a round is never edited, and only a manager deletes one" {
   expect not is_allowed(:manager, db => db.rounds.put("eight", round_for(8)))
   expect not is_allowed(:staff, db => delete_round(edit db))

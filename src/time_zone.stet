@@ -20,5 +20,13 @@ export mutation choose(edit db: State, edit tx: Tx, change: Edit<Text?>) -> Text
   name = change.over(db.zone_name) else ""
   if tzdata.load(name) is none { fail calls.invalid("Choose a time zone from the list.") }
   db.zone_name = name
+
+  // Such a round would have closed when its hour came, and staff couldn't start another.
+  if db.has_future_round(tx.now) {
+    fail calls.invalid(
+      "The latest round's hour hasn't come yet in that time zone. Delete that round, or try later."
+    )
+  }
+
   db.zone_name
 }
