@@ -75,11 +75,10 @@ export mutation save(
     "Someone has just counted this table. Look at their count before you replace it.",
   )
 
+  // The store promises this, but not in a claim that a proof can use.
+  id = tx.new_id()
+  if seen.value is some(replaced) and id <= replaced { panic("a new id sorts after earlier ones") }
+
   signature = Private("staff", Signature { counter_id: tx.user_id, at: tx.now })
-  db.counts.put((round_id, table_id), Count {
-    id: tx.new_id(),
-    replaces: seen.value,
-    tally,
-    signature,
-  })
+  db.counts.put((round_id, table_id), Count { id, replaces: seen.value, tally, signature })
 }

@@ -1,6 +1,6 @@
 import calls { ExportCall }
 import tasks
-import server/scenarios { TestClient, anonymous, kill, start, wait }
+import server/scenarios { TestClient, anonymous, kill, move_clock, start, wait }
 import ./main { play }
 import ./people { invited }
 import ./rounds
@@ -52,6 +52,21 @@ test "a count that was changed and changed back still has to be seen again" {
     expect manager.send(late) fails e and e.code == "changed_elsewhere"
     count(manager, round, "Oak", 5)
     expect line_for(ann, round, "Oak").count?.counter == "Manager"
+  })
+}
+
+test "a correction stops an older screen's save, even after a restart with the clock set back" {
+  play(() => {
+    manager = small_library()
+    wait(30m)
+    round = manager.send(Server.rounds.start())
+    count(manager, round, "Oak", 1)
+    late = saving(round, line_for(manager, round, "Oak"), 5)
+    kill()
+    move_clock(-20m)
+    start([])
+    count(manager, round, "Oak", 1)
+    expect manager.send(late) fails e and e.code == "changed_elsewhere"
   })
 }
 

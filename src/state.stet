@@ -152,6 +152,16 @@ pub State is saved_state.Stored {
     )
     proved require kept_seen
 
+    // A screen that's behind holds an earlier count's id. If an id could stay, or come back, that
+    // screen's save would replace a count that it had never shown.
+    is_later = counts.all_changes(before.counts, (_, old_count, new_count) => {
+      (some(replaced), some(count)) = (old_count, new_count) else return true
+      count.id > replaced.id
+    })
+
+    kept_later = tx.keeps_rule("a count has a later id than the one that it replaces", is_later)
+    proved require kept_later
+
     is_in_time = counts.all_changes(before.counts, (key, _, _) => {
       is_manager or (is_staff and rounds.get(key.0) is some(round) and round.is_open(tx.now))
     })

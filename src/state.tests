@@ -85,6 +85,10 @@ test "a count stays until someone who saw it replaces it, or its round goes" {
   expect not is_allowed(:manager, db => db.counts.remove(("eight", "bay")))
 }
 
+test "a count has a later id than the one that it replaces" {
+  expect not may_save(:manager, Count { ..recount(), id: each("first", "an earlier one") })
+}
+
 test "only staff count, and only a manager in a closed round" {
   expect not may_save(:viewer, recount())
   expect not may_save(:staff, recount(), at: now + 30m)
