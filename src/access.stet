@@ -32,6 +32,8 @@ pub fn permit(rank: Int, action: Action) {
 
 // The library's tables, in the order that staff walk past them.
 pub fn listed_tables(db: State, _user: User) -> List<Table> {
+  claim db.lists_just(result)
+
   in_order = db.tables.all().to_list().sorted_by(((_, listed)) => listed.position)
   in_order.map(((id, listed)) => Table { id, name: listed.name, seats: listed.seats })
 }

@@ -7,6 +7,7 @@ import ../share/hours { Slot }
 import ../share/seating { Tally }
 import ./access
 import ./account
+import ./roles { Role }
 import ./state { Count, Signature, State }
 
 // A count's id can't be guessed, so whoever has one has been sent that count.
@@ -59,6 +60,14 @@ export mutation save(
 ) {
   // Nobody replaces a count that they haven't seen.
   claim if succeeds { (old db).counts.row((round_id, table_id))?.id == seen.value }
+
+  // A good count is refused for no other reason. Staff have 60 minutes, and a manager has no limit.
+  spec is_good = (old db).rounds.row(round_id) is some(saved)
+    and old tx.role >= Role.staff.rank()
+    and (old tx.now < saved.started_at + 60m or old tx.role >= Role.manager.rank())
+    and saved.seats_at(table_id) is some(most)
+    and tally.people + tally.belongings <= most
+  claim succeeds == (is_good and (old db).counts.row((round_id, table_id))?.id == seen.value)
 
   // What's saved is what they reported, and no other table is touched.
   claim if succeeds { db.counts.row((round_id, table_id))?.tally == tally }

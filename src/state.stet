@@ -36,6 +36,8 @@ pub fn Round.is_open(self, now: Moment) -> Bool { now < @closes_at() }
 pub fn Round.seats_at(self, table_id: Str) -> Seats? {
   claim if result is some(seats) {
     any it in @tables { it.id == table_id and it.seats == seats }
+  } else {
+    every it in @tables { it.id != table_id }
   }
 
   @tables.first_where(it => it.id == table_id)?.seats
@@ -74,6 +76,13 @@ pub fn State.slot_at(self, moment: Moment) -> Slot? {
 
 pub fn State.round_id_for(self, slot: Slot) -> Text? {
   @rounds.find(it => it.slot, (slot.date, slot.hour))?.0
+}
+
+// Whether these are the listed tables, each once and in any order.
+pub fn State.lists_just(self, tables: [Table]) -> Bool {
+  rows = @tables.all().to_list()
+  tables.size == rows.size
+    and rows.all(((id, listed)) => tables.has(Table { id, name: listed.name, seats: listed.seats }))
 }
 
 // Whether there's a round for an hour that the library's clock hasn't reached.
@@ -127,6 +136,14 @@ pub State is saved_state.Stored {
     kept_timely =
       tx.keeps_rule("staff start this hour's round, and only a manager an earlier one", is_timely)
     proved require kept_timely
+
+    is_fresh = rounds.all_changes(before.rounds, (_, _, new_round) => {
+      round = new_round else return true
+      round.started_at == tx.now and after.lists_just(round.tables)
+    })
+
+    kept_fresh = tx.keeps_rule("a round begins now, with the tables that are listed", is_fresh)
+    proved require kept_fresh
 
     kept_in_past = tx.keeps_rule(
       "a new time zone puts no round in the future",

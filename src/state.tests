@@ -65,6 +65,18 @@ test "staff start this hour's round, and only a manager an earlier one" {
   expect not is_allowed(:manager, db => db.rounds.put("new", round_for(10)))
 }
 
+test "a round begins now, with the tables that are listed" {
+  (round, bay) = (round_for(9), Table { id: "bay", name: "Bay", seats: 4 })
+  for wrong in [
+    Round { ..round, started_at: now + 1s },
+    Round { ..round, tables: [Table { ..bay, seats: 5 }] },
+    Round { ..round, tables: [Table { ..bay, id: "sofa" }] },
+    Round { ..round, tables: [bay, bay] },
+  ] {
+    expect not is_allowed(:manager, db => db.rounds.put("new", wrong))
+  }
+}
+
 test "a new time zone puts no round in the future" {
   expect is_allowed(:manager, db => { db.zone_name = "Etc/GMT+1" })  // It's 8 AM there.
   expect not is_allowed(:manager, db => { db.zone_name = "Etc/GMT+2" })
