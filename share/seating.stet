@@ -46,7 +46,17 @@ pub fn Room.people(self) -> Int { @tables.sum(it => Int(it.tally.people)) }
 pub fn Room.belongings(self) -> Int { @tables.sum(it => Int(it.tally.belongings)) }
 
 pub fn Room.empty_seats(self, what_if: WhatIf) -> Int {
+  claim result + @people() + (if what_if.is_cleared { 0 } else { @belongings() }) == @seats()
+
   @tables.sum(it => Int(it.empty_seats(what_if)))
+}
+
+// Whether one table has an empty seat for everyone in a party, and nobody else if they won't share.
+pub spec fn Room.has_table_for(self, size: PartySize, what_if: WhatIf) -> Bool {
+  any it in @tables {
+    it.empty_seats(what_if) >= size
+      and (it.empty_seats(what_if) == it.seats or not what_if.needs_own_table)
+  }
 }
 
 pub fn Room.parties(self, size: PartySize, what_if: WhatIf) -> Int {
@@ -55,6 +65,10 @@ pub fn Room.parties(self, size: PartySize, what_if: WhatIf) -> Int {
 
   // However many seats are empty, a party has nowhere to sit unless one table has enough of them.
   claim if every it in @tables { it.empty_seats(what_if) < size } { result == 0 }
+  claim (result > 0) == @has_table_for(size, what_if)
+
+  // The chart never seats more people than the empty seats that it shows beside them.
+  claim 0 <= result * size <= @empty_seats(what_if)
 
   @tables.sum(it => Int(it.parties(size, what_if)))
 }
@@ -62,6 +76,8 @@ pub fn Room.parties(self, size: PartySize, what_if: WhatIf) -> Int {
 pub proof fn clearing_never_leaves_less_room(room: Room, size: PartySize, needs_own_table: Bool) {
   claim room.parties(size, WhatIf { is_cleared: true, needs_own_table })
     >= room.parties(size, WhatIf { is_cleared: false, needs_own_table })
+  claim room.empty_seats(WhatIf { is_cleared: true, needs_own_table })
+    >= room.empty_seats(WhatIf { is_cleared: false, needs_own_table })
 }
 
 // What a family would have found on coming in.
@@ -73,7 +89,9 @@ pub type Outcome =
 
 pub fn Room.outcome(self, family: PartySize, what_if: WhatIf) -> Outcome {
   claim (result is :seated) == (@parties(family, what_if) > 0)
+  claim (result is :full) == (@empty_seats(what_if) < family)
   claim if result is :half_empty { 2 * @empty_seats(what_if) >= @seats() }
+  claim if result is :scattered { 2 * @empty_seats(what_if) < @seats() }
 
   if @parties(family, what_if) > 0 { return :seated }
   empty = @empty_seats(what_if)

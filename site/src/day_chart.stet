@@ -87,10 +87,6 @@ fn headline(hour: time.Hour, room: Room, family: PartySize, switches: WhatIf) ->
 }
 
 fn summary(rounds: [HourRound], family: PartySize, needs_own_table: Bool) -> Text {
-  var shut_out = figures.ShutOut {}
-  for round in rounds {
-    if round.room is some(room) { shut_out.add(room, family, needs_own_table) }
-  }
-
-  shut_out_words(shut_out, family)
+  rooms = rounds.filter_map(round => round.room)
+  shut_out_words(figures.shut_out_of(rooms, family, needs_own_table), family)
 }
