@@ -6,6 +6,20 @@ pub data Slot { date: time.Date, hour: time.Hour }
 
 pub Slot is Ordered
 
+// Rounds are indexed by this, since a proof can follow a range of numbers, but not one of dates.
+pub fn Slot.number(self) -> Int { 24 * Int(@date.day_number()) + @hour }
+
+pub proof fn numbers_are_in_order(a: Slot, b: Slot) {
+  claim (a.number() < b.number()) == (a < b) and (a.number() == b.number()) == (a == b)
+}
+
+pub fn first_of(date: time.Date) -> Int { Slot { date, hour: 0 }.number() }
+pub fn last_of(date: time.Date) -> Int { Slot { date, hour: 23 }.number() }
+
+pub spec fn Slot.is_within(self, first: time.Date, last: time.Date) -> Bool {
+  first.day_number() <= @date.day_number() <= last.day_number()
+}
+
 pub fn hour_name(hour: time.Hour) -> Text {
   "{(hour + 11) % 12 + 1} {if hour < 12 { "AM" } else { "PM" }}"
 }

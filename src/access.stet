@@ -46,7 +46,21 @@ pub fn rounds_between(
   first: time.Date,
   last: time.Date,
 ) -> List<(Slot, Room?)> {
-  rows = db.rounds.all_by(it => it.slot).from((first, 0)).through((last, 23)).to_list()
+  claim every (slot, room) in result {
+    slot.is_within(first, last) and rooms.has_round(db, slot, room)
+  }
+
+  claim every (id, saved) in db.rounds.entries() {
+    if saved.slot.is_within(first, last) {
+      any (slot, room) in result { slot == saved.slot and rooms.is_room_of(db, id, saved, room) }
+    }
+  }
+
+  claim every j in 0..result.size {
+    every i in 0..j { result[i].0.number() <= result[j].0.number() }
+  }
+
+  rows = db.saved_between(first, last)
   rows.map(((id, saved)) => (saved.slot, rooms.counted_room(db, id, saved)))
 }
 

@@ -2,6 +2,7 @@
 // once.
 import time
 import server/backend { Now, User }
+import ../share/hours
 import ../share/seating { Room }
 import ./access
 import ./state { State }
@@ -24,8 +25,9 @@ export query on(user: User, db: State, now: Now, wanted: time.Date?) -> Day? {
   date = wanted else today
   rounds = access.rounds_between(db, user, date, date)
     .map(((slot, room)) => HourRound { hour: slot.hour, room })
-  earlier = db.rounds.all_by(it => it.slot).before((date, 0)).reversed().first()?.value().slot.date
-  next = db.rounds.all_by(it => it.slot).after((date, 23)).first()?.value().slot.date
+  (first, last) = (hours.first_of(date), hours.last_of(date))
+  earlier = db.rounds.all_by(it => it.slot).before(first).reversed().first()?.value().slot.date
+  next = db.rounds.all_by(it => it.slot).after(last).first()?.value().slot.date
   Day {
     date,
     today,

@@ -43,12 +43,10 @@ pub fn Round.seats_at(self, table_id: Str) -> Seats? {
   @tables.first_where(it => it.id == table_id)?.seats
 }
 
-pub data RoundIndexes { slot: store.Index<(time.Date, Int)> }
+pub data RoundIndexes { slot: store.Index<Int> }
 
 pub RoundIndexes is store.Indexes<Text, Round> {
-  fn add_keys(edit self, _id: Text, round: Round) {
-    @slot.add_unique((round.slot.date, round.slot.hour))
-  }
+  fn add_keys(edit self, _id: Text, round: Round) { @slot.add_unique(round.slot.number()) }
 }
 
 pub data Signature { counter_id: Text, at: Moment }
@@ -75,7 +73,26 @@ pub fn State.slot_at(self, moment: Moment) -> Slot? {
 }
 
 pub fn State.round_id_for(self, slot: Slot) -> Text? {
-  @rounds.find(it => it.slot, (slot.date, slot.hour))?.0
+  @rounds.find(it => it.slot, slot.number())?.0
+}
+
+// Just the rounds of these days, with their ids, from the earliest hour to the latest.
+pub fn State.saved_between(self, first: time.Date, last: time.Date) -> List<(Text, Round)> {
+  claim every (id, round) in result {
+    identical(@rounds.row(id), some(round)) and round.slot.is_within(first, last)
+  }
+
+  claim every (id, round) in @rounds.entries() {
+    if round.slot.is_within(first, last) {
+      any row in result { row.0 == id }
+    }
+  }
+
+  claim every j in 0..result.size {
+    every i in 0..j { result[i].1.slot.number() <= result[j].1.slot.number() }
+  }
+
+  @rounds.all_by(it => it.slot).from(hours.first_of(first)).through(hours.last_of(last)).to_list()
 }
 
 // Whether these are the listed tables, each once and in any order.
@@ -88,7 +105,7 @@ pub fn State.lists_just(self, tables: [Table]) -> Bool {
 // Whether there's a round for an hour that the library's clock hasn't reached.
 pub fn State.has_future_round(self, now: Moment) -> Bool {
   current = @slot_at(now) else return @rounds.size() > 0
-  not @rounds.all_by(it => it.slot).after((current.date, current.hour)).keys().is_empty()
+  not @rounds.all_by(it => it.slot).after(current.number()).keys().is_empty()
 }
 
 pub const database = saved_state.Database<State>.new()
