@@ -20,6 +20,12 @@ pub spec fn Slot.is_within(self, first: time.Date, last: time.Date) -> Bool {
   first.day_number() <= @date.day_number() <= last.day_number()
 }
 
+pub spec fn is_in_order<T>(rounds: [(Slot, T)]) -> Bool {
+  every j in 0..rounds.size {
+    every i in 0..j { rounds[i].0.number() <= rounds[j].0.number() }
+  }
+}
+
 pub fn hour_name(hour: time.Hour) -> Text {
   "{(hour + 11) % 12 + 1} {if hour < 12 { "AM" } else { "PM" }}"
 }

@@ -56,9 +56,7 @@ pub fn rounds_between(
     }
   }
 
-  claim every j in 0..result.size {
-    every i in 0..j { result[i].0.number() <= result[j].0.number() }
-  }
+  claim hours.is_in_order(result)
 
   rows = db.saved_between(first, last)
   rows.map(((id, saved)) => (saved.slot, rooms.counted_room(db, id, saved)))

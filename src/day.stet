@@ -21,6 +21,14 @@ pub data Day {
 
 // With no date, this gives today's. It's none until the library has a time zone.
 export query on(user: User, db: State, now: Now, wanted: time.Date?) -> Day? {
+  claim succeeds and result?.today == db.slot_at(now)?.date
+  claim if succeeds and result is some(day) {
+    day.date == (wanted else day.today)
+      and day.rounds
+        == access.rounds_between(db, user, day.date, day.date)
+          .map(((slot, room)) => HourRound { hour: slot.hour, room })
+  }
+
   today = (try db.slot_at(now)).date
   date = wanted else today
   rounds = access.rounds_between(db, user, date, date)

@@ -6,6 +6,7 @@ import ../share/figures { HourFigures, ShutOut }
 import ../share/hours { Slot }
 import ../share/seating { CountedTable, PartySize, Room }
 import ./access
+import ./rooms
 import ./state { State }
 
 pub type Weeks = Int where 1 <= it <= 12, "Choose from 1 to 12 weeks."
@@ -39,26 +40,123 @@ export query over(
   family: PartySize,
   needs_own_table: Bool,
 ) -> Patterns {
+  // Every figure is made from all of the period's finished rounds, and from nothing else.
+  spec charted = finished_rounds(db, user, now, weeks)
+  claim succeeds
+    and result.shut_out.is_count_of(charted.map(round => round.1), family, needs_own_table)
+    and is_day_of(result.hours, charted, needs_own_table)
+    and is_week_of(result.week, charted, family, needs_own_table)
+
   rounds = finished_rounds(db, user, now, weeks)
-  var shut_out = ShutOut {}, week = Map<(Int, Int), WeekHour>()
-  for round in rounds {
+  var shut_out = ShutOut {}
+  for round in rounds { shut_out.add(round.1, family, needs_own_table) }
+
+  Patterns {
+    shut_out,
+    hours: average_day(rounds, needs_own_table),
+    week: week_hours(rounds, family, needs_own_table),
+    tables: table_uses(rounds),
+  }
+}
+
+// The weeks end today, so one week has each weekday once.
+pub spec fn is_in_period(db: State, now: Moment, weeks: Weeks, slot: Slot) -> Bool {
+  db.slot_at(now) is some(current) and 0 <= time.days_between(slot.date, current.date) < 7 * weeks
+}
+
+pub fn finished_rounds(db: State, user: User, now: Moment, weeks: Weeks) -> List<(Slot, Room)> {
+  claim every (slot, room) in result {
+    is_in_period(db, now, weeks, slot) and rooms.has_round(db, slot, some(room))
+  }
+
+  claim every (id, saved) in db.rounds.entries() {
+    if is_in_period(db, now, weeks, saved.slot) and rooms.is_finished(db, id, saved) {
+      any (slot, room) in result {
+        slot == saved.slot and rooms.is_room_of(db, id, saved, some(room))
+      }
+    }
+  }
+
+  claim hours.is_in_order(result)
+
+  today = db.slot_at(now)?.date else return []
+  first = today.plus_days(1 - 7 * weeks) else panic("today is long after the year 0")
+  rounds = access.rounds_between(db, user, first, today)
+  proof stay_in_order(rounds)
+  rounds.filter_map(((slot, room)) => room.map(it => (slot, it)))
+}
+
+proof fn stay_in_order(rounds: [(Slot, Room?)]) {
+  require hours.is_in_order(rounds)
+  claim hours.is_in_order(rounds.filter_map(((slot, room)) => room.map(it => (slot, it))))
+
+  if rounds.size > 0 { stay_in_order(rounds[..rounds.size - 1]) }
+}
+
+pub spec fn rooms_at(rounds: [(Slot, Room)], hour: time.Hour) -> List<Room> {
+  rounds.filter(((slot, _)) => slot.hour == hour).map(((_, room)) => room)
+}
+
+// Each hour that had a round is there, with the totals of just its own rounds.
+pub spec fn is_day_of(day: [HourFigures], rounds: [(Slot, Room)], needs_own_table: Bool) -> Bool {
+  rounds.all(((slot, _)) => day.any(it => it.hour == slot.hour))
+    and day.all(it => it.are_totals_of(rooms_at(rounds, it.hour), needs_own_table))
+}
+
+fn average_day(rounds: [(Slot, Room)], needs_own_table: Bool) -> List<HourFigures> {
+  claim is_day_of(result, rounds, needs_own_table)
+
+  hourly = rounds.map(((slot, room)) => (slot.hour, some(room)))
+  prove every hour: time.Hour {
+    identical(figures.finished_at(hourly, hour), rooms_at(rounds, hour))
+  }
+
+  figures.by_hour(hourly, needs_own_table)
+}
+
+pub spec fn rooms_on(rounds: [(Slot, Room)], weekday: Int, hour: Int) -> List<Room> {
+  rounds
+    .filter(((slot, _)) => slot.date.weekday() == weekday and slot.hour == hour)
+    .map(((_, room)) => room)
+}
+
+// The same, for each hour of the week.
+pub spec fn is_week_of(
+  week: [WeekHour],
+  rounds: [(Slot, Room)],
+  family: PartySize,
+  needs_own_table: Bool,
+) -> Bool {
+  rounds.all(
+    ((slot, _)) => week.any(it => it.weekday == slot.date.weekday() and it.hour == slot.hour)
+  )
+    and every it in week {
+      it.shut_out.is_count_of(rooms_on(rounds, it.weekday, it.hour), family, needs_own_table)
+    }
+}
+
+fn week_hours(rounds: [(Slot, Room)], family: PartySize, needs_own_table: Bool) -> List<WeekHour> {
+  claim is_week_of(result, rounds, family, needs_own_table)
+
+  var week = Map<(Int, Int), WeekHour>()
+  for done, round in rounds {
+    invariant every (slot, _) in rounds[..done] { week.has((slot.date.weekday(), slot.hour)) }
+    invariant every key, it in week {
+      key == (it.weekday, it.hour)
+        and it.shut_out.is_count_of(
+          rooms_on(rounds[..done], it.weekday, it.hour),
+          family,
+          needs_own_table,
+        )
+    }
+
     (slot, room) = round
     (weekday, hour) = (slot.date.weekday(), slot.hour)
-    shut_out.add(room, family, needs_own_table)
     edit cell = week.get_or_insert((weekday, hour), WeekHour { weekday, hour })
     cell.shut_out.add(room, family, needs_own_table)
   }
 
-  hours = figures.by_hour(rounds.map(((slot, room)) => (slot.hour, some(room))), needs_own_table)
-  Patterns { shut_out, hours, week: week.values(), tables: table_uses(rounds) }
-}
-
-// The weeks end today, so one week has each weekday once.
-pub fn finished_rounds(db: State, user: User, now: Moment, weeks: Weeks) -> List<(Slot, Room)> {
-  today = db.slot_at(now)?.date else return []
-  first = today.plus_days(1 - 7 * weeks) else panic("today is long after the year 0")
-  access.rounds_between(db, user, first, today)
-    .filter_map(((slot, room)) => room.map(it => (slot, it)))
+  week.values()
 }
 
 fn table_uses(rounds: [(Slot, Room)]) -> List<TableUse> {
