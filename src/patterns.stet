@@ -46,6 +46,7 @@ export query over(
     and result.shut_out.is_count_of(charted.map(round => round.1), family, needs_own_table)
     and is_day_of(result.hours, charted, needs_own_table)
     and is_week_of(result.week, charted, family, needs_own_table)
+    and are_uses_of(result.tables, all_counts(charted))
 
   rounds = finished_rounds(db, user, now, weeks)
   var shut_out = ShutOut {}
@@ -159,11 +160,48 @@ fn week_hours(rounds: [(Slot, Room)], family: PartySize, needs_own_table: Bool) 
   week.values()
 }
 
+pub spec fn all_counts(rounds: [(Slot, Room)]) -> List<CountedTable> {
+  rounds.flat_map(((_, room)) => room.tables)
+}
+
+pub spec fn TableUse.is_summary_of(self, counts: [CountedTable]) -> Bool {
+  own = counts.filter(it => it.id == @id)
+  own.last() is some(last)
+    and @name == last.name
+    and @seats == last.seats
+    and @rounds == own.size
+    and @with_one_person == own.count(it => it.tally.people == 1)
+    and @with_belongings == own.count(it => it.tally.belongings > 0)
+    and @wholly_free == own.count(it => it.tally.people == 0 and it.tally.belongings == 0)
+}
+
+// Each table that was counted is there, and is described by just its own counts.
+pub spec fn are_uses_of(tables: [TableUse], counts: [CountedTable]) -> Bool {
+  counts.all(counted => tables.any(it => it.id == counted.id))
+    and tables.all(it => it.is_summary_of(counts))
+}
+
+spec fn has_uses_of(by_id: Map<Text, TableUse>, counts: [CountedTable]) -> Bool {
+  counts.all(counted => by_id.has(counted.id))
+    and every id, it in by_id { it.id == id and it.is_summary_of(counts) }
+}
+
 fn table_uses(rounds: [(Slot, Room)]) -> List<TableUse> {
+  claim are_uses_of(result, all_counts(rounds))
+
   var by_id = Map<Text, TableUse>()
-  for round in rounds {
-    for counted in round.1.tables {
+  for done, round in rounds {
+    invariant has_uses_of(by_id, all_counts(rounds[..done]))
+
+    for at, counted in round.1.tables {
+      invariant has_uses_of(by_id, all_counts(rounds[..done]) + round.1.tables[..at])
+
+      spec earlier = all_counts(rounds[..done]) + round.1.tables[..at]
+      prove by_id.has(counted.id) or earlier.filter(it => it.id == counted.id).size == 0
       by_id.get_or_insert(counted.id, TableUse { id: counted.id }).add(counted)
+      prove by_id[counted.id].is_summary_of(earlier + [counted])
+      prove has_uses_of(by_id, earlier + [counted])
+      prove identical(earlier + [counted], all_counts(rounds[..done]) + round.1.tables[..at + 1])
     }
   }
 
