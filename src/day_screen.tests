@@ -66,6 +66,51 @@ test "the switch shows the day with belongings cleared, and goes back" {
   })
 }
 
+test "each bar and each table says in words what it shows" {
+  play(() => {
+    tab = busy_saturday()
+    expect tab.attribute(css(".plan li:nth-child(2) .table-picture"), "aria-label")
+      == "3 of 6 seats empty"
+    tab.click("Clear unattended belongings")
+    for (series, words) in [
+      ("empty", "Empty seats: 10, up from 7"),
+      ("twos", "Parties of two: 4, up from 2"),
+      ("threes", "Parties of three: 2"),
+      ("fours", "Parties of four: 1, up from 0"),
+    ] {
+      expect tab.attribute(css(".chosen .series-{series}"), "aria-label") == words
+    }
+  })
+}
+
+test "a day that was never worse than full opens on its latest finished round" {
+  play(() => {
+    manager = small_library()
+    add_round(manager, "2027-02-27", 10, [(0, 0), (0, 0), (0, 0)])  // 4 6 2
+    add_round(manager, "2027-02-27", 11, [(3, 0), (4, 0), (2, 0)])  // 1 2 0
+    add_round(manager, "2027-02-27", 12, [(0, 0), (6, 0), (2, 0)])  // 4 0 0
+    add_round(manager, "2027-02-27", 13, [(0, 0)])
+    expect manager.open_tab("/?date=2027-02-27{each("", "&hour=13")}").texts(css(".finding > *"))
+      == [
+        "At 12 PM, 4 of 12 seats were empty, with room for a family of four.",
+        "A family of four had no table in 1 of 3 rounds. Clearing belongings wouldn't have changed that.",
+      ]
+  })
+}
+
+test "a family that only belongings kept out still had no table" {
+  play(() => {
+    manager = small_library()
+    add_round(manager, "2027-03-01", 9, [(0, 1), (6, 0), (2, 0)])  // 3 0 0, and 4 0 0
+    tab = manager.open_tab("/")
+    expect tab.is_visible(
+      "A family of four had no table in 1 of 1 round. With belongings cleared, that would be 0."
+    )
+    tab.click("Family of 3")
+    expect tab.is_visible("A family of three had a table in every round.")
+  })
+}
+
 test "parties who won't share need a wholly free table, and take all of it" {
   play(() => {
     tab = busy_saturday()

@@ -29,6 +29,12 @@ fn weekday(tab: BrowserTab, number: Int) -> List<Text> {
   tab.texts(css(".week tbody tr > *"))[3 * number - 3..3 * number]
 }
 
+// The percentage that an element is drawn by.
+fn share(tab: BrowserTab, selector: Str) -> F64? {
+  style = try tab.attribute(css(selector), "style")
+  (try style.cut_text("--share:").1).cut('%').0.trim().to_float()
+}
+
 fn table_rows(client: TestClient) -> List<Text> {
   cells = client.open_tab("/patterns").texts(css(".table-uses tbody tr > *"))
   cells.chunks(6).map(row => row.join(" "))
@@ -50,6 +56,20 @@ test "an average day is made of the finished rounds in the period" {
     expect bars(tab) == "6 0 0 0"
     tab.click("12 weeks")
     expect bars(tab) == "5.3 0.3 0 0 12 3 2 2"
+  })
+}
+
+test "a bar is as tall as its average, and an hour of the week is as dark as its share" {
+  play(() => {
+    tab = month_of_rounds().open_tab("/patterns")
+
+    // The tallest bar is 12, so 2 PM's 5.5 seats reach 45.8% of the way.
+    expect share(tab, ".chart li:first-child .series-empty") == 45.8
+    expect share(tab, ".chart li:first-child .half") == 50.0
+    saturday = ".week tbody tr:nth-child(6) .heat"
+    expect share(tab, saturday) == 100.0
+    tab.click("Clear unattended belongings")
+    expect share(tab, saturday) == 50.0
   })
 }
 
