@@ -104,6 +104,23 @@ test "Ann starts a round, and Bo can still join it once the hour has turned" wit
   })
 }
 
+test "last hour's round is offered to staff only until it's finished or closed" {
+  play(() => {
+    manager = small_library()
+    wait(30m)
+    round = manager.send(Server.rounds.start())
+    wait(59m)
+    expect manager.send(Server.rounds.desk())?.rounds.size == 1
+    if each(true, false) {
+      for name in ["Window", "Oak", "Nook"] { count(manager, round, name, 1) }
+    } else {
+      wait(1m)
+    }
+
+    expect manager.send(Server.rounds.desk())?.rounds.size == 0
+  })
+}
+
 test "a manager adds a round from paper, which is listed by its hour, and deletes it"
     with test_tabs {
   play(() => {
