@@ -104,8 +104,15 @@ pub fn State.lists_just(self, tables: [Table]) -> Bool {
 
 // Whether there's a round for an hour that the library's clock hasn't reached.
 pub fn State.has_future_round(self, now: Moment) -> Bool {
+  claim if @slot_at(now) is some(reached) {
+    result == any id: Text {
+      @rounds.row(id) is some(it) and it.slot.number() > reached.number()
+    }
+  }
+
   current = @slot_at(now) else return @rounds.size() > 0
-  not @rounds.all_by(it => it.slot).after(current.number()).keys().is_empty()
+  from_today = @saved_between(current.date, time.Date { year: 9999, month: 12, day: 31 })
+  from_today.any(((_, round)) => round.slot.number() > current.number())
 }
 
 pub const database = saved_state.Database<State>.new()
