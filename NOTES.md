@@ -36,5 +36,6 @@ The charts:
 - An hour is marked "No table" when there were enough empty seats for the family but no table for it, and "Half empty" as well when at least half of all seats were empty. With too few empty seats, it's "Full".
 - A day opens on its emptiest "No table" hour, as staff found it, or else on its latest finished round.
 - Patterns go back one, four or twelve weeks from today, and are worked out when they're opened. Their "no table" counts include the rounds that were full. An average of ten or more is shown as a whole number.
+- In Patterns, a table that was renamed or resized has one row, with its name and seats from the latest finished round that had it.
 - A table's count isn't kept until its Save is pressed.
 - A library has up to 200 tables, each with 1 to 20 seats and a name of its own, whatever the capitals.

@@ -17,24 +17,42 @@ It's written in Stet, and needs Node 22.15 or later to run this way.
 Open http://127.0.0.1:8081 and sign in with those, as the first manager. List the tables, set the time zone, and invite your staff. With no mail settings, the server prints each invitation's link.
 
 ## What's proved
-`stet prove` shows these for every mutation (src/state.stet):
+`stet prove` shows the following. It takes Stet's store on trust, and says nothing of a call that panics. Reading the library's clock is only tested.
+
+**For every mutation** (src/state.stet):
 - A count is only replaced by one that names it, and only goes when its round does. It fits its table, and is in the name of whoever made it.
 - Only staff and managers count or start a round. Only a manager changes the tables or the time zone, adds an earlier round, counts in a closed one or deletes one.
-- A round's hour and tables never change, and no round is for a later hour than the library's clock shows. Reading that clock, and when a round closes, are only tested.
+- A round begins with exactly the tables that are listed, and its hour and tables never change.
+- No round is added for an hour that hasn't come, and no change of time zone puts one there.
 
-It shows these of the functions that do the work:
-- A save succeeds only if the table's count is the one that the caller says they saw. It stores what they reported, and touches no other count (src/counting.stet). That the page sends the count that it showed is only tested.
-- A round becomes a room for the charts exactly when each of its tables has a count, and that room has those counts (src/rooms.stet).
-- Each party fits in the empty seats of one table, no more would fit, and clearing belongings never leaves room for fewer (share/seating.stet).
-- The one function through which a query can read who made a count tells only staff and managers (src/access.stet).
+**For saving a count** (src/counting.stet):
+- It's saved exactly when the table's count is the one that the caller says they saw, the new one fits a table in the round, and the caller is a manager, or is staff and within the round's 60 minutes. That the page sends the count that it showed is only tested.
+- It stores what they reported, and touches no other count.
+
+**For the charts,** from the saved counts to what the server sends:
+- Each party fits in the empty seats of one table, and no more would fit. Clearing belongings never leaves room for fewer. "Full", "No table" and "Half empty" mean what NOTES.md says (share/seating.stet).
+- A round has a room exactly when each of its tables has a count, and that room has those counts (src/rooms.stet).
+- By day is sent every round of its day and no other, with a room for just the finished ones. Its "today" is the library's (src/day.stet). The two functions that the page then calls give each hour the totals of its own rooms, and count the rooms where no one table had space for the family (share/figures.stet).
+- Patterns and the CSV file get their rounds from one function, which gives every finished round of the period, today's included, and no other. The totals for each hour, the "no table" counts and each table's use are from just those rounds, and a table has the name and seats of its latest one (src/patterns.stet).
+
+These stop short of the screen. What the page passes to those two functions, its averages and percentages, all that it draws and the CSV file's rows are only tested. So is that no round, table or hour of the week is listed twice.
+
+**For privacy:** the one function through which a query can read who made a count tells only staff and managers (src/access.stet).
+
+## What's checked as it runs
+A change that breaks one of these saves nothing:
+- A count has a later id than the one that it replaces, which is what makes a stale screen's save fail. This has a proof too, but only because each save tests the id that the store gave it.
+- An hour has at most one round, and a round's counts go with it.
+- No two tables have the same name.
+- Only a manager sets someone else's name.
 
 ## What's only tested
-Everything else, which includes all that the page shows, the averages and totals, the CSV file, accounts, who may call each query, and that a new round has every listed table. One round to an hour, and that a round's counts go with it, are also checked on every change.
+Everything else, which includes all that the page shows, accounts, who may call each query, the limit of 200 tables, and that no reply gives away an email address or tells a viewer who counted.
 
     stet test --scripts                   # needs Chromium and Python 3
     stet build && slow/twelve_weeks.sh    # about 400,000 counts, in two or three minutes
 
-The tests have people race for one table, lose replies and crash the server, and they compare the charts with figures that were worked out by hand.
+The tests have people race for one table, lose replies and crash the server. They compare the charts with figures that were worked out by hand, and the server with a plain model. They also keep the library's clock on another date than UTC's, half an hour off, and across both changes for summer time.
 
 ## Reading the code
 Begin with share/seating.stet, which is the arithmetic. src/state.stet has the saved data and its rules, and src/access.stet says who may do what. The rest of src/ is what the screens in site/src/ call.
