@@ -1,6 +1,6 @@
 import calls { Edit }
 import test_tabs { BrowserTab, css }
-import server/scenarios { TestClient }
+import server/scenarios { TestClient, wait }
 import ./account { signed_in }
 import ./counting { count }
 import ./day { add_round }
@@ -133,6 +133,17 @@ test "a table that was renamed and resized has one row, as its last finished rou
     count(manager, round, "Nook", 1)
     expect table_rows(manager)
       == ["Elm 8 2 50% 50% 50%", "Window 4 2 0% 0% 100%", "Nook 2 2 50% 0% 0%"]
+  })
+}
+
+test "on a slow network, a family of two isn't given the figures for a family of four" {
+  play(() => {
+    tab = month_of_rounds().open_tab("/patterns")
+    tab.set_network(:late_reply(1s), only: "/_calls/")
+    tab.click("Family of 2")
+    expect not tab.has_text(css("main"), "A family of two had no table")
+    wait(2s)
+    expect tab.is_visible("A family of two had a table in every round.")
   })
 }
 
