@@ -147,6 +147,42 @@ test "on a slow network, a family of two isn't given the figures for a family of
   })
 }
 
+// The controls that make the page ask the server again.
+table Control  | label: Str {
+  two          | "Family of 2"
+  three        | "Family of 3"
+  four         | "Family of 4"
+  own_table    | "Parties won't share a table"
+  one_week     | "1 week"
+  twelve_weeks | "12 weeks"
+}
+
+type Presses = List<Control> where it.size <= 4
+
+fn findings(tab: BrowserTab) -> List<Text> { tab.texts(css("hgroup, .finding h2, section")) }
+
+test "Patterns shows one whole answer at a time, and says so if it's to an earlier question" (
+  presses: Presses,
+) {
+  set_time_limit(2m)
+  play(() => {
+    (slow, prompt) =
+      (month_of_rounds().open_tab("/patterns"), signed_in("manager").open_tab("/patterns"))
+    var answers: List<List<Text>> = [findings(prompt)]
+    for control in presses {
+      prompt.click(control.label)
+      answers.push(findings(prompt))
+      slow.set_network(:late_reply(1s), only: "/_calls/")
+      slow.click(control.label)
+      expect answers.has(findings(slow))
+      expect findings(slow) == findings(prompt) or slow.is_visible("Updating…")
+    }
+
+    wait(5s)
+    expect findings(slow) == findings(prompt) and not slow.is_visible("Updating…")
+  })
+}
+
 test "a new library has no patterns" {
   play(() => {
     expect signed_in("manager").open_tab("/patterns").is_visible("No finished rounds in this time")
