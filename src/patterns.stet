@@ -25,7 +25,10 @@ pub data TableUse {
   wholly_free: Int = 0,
 }
 
+// It says which weeks and family it's for, since the page goes on showing it while it asks again.
 pub data Patterns {
+  weeks: Weeks,
+  family: PartySize,
   shut_out: ShutOut,
   hours: List<HourFigures>,
   week: List<WeekHour>,
@@ -43,6 +46,7 @@ export query over(
   // Every figure is made from all of the period's finished rounds, and from nothing else.
   spec charted = finished_rounds(db, user, now, weeks)
   claim succeeds
+    and (result.weeks, result.family) == (weeks, family)
     and result.shut_out.is_count_of(charted.map(round => round.1), family, needs_own_table)
     and is_day_of(result.hours, charted, needs_own_table)
     and is_week_of(result.week, charted, family, needs_own_table)
@@ -53,6 +57,8 @@ export query over(
   for round in rounds { shut_out.add(round.1, family, needs_own_table) }
 
   Patterns {
+    weeks,
+    family,
     shut_out,
     hours: average_day(rounds, needs_own_table),
     week: week_hours(rounds, family, needs_own_table),

@@ -17,6 +17,7 @@ const periods: List<Weeks> = [1, 4, 12]
 view PatternsScreen(edit weeks: Weeks = 4) at "/patterns" in Shell {
   live asked = Server.patterns.over(@weeks, what_if.family, what_if.switches.needs_own_table)
   live shown = calls.keep_previous(@asked)
+  live days = 7 * (@shown.value?.weeks else @weeks)
 
   fn download() {
     text = await Server.spreadsheet.of_rounds(@weeks, what_if.switches.needs_own_table)
@@ -25,7 +26,10 @@ view PatternsScreen(edit weeks: Weeks = 4) at "/patterns" in Shell {
 
   <title>"Patterns"</title>
   <header>
-    <hgroup><h1>"Patterns"</h1><p>"The last {7 * @weeks} days, including today"</p></hgroup>
+    <hgroup><h1>"Patterns"</h1><p>"The last {@days} days, including today"</p></hgroup>
+    <small class="muted" role="status">
+      if @shown.is_stale and @asked.failure is none { "Updating…" }
+    </small>
     <div class="segmented">
       for period in periods {
         <button aria-pressed={period == @weeks} on.click={@weeks = period}>
@@ -40,14 +44,20 @@ view PatternsScreen(edit weeks: Weeks = 4) at "/patterns" in Shell {
   if @asked.failure is some(failure) {
     <p class="alert danger">{failure.message}</p>
   } else if @shown.value is some(found) {
-    if found.shut_out.rounds > 0 { <Findings found={found}/> } else { <NoPatterns/> }
+    if found.shut_out.rounds > 0 {
+      <Findings found={found} is_stale={@shown.is_stale}/>
+    } else {
+      <NoPatterns/>
+    }
   }
 }
 
-view Findings(found: Patterns) {
-  <div class="finding"><h2>{shut_out_words(found.shut_out, what_if.family)}</h2></div>
+view Findings(found: Patterns, is_stale: Bool) {
+  <div class="finding" class.stale={is_stale}>
+    <h2>{shut_out_words(found.shut_out, found.family)}</h2>
+  </div>
   <what_if.Controls/>
-  <section>
+  <section class.stale={is_stale}>
     <h2>"An average day"</h2>
     <HourChart hours={found.hours} is_cleared={what_if.switches.is_cleared}>
       view caption(hour) {
@@ -56,14 +66,14 @@ view Findings(found: Patterns) {
       }
     </HourChart>
   </section>
-  <section>
+  <section class.stale={is_stale}>
     <h2>
-      "Rounds with no table for a {family_name(what_if.family)}"
+      "Rounds with no table for a {family_name(found.family)}"
       if what_if.switches.is_cleared { ", even with belongings cleared" }
     </h2>
     <WeekGrid hours={found.hours.map(it => it.hour)} week={found.week}/>
   </section>
-  <section>
+  <section class.stale={is_stale}>
     <hgroup>
       <h2>"How staff found each table"</h2>
       <p>"A large table that often has one person at it may serve better as two small ones."</p>
