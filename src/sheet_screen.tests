@@ -166,3 +166,42 @@ test "a round that closes while it's on the screen says so, and offers no more b
     expect ann.count(css(".sheet button")) == 0
   })
 }
+
+test "Ann still chooses if her Save as empty is overtaken, even with counted tables hidden" {
+  play(() => {
+    (round, ann, bo) = shared_round()
+    ann.click("Hide counted tables")
+    ann.set_network(:late_request(1s))
+    ann.click(in_row("Oak", "Save as empty"))
+    count(bo, round, "Oak", 5)
+    wait(5s)
+    expect ann.texts(css(".clash p")) == ["Theirs: 5 people, 1 empty", "Yours: All empty"]
+  })
+}
+
+test "Ann is asked once before she leaves counts that aren't saved" {
+  play(() => {
+    (round, ann, _) = shared_round()
+    for name in ["Window", "Oak"] { pick(ann, name, 2, 1) }
+    ann.click("By day")
+    expect ann.address() == "/rounds/{round}"
+    ann.set_allowed(:dialogs, true)
+    ann.click("By day")
+    expect ann.address() == "/" and ann.browser_messages().size == 2
+  })
+}
+
+test "a correction that the round's closing cuts off is shown as not saved" {
+  play(() => {
+    (round, ann, bo) = shared_round()
+    count(bo, round, "Oak", 3)
+    wait(2s)
+    ann.click("Change")
+    pick(ann, "Oak", 2, 1)
+    ann.hide()
+    wait(1h)
+    ann.show()
+    expect becomes_true(5s, () => ann.is_visible("Not saved: 2 people, 1 with belongings, 3 empty"))
+    expect saved_counts(ann) == ["3 people, 3 empty"]
+  })
+}
