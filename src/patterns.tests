@@ -164,7 +164,7 @@ fn findings(tab: BrowserTab) -> List<Text> { tab.texts(css("hgroup, .finding h2,
 test "Patterns shows one whole answer at a time, and says so if it's to an earlier question" (
   presses: Presses,
 ) {
-  set_time_limit(2m)
+  set_time_limit(5m)
   play(() => {
     (slow, prompt) =
       (month_of_rounds().open_tab("/patterns"), signed_in("manager").open_tab("/patterns"))

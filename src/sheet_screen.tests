@@ -12,7 +12,7 @@ import ./rounds { small_library }
 with scenarios, test_tabs
 
 // Returns a round's id, Ann's tab with that round open, and her colleague Bo.
-fn shared_round() -> (Text, BrowserTab, TestClient) {
+pub fn shared_round() -> (Text, BrowserTab, TestClient) {
   round = small_library().send(Server.rounds.start())
   (copy round, invited("Ann", :staff).0.open_tab("/rounds/{round}"), invited("Bo", :staff).0)
 }
