@@ -1,6 +1,7 @@
 // One table of a round: its count, or the buttons that make one.
 import calls { Seen }
 import icons { Icon }
+import router
 import widgets/relative_time { RelativeTime }
 import ../../share/furniture { Table }
 import ../../share/seating { Tally }
@@ -17,7 +18,14 @@ pub view CountCard(round_id: Text, line: Line, may_count: Bool) {
   live is_counting = may_count and (@begun is not none or line.count is none)
   live shown = if @is_counting { some(@entry.tally) } else { line.count?.tally }
 
+  task ask_before_leaving {
+    run while may_count and @begun is not none
+
+    await router.ask_before_leaving("Your count of {line.table.name} isn't saved. Leave anyway?")
+  }
+
   fn save(seen: Seen<Text?>) {
+    @begun = @entry  // An empty table takes no picks, but it too has to outlast a refusal.
     await Server.counting.save(round_id, line.table.id, seen, @entry.tally)
     @begun = none
   }
@@ -39,6 +47,9 @@ pub view CountCard(round_id: Text, line: Line, may_count: Bool) {
     </div>
     if not @is_counting {
       <Saved line={line} may_count={may_count} on.recount={@begun = @entry}/>
+      if @begun is some(cut_off) {
+        <p class="danger">"Not saved: {tally_words(line.table.seats, cut_off.tally)}"</p>
+      }
     } else if line.count is some(theirs) and theirs.id != @entry.seen {
       <Clash
         seats={line.table.seats}
