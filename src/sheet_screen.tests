@@ -205,3 +205,19 @@ test "a correction that the round's closing cuts off is shown as not saved" {
     expect saved_counts(ann) == ["3 people, 3 empty"]
   })
 }
+
+test "Ann isn't led to think that she kept Bo's count while her Replace is on its way" {
+  play(() => {
+    (round, ann, bo) = shared_round()
+    pick(ann, "Oak", 2, 0)
+    count(bo, round, "Oak", 5)
+    wait(3s)
+    ann.set_network(:late_request(1.5s))
+    ann.click("Replace with mine")
+    wait(1s)
+    ann.click("Keep theirs")
+    expect saved_counts(ann).is_empty()
+    wait(5s)
+    expect saved_counts(ann) == ["2 people, 4 empty"]
+  })
+}
