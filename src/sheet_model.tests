@@ -16,6 +16,7 @@ type Step =
   | save_overtaken(by_people: People)
   | save_offline
   | give_up
+  | save_and_give_up
   | bo_counts(people: People)
   | try_to_leave
 
@@ -72,6 +73,18 @@ fn Model.apply(edit self, scene: Scene, step: Step) {
       wait(40s)
     }
     :give_up => if scene.press(["Cancel", "Keep theirs"]) { @unsaved = none }
+    :save_and_give_up => {
+      scene.ann.set_network(:late_request(1.5s))
+      is_sent = scene.press_save()
+      wait(1s)
+
+      // The page may take either press, but the count has to end up as it leads her to think.
+      if scene.press(["Cancel", "Keep theirs"]) and scene.ann.is_visible(css(".saved")) {
+        @unsaved = none
+      } else if is_sent {
+        self = Model { saved: @unsaved else 0 }
+      }
+    }
     :bo_counts(people) => {
       count(scene.bo, scene.round, "Oak", people)
       @saved = people
