@@ -114,12 +114,14 @@ view Clash(seats: Int, theirs: ShownCount, mine: Tally, on.keep, on.replace: See
     <strong>"{theirs.counter} has just counted this table."</strong>
     <p>"Theirs: {tally_words(seats, theirs.tally)}"</p>
     <p>"Yours: {tally_words(seats, mine)}"</p>
-    <div class="buttons">
-      <button on.click={on.keep()}>"Keep theirs"</button>
-      <button disabled={@has_just_appeared} on.click={await on.replace(@decision.seen)}>
-        "Replace with mine"
-      </button>
-    </div>
+
+    // A form takes no presses while it's being sent, when it would be too late to keep theirs.
+    <form on.submit={await on.replace(@decision.seen)}>
+      <div class="buttons">
+        <button type="button" on.click={on.keep()}>"Keep theirs"</button>
+        <button disabled={@has_just_appeared}>"Replace with mine"</button>
+      </div>
+    </form>
   </div>
 }
 
