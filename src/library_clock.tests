@@ -123,3 +123,41 @@ test "a new time zone moves no round, and is refused while it would put one in t
     expect week_of_rounds(manager) == ["2027-03-01 9", "2027-03-01 11"]
   })
 }
+
+type Minutes = Int where 0 <= it <= 70
+type ZoneIndex = Int where 0 <= it < 4
+type Event = start | from_paper(hour: time.Hour) | new_zone(ZoneIndex) | pass(Minutes)
+type Events = List<Event> where it.size <= 6
+
+const zone_names: List<Text> = ["Atlantic/Azores", "UTC", "Europe/Berlin", "Asia/Kolkata"]
+
+test "staff are asked to join just the rounds that were begun for their own hour, for 60 minutes" (
+  events: Events,
+) with test_tabs {
+  set_time_limit(5m)
+  play(() => {
+    (manager, (ann, _)) = (small_library(), invited("ann", :staff))
+    var minutes_left = Map<Text, Int>()
+    for event in events {
+      match event {
+        :start => _ = minutes_left.get_or_insert(ann.send(Server.rounds.start()), 60)
+        :from_paper(hour) => {
+          now = (ann.send(Server.rounds.desk()) else panic("not set up")).slot
+          id = manager.send(Server.rounds.add_earlier(now.date, hour)) catch _ { continue }
+          minutes_left[id] = if hour == now.hour { 60 } else { 0 }
+        }
+        :new_zone(at) => set_zone(manager, zone_names[at]) catch _ { continue }
+        :pass(minutes) => {
+          wait(1m * minutes)
+          for _, edit left in minutes_left { left -= minutes }
+        }
+      }
+    }
+
+    tab = ann.open_tab("/rounds")
+    for id, left in minutes_left {
+      expect tab.is_visible(css("a[href='/rounds/{id}']", text: "Join in")) == (left > 0)
+      expect ann.send(Server.counting.sheet(id)).may_count == (left > 0)
+    }
+  })
+}

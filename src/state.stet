@@ -169,6 +169,15 @@ pub State is saved_state.Stored {
     kept_fresh = tx.keeps_rule("a round begins now, with the tables that are listed", is_fresh)
     proved require kept_fresh
 
+    // Staff count the room as it is now, and that mustn't be charted under an earlier hour.
+    is_open_if_current = rounds.all_changes(before.rounds, (_, _, new_round) => {
+      round = new_round else return true
+      round.is_open(tx.now) == (before.slot_at(tx.now) == round.slot)
+    })
+
+    kept_open = tx.keeps_rule("a new round is open just if it's this hour's", is_open_if_current)
+    proved require kept_open
+
     kept_in_past = tx.keeps_rule(
       "a new time zone puts no round in the future",
       zone_name == before.zone_name or not after.has_future_round(tx.now),
