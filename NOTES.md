@@ -5,6 +5,7 @@
 - **How big is a family?** Four, unless the reader picks two or three.
 - **Can there be two rounds in an hour?** No. The chart is by the hour, so each hour has one round, and whoever starts it second joins the first.
 - **What's "every table" when the furniture changes?** The tables that were listed when the round began.
+- **May staff type in a paper round for a manager?** No. They can read it, but might otherwise fill it with the room as it is now.
 - **What if a manager corrects the time zone to one that's behind?** A recent round could then be for an hour that hasn't come, and would keep staff from counting that hour. So the change is refused until the round is deleted or its hour comes.
 
 ## Rules that must always hold
@@ -12,7 +13,7 @@ Who may do what:
 - Nobody sees anything without signing in, and nobody gets an account without a manager's invitation.
 - A **viewer**, such as a trustee, sees the charts and downloads their figures. They change nothing, and never learn who counted a table.
 - **Staff** also start this hour's round, and count its tables while it's open.
-- Only a **manager** changes the tables or the time zone, invites people and gives roles, adds a round for an earlier hour, corrects a closed round or deletes one.
+- Only a **manager** changes the tables or the time zone, invites people and gives roles, adds a round for an earlier hour and fills it in, corrects a closed round or deletes one.
 
 Counting:
 - Nobody replaces a table's count without having seen it first.

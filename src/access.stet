@@ -68,13 +68,13 @@ pub fn round_ids(db: State, user: User) -> List<Text> {
   db.rounds.all_by(it => it.slot).reversed().keys()
 }
 
-// Ids sort by when their rounds were started, so the open ones are the last.
+// Ids sort by when their rounds were started, so the open ones are among the last.
 pub fn open_round_ids(db: State, user: User, now: Moment) -> List<Text> {
   permit(user.role, :count)
   var ids = List<Text>()
   for row in db.rounds.all().reversed() {
-    if not row.value().is_open(now) { break }
-    ids.push(row.key())
+    if now >= row.value().closes_at() { break }
+    if row.value().is_open(now) { ids.push(row.key()) }
   }
 
   ids

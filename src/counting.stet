@@ -21,6 +21,7 @@ pub data Sheet {
   lines: List<Line>,
   closes_at: Moment,
   is_open: Bool,
+  is_from_paper: Bool,
   may_count: Bool,
   may_delete: Bool,
 }
@@ -36,6 +37,7 @@ export query sheet(user: User, db: State, now: Now, round_id: Text) -> Sheet {
     }),
     closes_at: round.closes_at(),
     is_open: round.is_open(now),
+    is_from_paper: round.is_from_paper,
     may_count: access.may_count_in(round, user.role, now),
     may_delete: access.may(user.role, :manage),
   }
@@ -61,10 +63,12 @@ export mutation save(
   // Nobody replaces a count that they haven't seen.
   claim if succeeds { (old db).counts.row((round_id, table_id))?.id == seen.value }
 
-  // A good count is refused for no other reason. Staff have 60 minutes, and a manager has no limit.
+  // A good count is refused for no other reason. Staff have 60 minutes, unless the round is from
+  // paper, and a manager has no limit.
   spec is_good = (old db).rounds.row(round_id) is some(saved)
     and old tx.role >= Role.staff.rank()
-    and (old tx.now < saved.started_at + 60m or old tx.role >= Role.manager.rank())
+    and ((old tx.now < saved.started_at + 60m and not saved.is_from_paper)
+      or old tx.role >= Role.manager.rank())
     and saved.seats_at(table_id) is some(most)
     and tally.people + tally.belongings <= most
   claim succeeds == (is_good and (old db).counts.row((round_id, table_id))?.id == seen.value)

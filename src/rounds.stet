@@ -9,7 +9,14 @@ import ./access
 import ./account
 import ./state { Round, State }
 
-pub data Summary { key id: Text, slot: Slot, tables: Int, counted: Int, counters: List<Text> }
+pub data Summary {
+  key id: Text,
+  slot: Slot,
+  tables: Int,
+  counted: Int,
+  counters: List<Text>,
+  is_open: Bool,
+}
 
 pub Summary is fields.Fields
 
@@ -21,26 +28,23 @@ export query desk(user: User, db: State, now: Now) -> Desk? {
   open_ids = access.open_round_ids(db, user, now)
   if db.tables.size() == 0 { return none }
   slot = try db.slot_at(now)
-  var rounds =
-    open_ids.filter(id => not is_from_paper(db, user, id)).map(id => summary(db, user, id))
+  var rounds = open_ids.map(id => summary(db, user, now, id))
   rounds.retain(round => round.slot != slot and round.counted < round.tables)
-  if db.round_id_for(slot) is some(id) { rounds.insert(0, summary(db, user, id)) }
+  if db.round_id_for(slot) is some(id) { rounds.insert(0, summary(db, user, now, id)) }
   Desk { slot, rounds }
 }
 
-// Staff aren't asked to join such a round, since they might fill it with the room as it is now.
-fn is_from_paper(db: State, user: User, id: Str) -> Bool {
-  round = access.round(db, user.role, id)
-  db.slot_at(round.started_at) != round.slot
-}
-
 // The latest hour comes first.
-export query history(user: User, db: State, query: Query) -> ServerPage<Summary> {
+export query history(user: User, db: State, now: Now, query: Query) -> ServerPage<Summary> {
   ids = query.page_of(access.round_ids(db, user))
-  ServerPage { rows: ids.rows.map(id => summary(db, user, id)), total: ids.total, query: ids.query }
+  ServerPage {
+    rows: ids.rows.map(id => summary(db, user, now, id)),
+    total: ids.total,
+    query: ids.query,
+  }
 }
 
-fn summary(db: State, user: User, id: Str) -> Summary {
+fn summary(db: State, user: User, now: Moment, id: Str) -> Summary {
   round = access.round(db, user.role, id)
   counts = db.counts.all().under(id).values()
   var counters = List<Text>()
@@ -55,6 +59,7 @@ fn summary(db: State, user: User, id: Str) -> Summary {
     tables: round.tables.size,
     counted: counts.size,
     counters: counters.sorted(),
+    is_open: round.is_open(now),
   }
 }
 
@@ -100,6 +105,7 @@ fn begin(user: User, edit db: State, edit tx: Tx, slot: Slot) -> Text {
   }
 
   id = tx.new_id()
-  db.rounds.insert(id, Round { slot, started_at: tx.now, tables })
+  is_from_paper = db.slot_at(tx.now) != slot
+  db.rounds.insert(id, Round { slot, started_at: tx.now, tables, is_from_paper })
   id
 }

@@ -28,10 +28,13 @@ pub TableIndexes is store.Indexes<Text, ListedTable> {
 }
 
 // A round has its own copy of the tables, so that changing the furniture can't rewrite the past.
-pub data Round { slot: Slot, started_at: Moment, tables: List<Table> } where not tables.is_empty()
+// It's from paper if its hour was over when it was added. That's saved, since the time zone may
+// change.
+pub data Round { slot: Slot, started_at: Moment, tables: List<Table>, is_from_paper: Bool = false }
+  where not tables.is_empty()
 
 pub fn Round.closes_at(self) -> Moment { @started_at + 1h }
-pub fn Round.is_open(self, now: Moment) -> Bool { now < @closes_at() }
+pub fn Round.is_open(self, now: Moment) -> Bool { not @is_from_paper and now < @closes_at() }
 
 pub fn Round.seats_at(self, table_id: Str) -> Seats? {
   claim if result is some(seats) {

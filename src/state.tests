@@ -7,7 +7,12 @@ const now = Moment.epoch() + 9h
 fn sample_state() -> State {
   var sample = State { zone_name: "UTC" }
   sample.tables.insert("bay", ListedTable { name: "Bay", seats: 4, position: 0 })
-  sample.rounds.insert("eight", Round { ..round_for(8), started_at: now - 30m })
+  sample.rounds.insert("eight", Round {
+    ..round_for(8),
+    started_at: now - 30m,
+    is_from_paper: false,
+  })
+
   sample.counts.insert(("eight", "bay"), Count {
     ..recount(counter_id: "bo"),
     id: "first",
@@ -33,7 +38,8 @@ fn delete_round(edit db: State) {
 
 fn round_for(hour: time.Hour) -> Round {
   slot = Slot { date: time.date(now), hour }
-  Round { slot, started_at: now, tables: [Table { id: "bay", name: "Bay", seats: 4 }] }
+  bay = Table { id: "bay", name: "Bay", seats: 4 }
+  Round { slot, started_at: now, tables: [bay], is_from_paper: hour != 9 }
 }
 
 // Returns whether the rules let Ann make this edit, if she has this role.
@@ -72,6 +78,15 @@ test "a round begins now, with the tables that are listed" {
     Round { ..round, tables: [Table { ..bay, seats: 5 }] },
     Round { ..round, tables: [Table { ..bay, id: "sofa" }] },
     Round { ..round, tables: [bay, bay] },
+  ] {
+    expect not is_allowed(:manager, db => db.rounds.put("new", wrong))
+  }
+}
+
+test "a new round is open just if it's this hour's" {
+  for wrong in [
+    Round { ..round_for(7), is_from_paper: false },
+    Round { ..round_for(9), is_from_paper: true },
   ] {
     expect not is_allowed(:manager, db => db.rounds.put("new", wrong))
   }

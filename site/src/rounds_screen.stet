@@ -57,7 +57,7 @@ view RoundCard(round: Summary) {
       <h2>"{hour_name(round.slot.hour)} round"</h2>
       <p>"{round.counted} of {round.tables.with_noun("table", "tables")} counted"</p>
     </hgroup>
-    if round.counted < round.tables {
+    if round.is_open and round.counted < round.tables {
       <a class="button primary" href="/rounds/{round.id}">
         <Icon name={icons.footprints}/>"Join in"
       </a>

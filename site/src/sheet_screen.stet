@@ -64,7 +64,9 @@ view Progress(sheet: Sheet) {
   </div>
   if not sheet.is_open {
     <p class="alert" class.warning={not @is_complete}>
-      if @is_complete {
+      if sheet.is_from_paper {
+        "This round is from paper. Only a manager can fill it in."
+      } else if @is_complete {
         "This round has closed. Only a manager can correct it."
       } else {
         "This round closed unfinished, so it isn't on the charts. Only a manager can finish it."
