@@ -83,6 +83,14 @@ test "when summer time begins, an hour is skipped, and a round still has its 60 
   })
 }
 
+test "the hour that summer time skipped can't be given a round from paper" {
+  play(() => {
+    manager = library_at("America/New_York", "2027-03-15T09:00:00-04:00")
+    expect manager.send(Server.rounds.add_earlier(on_date("2027-03-14"), 2)) fails e
+      and e.message == "The clocks went forward that day, and skipped that hour."
+  })
+}
+
 test "when summer time ends, the hour that comes twice has one round, which closes as usual" {
   play(() => {
     manager = library_at("Australia/Adelaide", "2027-04-04T02:10:00+10:30")
