@@ -1,6 +1,7 @@
 // Hours and days go by the library's clock. Most other scenes keep UTC, where that doesn't show.
 import test_tabs { css }
 import time
+import tzdata
 import server/scenarios { TestClient, move_clock, wait }
 import ./account { signed_in }
 import ./counting { count }
@@ -88,6 +89,33 @@ test "the hour that summer time skipped can't be given a round from paper" {
     manager = library_at("America/New_York", "2027-03-15T09:00:00-04:00")
     expect manager.send(Server.rounds.add_earlier(on_date("2027-03-14"), 2)) fails e
       and e.message == "The clocks went forward that day, and skipped that hour."
+  })
+}
+
+test "a round from paper can have just the hours that the library's clock showed" {
+  set_time_limit(2m)
+  play(() => {
+    (zone_name, day) = each(
+      ("Europe/Berlin", "2026-03-29"),
+      ("Europe/Berlin", "2026-10-25"),        // An hour came twice.
+      ("America/Santiago", "2026-09-06"),     // The day began at 1:00.
+      ("Australia/Lord_Howe", "2026-10-04"),  // 2:00 became 2:30.
+      ("Pacific/Chatham", "2026-09-27"),      // 2:45 became 3:45.
+      ("Antarctica/Troll", "2026-03-29"),     // Two hours were skipped.
+      ("Pacific/Apia", "2011-12-30"),         // The whole day was.
+    )
+    (manager, date) = (small_library(), on_date(day))
+    set_zone(manager, zone_name)
+
+    // This watches the clock, a minute at a time, from the day before to the day after.
+    clock = tzdata.load(zone_name) else panic("not a zone")
+    midnight = time.parse("{day}T00:00:00Z") else panic("not a moment")
+    seen = List.filled_by(3 * 24 * 60, minute => clock.to_local(midnight - 24h + 1m * minute))
+    for hour in 0..24 {
+      reply = manager.post_call(Server.rounds.add_earlier(date, hour))
+      was_shown = seen.any(it => it.date == date and it.time.hour == hour)
+      expect reply.status() == if was_shown { 200 } else { 400 }
+    }
   })
 }
 
