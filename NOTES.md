@@ -29,7 +29,7 @@ The charts:
 
 ## Other rules that you'd notice
 - A round belongs to the hour on the library's clock in which it's started, so one begun at 2:55 is the 2 PM round. It can't start until there's a time zone and a table.
-- When summer time ends, the hour that comes twice has one round.
+- When summer time ends, the hour that comes twice has one round. The hour that's skipped when it begins can't have any.
 - A round closes to staff 60 minutes after it's started, so that it stays a picture of one moment.
 - A round that a manager adds for an earlier hour, as from a paper sheet, has today's tables.
 - Changing the time zone moves no round that's already there, and is refused while that would leave one in the future.

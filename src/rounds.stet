@@ -81,6 +81,10 @@ export mutation add_earlier(
   access.permit(tx.role, :manage)
   slot = Slot { date, hour }
   if slot > current_slot(db, tx.now) { fail calls.invalid("That hour hasn't come yet.") }
+  if db.skips(slot) {
+    fail calls.invalid("The clocks went forward that day, and skipped that hour.")
+  }
+
   if db.round_id_for(slot) is not none { fail calls.invalid("That hour already has a round.") }
   begin(user, edit db, edit tx, slot)
 }

@@ -3,6 +3,7 @@
 import time
 import tzdata
 import unicode
+import zone
 import server/members
 import server/private_rows { Private }
 import server/saved_state
@@ -73,6 +74,15 @@ pub State is store.Tables
 pub fn State.slot_at(self, moment: Moment) -> Slot? {
   local = (try tzdata.load(try @zone_name)).to_local(moment)
   Slot { date: local.date, hour: local.time.hour }
+}
+
+// Whether the library's clock jumped over the whole of this hour, as when summer time begins.
+pub fn State.skips(self, slot: Slot) -> Bool {
+  clock = tzdata.load(@zone_name else "") else return false
+  [0, 59].all(minute => {
+    shown = time.TimeOfDay { hour: slot.hour, minute, second: 0, ms: 0 }
+    clock.to_moment(zone.LocalTime { date: slot.date, time: shown }) is :skipped(_, _)
+  })
 }
 
 pub fn State.round_id_for(self, slot: Slot) -> Text? {
