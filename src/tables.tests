@@ -56,6 +56,21 @@ test "a mistake in a new table is explained, and nothing is added" with test_tab
   })
 }
 
+test "two tables can't have names that differ only in their spaces" {
+  play(() => {
+    (manager, space) = (small_library(), each("  ", "\t", "\u{a0}"))
+    manager.send(Server.tables.add("Big oak", 4, 2))
+    twin: Text = "Big{space}oak 1"
+    expect manager.send(Server.tables.add(twin, 4, 1)) fails e
+      and e.message == "There's already a table called Big oak 1."
+    change = Edit.of(Details { name: "Oak", seats: 6 }, Details { name: twin, seats: 6 })
+    expect manager.send(Server.tables.update(table_named(manager, "Oak").id, change)) fails e
+      and e.message == "There's already a table called Big oak 1."
+    manager.send(Server.tables.add("Big{space}oak", 4, 2))
+    expect manager.send(Server.tables.list()).last()?.name == "Big oak 4"
+  })
+}
+
 test "a manager edits a table, and removes it" with test_tabs {
   play(() => {
     tab = open_tables(signed_in("manager"))
