@@ -39,4 +39,4 @@ The charts:
 - Patterns go back one, four or twelve weeks from today, and are worked out when they're opened. Their "no table" counts include the rounds that were full. An average of ten or more is shown as a whole number.
 - In Patterns, a table that was renamed or resized has one row, with its name and seats from the latest finished round that had it.
 - A table's count isn't kept until its Save is pressed, so the page asks before one is left. If the round closes first, it's shown as "Not saved".
-- A library has up to 200 tables, each with 1 to 20 seats and a name of its own, whatever the capitals.
+- A library has up to 200 tables, each with 1 to 20 seats and a name of its own, whatever the capitals or extra spaces.

@@ -24,7 +24,7 @@ export mutation add(edit db: State, edit tx: Tx, name: TableName, seats: Seats, 
 
   first_position = (db.tables.all().map(row => row.value().position).max() else 0) + 1
   for added in 0..how_many {
-    wanted = if how_many == 1 { Text(name) } else { with_next_number(db, unicode.trim(name)) }
+    wanted = if how_many == 1 { Text(name) } else { with_next_number(db, tidied(name)) }
     id = tx.new_id()
     listed = ListedTable {
       name: free_name(db, id, wanted),
@@ -71,9 +71,12 @@ fn id_by_name(db: State, name: Str) -> Text? {
   db.tables.find(it => it.name, unicode.name_key(name))?.0
 }
 
+// A page draws any run of spaces as one, so that's how a name is saved.
+fn tidied(name: Str) -> Text { unicode.words(name).join(" ") }
+
 // Tidies a name for the table with this id, and refuses it if another table has it.
 fn free_name(db: State, id: Str, wanted: Str) -> TableName {
-  name = TableName.of(Text(unicode.trim(wanted)))
+  name = TableName.of(tidied(wanted))
     else fail calls.invalid("Enter a name of up to 40 characters, with its number.", field: "name")
   if id_by_name(db, name) is some(other_id) and other_id != id {
     fail calls.invalid("There's already a table called {name}.", field: "name")
