@@ -1,7 +1,8 @@
 // What has to be true of every screen.
-import test_tabs { css }
+import test_tabs { BrowserTab, css }
 import server/scenarios
 import ./counting { count }
+import ./day { add_round }
 import ./main { play }
 import ./people { invited }
 import ./rounds
@@ -38,5 +39,25 @@ test "every screen fits a small phone, even with the longest name on the largest
       tab.visit(address)
       expect not tab.overflows_horizontally(css("html"))
     }
+  })
+}
+
+fn has_overlapping_figures(tab: BrowserTab) -> Bool {
+  boxes = tab.bounding_boxes(css(".bar b"))
+  boxes.any(box => boxes.count(other => other.overlaps(box)) > 1)
+}
+
+test "the averages of a thirteen-hour day can be read on a tablet" {
+  set_time_limit(2m)
+  play(() => {
+    manager = small_library()
+    for hour in [9, 21] {
+      add_round(manager, "2027-02-26", hour, [(0, 0), (6, 0), (2, 0)])
+      add_round(manager, "2027-02-27", hour, [(4, 0), (6, 0), (2, 0)])
+    }
+
+    tab = manager.open_tab("/patterns")
+    tab.resize(1024, 768)
+    expect not has_overlapping_figures(tab)
   })
 }
