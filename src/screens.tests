@@ -1,12 +1,12 @@
 // What has to be true of every screen.
 import test_tabs { BrowserTab, css }
 import server/scenarios
-import ./counting { count }
+import ./counting { count, saving }
 import ./day { add_round }
 import ./main { play }
 import ./people { invited }
 import ./rounds
-import ./rounds { small_library }
+import ./rounds { on_date, small_library }
 import ./tables
 
 with scenarios, test_tabs
@@ -59,5 +59,29 @@ test "the averages of a thirteen-hour day can be read on a tablet" {
     tab = manager.open_tab("/patterns")
     tab.resize(1024, 768)
     expect not has_overlapping_figures(tab)
+  })
+}
+
+test "no figure on either chart covers another, however long the day or wide the screen" {
+  set_time_limit(5m)
+  play(() => {
+    manager = small_library()
+    manager.send(Server.tables.add("Long", 20, 100))  // These give figures of up to four digits.
+    for hour in [0, each(11, 23)] {
+      round = manager.send(Server.rounds.add_earlier(on_date("2027-02-27"), hour))
+      for line in manager.send(Server.counting.sheet(round)).lines {
+        manager.send(saving(round, line, 0))
+      }
+    }
+
+    tab = manager.open_tab("/?date=2027-02-27")
+    tab.click("Parties won't share a table")  // The parties' bars are then level with each other.
+    for is_patterns in [false, true] {
+      if is_patterns { tab.click("Patterns") }
+      for width in [360, 768, 960, 1280, 1920] {
+        tab.resize(width, 800)
+        expect not has_overlapping_figures(tab) and not tab.overflows_horizontally(css("html"))
+      }
+    }
   })
 }
