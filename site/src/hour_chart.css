@@ -42,14 +42,23 @@ figure { display: grid; gap: 1rem; margin-inline: 0; container-type: inline-size
     align-items: end;
     justify-content: center;
     height: 14rem;
-    padding-inline: 0.4rem;
+    padding-inline: 0.25rem;
     border-bottom: 1px solid var(--input);
   }
 
   .caption { justify-items: center; padding-top: 0.5rem; text-align: center }
   .bar { flex: 0 1 1.5rem; height: var(--share); border-radius: 3px 3px 0 0 }
   .bar.series-empty { flex-basis: 2.2rem }
-  .bar b { bottom: calc(100% + 3px); left: 50%; translate: -50% }
+
+  /* A figure takes up width, so a crowded chart scrolls before its figures can run together. */
+  .bar b {
+    position: relative;
+    bottom: calc(1em + 3px);
+    display: block;
+    min-width: 0.8rem;
+    text-align: center;
+  }
+
   .gain { inset: 0 0 auto; height: var(--share) }
   .half { inset: auto 0 var(--share); border-top: 1px dashed var(--input) }
 }
