@@ -27,6 +27,21 @@ pub data Sheet {
 }
 
 export query sheet(user: User, db: State, now: Now, round_id: Text) -> Sheet {
+  // An id stands for having seen a count, so it only goes out with that count, under its own table.
+  claim if succeeds {
+    every line in result.lines {
+      if line.count is some(shown) {
+        db.counts.row((round_id, line.table.id)) is some(saved)
+          and (shown.id, shown.tally) == (saved.id, saved.tally)
+      }
+    }
+  }
+
+  // No table is left off, which would keep the round from ever being finished.
+  claim if succeeds {
+    db.rounds.row(round_id)?.tables == result.lines.map(line => line.table)
+  }
+
   round = access.round(db, user.role, round_id)
   Sheet {
     id: round_id,

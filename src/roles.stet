@@ -9,6 +9,9 @@ pub table Role.rank(self) -> Int {
   :manager => 5
 }
 
+// Every rule goes by these ranks, so it would still be proved if two of them were the same.
+claim Role.viewer.rank() < Role.staff.rank() < Role.manager.rank()
+
 pub fn with_rank(rank: Int) -> Role {
   Role.all.filter(role => role.rank() <= rank).max_by(role => role.rank()) else :viewer
 }
