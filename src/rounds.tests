@@ -163,6 +163,17 @@ test "a round that's being counted is still offered after the time zone is corre
   })
 }
 
+test "adding a round from paper doesn't hide last hour's open one" {
+  play(() => {
+    manager = small_library()
+    wait(55m)
+    round = manager.send(Server.rounds.start())
+    wait(10m)
+    _ = manager.send(Server.rounds.add_earlier(on_date("2027-02-20"), 14))
+    expect manager.send(Server.rounds.desk())?.rounds.first()?.id == round
+  })
+}
+
 test "the second page of rounds starts where the first ends" with test_tabs {
   play(() => {
     manager = small_library()
