@@ -7,6 +7,11 @@
 - **What's "every table" when the furniture changes?** The tables that were listed when the round began.
 - **May staff type in a paper round for a manager?** No. They can read it, but might otherwise fill it with the room as it is now.
 - **What if a manager corrects the time zone to one that's behind?** A recent round could then be for an hour that hasn't come, and would keep staff from counting that hour. So the change is refused until the round is deleted or its hour comes.
+- **Should a manager's invitations end when they're disabled or demoted?** They don't. A link works for a week, so a manager who's leaving could invite another address of their own and come back. So when one leaves, look through People for anyone you don't know.
+- **May people pick any name?** Yes, even "Manager" or a colleague's, and their counts, old ones too, are then shown under it. The alternative is names that are unique, or that only a manager sets.
+- **How far back may a paper round go?** There's no limit, so a mistyped year, such as 0027, is accepted. The round is then last in Rounds, and missing from Patterns.
+- **Is the library open in the hour that comes twice when summer time ends?** The app assumes not. That hour has one round, so the second time can't be counted if the first was.
+- **Should a rare event be told from none?** Patterns rounds to the nearest, so room for one party in 84 rounds is "0.0", where never is "0", and a table that was free once in 300 is "0%". The alternative is "<0.1" and "<1%".
 
 ## Rules that must always hold
 Who may do what:
@@ -18,7 +23,7 @@ Who may do what:
 Counting:
 - Nobody replaces a table's count without having seen it first.
 - A count never has more people and belongings than its table has seats.
-- A count is in the name of whoever made it, and only goes when its round is deleted.
+- A count is saved with the account that made it, and only goes when its round is deleted.
 - An hour has at most one round, and an hour that hasn't come has none.
 - A round keeps the hour and the tables that it began with, so changing the furniture never rewrites the past.
 
@@ -29,7 +34,7 @@ The charts:
 
 ## Other rules that you'd notice
 - A round belongs to the hour on the library's clock in which it's started, so one begun at 2:55 is the 2 PM round. It can't start until there's a time zone and a table.
-- When summer time ends, the hour that comes twice has one round. The hour that's skipped when it begins can't have any.
+- An hour that's skipped when summer time begins can't have a round.
 - A round closes to staff 60 minutes after it's started, so that it stays a picture of one moment.
 - A round that a manager adds for an earlier hour, as from a paper sheet, has today's tables.
 - Changing the time zone moves no round that's already there, and is refused while that would leave one in the future.

@@ -20,13 +20,14 @@ Open http://127.0.0.1:8081 and sign in with those, as the first manager. List th
 `stet prove` shows the following. It takes Stet's store on trust, and says nothing of a call that panics. Reading the library's clock is only tested.
 
 **For every mutation** (src/state.stet):
-- A count is only replaced by one that names it, and only goes when its round does. It fits its table, and is in the name of whoever made it.
-- Only staff and managers count or start a round. Only a manager changes the tables or the time zone, adds an earlier round, counts in a closed one or deletes one.
+- A count is only replaced by one that names it, and only goes when its round does. It fits its table, and is saved with the account that made it. The name that's shown for an account is its owner's choice.
+- Only staff and managers count or start a round. Only a manager changes the tables or the time zone, adds an earlier round, counts in a closed one or deletes one. A round for an earlier hour is closed from the start.
 - A round begins with exactly the tables that are listed, and its hour and tables never change.
 - No round is added for an hour that hasn't come, and no change of time zone puts one there.
 
 **For saving a count** (src/counting.stet):
-- It's saved exactly when the table's count is the one that the caller says they saw, the new one fits a table in the round, and the caller is a manager, or is staff and within the round's 60 minutes. That the page sends the count that it showed is only tested.
+- It's saved exactly when the table's count is the one that the caller says they saw, the new one fits a table in the round, and the caller is a manager, or is staff and within the 60 minutes of a round that isn't from paper.
+- A round's screen is sent all of its tables, and any count that it's sent is that table's saved one. That it's sent every count, shows it and sends back the id of the one that it showed is only tested.
 - It stores what they reported, and touches no other count.
 
 **For the charts,** from the saved counts to what the server sends:
@@ -43,16 +44,16 @@ These stop short of the screen. What the page passes to those two functions, its
 A change that breaks one of these saves nothing:
 - A count has a later id than the one that it replaces, which is what makes a stale screen's save fail. This has a proof too, but only because each save tests the id that the store gave it.
 - An hour has at most one round, and a round's counts go with it.
-- No two tables have the same name.
+- No two tables have the same name, whatever its capitals. Tidying its spaces first is only tested.
 - Only a manager sets someone else's name.
 
 ## What's only tested
-Everything else, which includes all that the page shows, accounts, who may call each query, the limit of 200 tables, and that no reply gives away an email address or tells a viewer who counted.
+Everything else, which includes all that the page shows, accounts, who may call each query, the limit of 200 tables, which rounds staff are asked to join, that a skipped hour has no round, and that no reply gives away an email address or tells a viewer who counted.
 
     stet test --scripts                   # needs Chromium and Python 3
     stet build && slow/twelve_weeks.sh    # about 400,000 counts, in two or three minutes
 
-The tests have people race for one table, lose replies and crash the server. They compare the charts with figures that were worked out by hand, and the server with a plain model. They also keep the library's clock on another date than UTC's, half an hour off, and across both changes for summer time.
+The tests have people race for one table, lose replies and crash the server. They compare the charts with figures that were worked out by hand, and both the server and the screen for counting with plain models. They also keep the library's clock on another date than UTC's, half an hour off, and across both changes for summer time.
 
 ## Reading the code
 Begin with share/seating.stet, which is the arithmetic. src/state.stet has the saved data and its rules, and src/access.stet says who may do what. The rest of src/ is what the screens in site/src/ call.
