@@ -1,0 +1,63 @@
+// An invitation lasts only while its sender is a manager.
+import server/scenarios { TestClient, anonymous, checkpoint, kill, start, wait }
+import ./account { mailed_code, signed_in }
+import ./main { play }
+import ./people
+import ./people { id_of, invited }
+import ./reset
+import ./roles { Role }
+
+with scenarios
+
+// Returns the code in their link.
+pub fn invite(sender: TestClient, name: Str, role: Role = :staff) -> Text {
+  since = checkpoint()
+  sender.send(Server.people.invite(name, "{name}@example.com", role))
+  mailed_code(name, since)
+}
+
+pub fn link_works(code: Str) -> Bool {
+  anonymous().post_call(Server.reset.set_password(code, "a-password")).status() == 200
+}
+
+pub fn names(manager: TestClient) -> List<Text> {
+  manager.send(Server.people.list()).map(it => it.name)
+}
+
+test "disabling a manager withdraws their invitations for good, and nobody else's" {
+  play(() => {
+    (manager, (dee, dee_id)) = (signed_in("manager"), invited("dee", :manager))
+    (for_max, for_sue) = (invite(dee, "max", :manager), invite(dee, "sue", :staff))
+    for_tom = invite(manager, "tom")
+    manager.send(Server.people.set_disabled(dee_id, true))
+    expect not link_works(for_max) and not link_works(for_sue)
+
+    wait(11m)  // A second link isn't sent within ten minutes of the first.
+    since = checkpoint()
+    for name in ["max", "sue"] {
+      anonymous().send(Server.reset.send_link("{name}@example.com"))
+    }
+
+    wait(1m)
+    expect since.outgoing_calls("MAIL").is_empty()
+    expect names(manager) == ["Manager", "dee", "tom"] and link_works(for_tom)
+
+    manager.send(Server.people.set_disabled(dee_id, false))
+    expect not link_works(for_max)
+    expect link_works(invite(manager, "max", :manager))
+  })
+}
+
+test "demoting a manager withdraws what they sent last, even before a restart" {
+  play(() => {
+    (manager, (dee, dee_id)) = (signed_in("manager"), invited("dee", :manager))
+    (for_kim, _, for_max) = (invite(dee, "kim"), invite(dee, "lee"), invite(dee, "max"))
+    expect link_works(for_kim)
+    for_lee = invite(manager, "lee")
+    kill()
+    start([])
+    manager.send(Server.people.set_role(dee_id, :staff))
+    expect signed_in("kim").send(Server.account.me()).may_count
+    expect link_works(for_lee) and not link_works(for_max)
+  })
+}
