@@ -1,4 +1,5 @@
 // An invitation lasts only while its sender is a manager.
+import tasks
 import server/scenarios { TestClient, anonymous, checkpoint, kill, start, wait }
 import ./account { mailed_code, signed_in }
 import ./main { play }
@@ -59,5 +60,22 @@ test "demoting a manager withdraws what they sent last, even before a restart" {
     manager.send(Server.people.set_role(dee_id, :staff))
     expect signed_in("kim").send(Server.account.me()).may_count
     expect link_works(for_lee) and not link_works(for_max)
+  })
+}
+
+test "an invitation that's sent just as its sender is removed doesn't outlast her" {
+  play(() => {
+    (manager, (dee, dee_id)) = (signed_in("manager"), invited("dee", :manager))
+    removing =
+      each(Server.people.set_disabled(dee_id, true), Server.people.set_role(dee_id, :staff))
+    simulate(only: [], () => {
+      _ = tasks.map_index(2, i => if i == 0 {
+        dee.post_call(Server.people.invite("max", "max@example.com", :manager))
+      } else {
+        manager.post_call(removing)
+      })
+
+      expect names(manager) == ["Manager", "dee"]
+    })
   })
 }
