@@ -7,7 +7,8 @@
 - **What's "every table" when the furniture changes?** The tables that were listed when the round began.
 - **May staff type in a paper round for a manager?** No. They can read it, but might otherwise fill it with the room as it is now.
 - **What if a manager corrects the time zone to one that's behind?** A recent round could then be for an hour that hasn't come, and would keep staff from counting that hour. So the change is refused until the round is deleted or its hour comes.
-- **Should a manager's invitations end when they're disabled or demoted?** They don't. A link works for a week, so a manager who's leaving could invite another address of their own and come back. So when one leaves, look through People for anyone you don't know.
+- **What about a manager who was removed before senders were saved?** Their invitations can't be told from anyone else's, so they work until they expire, a week after they were sent, or until another manager is disabled or demoted. If a manager has left lately, withdraw the invitations in People that you don't know.
+- **Is someone who's invited as a manager one yet?** The app says no, since they can't have invited anyone. So disabling or demoting them withdraws nothing.
 - **May people pick any name?** Yes, even "Manager" or a colleague's, and their counts, old ones too, are then shown under it. The alternative is names that are unique, or that only a manager sets.
 - **How far back may a paper round go?** There's no limit, so a mistyped year, such as 0027, is accepted. The round is then last in Rounds, and missing from Patterns.
 - **Is the library open in the hour that comes twice when summer time ends?** The app assumes not. That hour has one round, so the second time can't be counted if the first was.
@@ -16,6 +17,7 @@
 ## Rules that must always hold
 Who may do what:
 - Nobody sees anything without signing in, and nobody gets an account without a manager's invitation.
+- Nobody gets an account through an invitation whose sender was disabled or demoted before it was accepted.
 - A **viewer**, such as a trustee, sees the charts and downloads their figures. They change nothing, and never learn who counted a table.
 - **Staff** also start this hour's round, and count its tables while it's open.
 - Only a **manager** changes the tables or the time zone, invites people and gives roles, adds a round for an earlier hour and fills it in, corrects a closed round or deletes one.
@@ -33,6 +35,7 @@ The charts:
 - A seat that holds only belongings isn't empty, until the switch clears them away. Clearing never leaves less room, and changes nothing that's saved.
 
 ## Other rules that you'd notice
+- An invitation belongs to whoever sent it last. Disabling or demoting a manager withdraws all of theirs that haven't been accepted, and any that have no known sender. Enabling or promoting them brings none back.
 - A round belongs to the hour on the library's clock in which it's started, so one begun at 2:55 is the 2 PM round. It can't start until there's a time zone and a table.
 - An hour that's skipped when summer time begins can't have a round.
 - A round closes to staff 60 minutes after it's started, so that it stays a picture of one moment.

@@ -70,37 +70,62 @@ data Invitation { name: UserName, email: Text, role: Role }
 
 Invitation is backend.Change {
   fn save(self, staff: Staff, edit db: State, edit tx: Tx) {
-    access.permit(staff.role, :manage)
+    access.permit(tx.role, :manage)
     member = password_reset.invite(edit tx, @email, members.as_staff(staff), database)
     members.set_role(edit tx, member.id, @role.rank(), members.as_staff(staff), database)
     db.names.put(member.id, @name)
+    db.inviters.put(member.id, tx.user_id)
   }
 }
 
-// Removes someone who hasn't accepted, which ends their link and frees their address.
 export mutation withdraw(staff: Staff, edit db: State, edit tx: Tx, id: Text) {
-  access.permit(staff.role, :manage)
-  members.withdraw_invitation(edit tx, id, members.as_staff(staff), database)
-  db.names.remove(id)
+  access.permit(tx.role, :manage)
+  remove_invitee(staff, edit db, edit tx, id)
 }
 
-export mutation set_role(staff: Staff, edit _db: State, edit tx: Tx, id: Text, role: Role) {
-  access.permit(staff.role, :manage)
+export mutation set_role(staff: Staff, edit db: State, edit tx: Tx, id: Text, role: Role) {
+  access.permit(tx.role, :manage)
+  was_manager = is_manager(tx, id)
   members.set_role(edit tx, id, role.rank(), members.as_staff(staff), database)
+  if was_manager and not is_manager(tx, id) { withdraw_sent_by(staff, edit db, edit tx, id) }
 }
 
 // For someone who has left. They're signed out and can't sign in, and their rows stay.
 export mutation set_disabled(
   staff: Staff,
-  edit _db: State,
+  edit db: State,
   edit tx: Tx,
   id: Text,
   is_disabled: Bool,
 ) {
-  access.permit(staff.role, :manage)
+  access.permit(tx.role, :manage)
   if is_disabled {
     members.disable(edit tx, id, members.as_staff(staff), database)
+    if is_manager(tx, id) { withdraw_sent_by(staff, edit db, edit tx, id) }
   } else {
     members.enable(edit tx, id, members.as_staff(staff), database)
   }
+}
+
+// Someone who's invited as a manager isn't one until they accept. One who's disabled still is.
+fn is_manager(tx: Tx, id: Str) -> Bool {
+  tx.members.get(id) is some(member) and not member.invited and access.may(member.role, :manage)
+}
+
+// Otherwise a manager who's removed could come back, by inviting another address of their own. An
+// invitation with no known sender may be theirs, so that goes too.
+fn withdraw_sent_by(staff: Staff, edit db: State, edit tx: Tx, manager_id: Str) {
+  for member in tx.members.list().items {
+    sender_id = db.inviters.get(member.id)
+    if member.invited and (sender_id is none or sender_id == manager_id) {
+      remove_invitee(staff, edit db, edit tx, member.id)
+    }
+  }
+}
+
+// Removes someone who hasn't accepted, which ends their link and frees their address.
+fn remove_invitee(staff: Staff, edit db: State, edit tx: Tx, id: Str) {
+  members.withdraw_invitation(edit tx, id, members.as_staff(staff), database)
+  db.names.remove(id)
+  db.inviters.remove(id)
 }

@@ -62,6 +62,9 @@ pub data Count { id: Text, replaces: Text?, tally: Tally, signature: Private<Sig
 pub type State {
   // By user id. Show these to others, and not email addresses.
   pub names: store.Table<Text, UserName> = store.Table(),
+  // The id of whoever last sent each user's invitation. It stays once they've accepted. There's no
+  // row for a manager who was added at start-up, or for anyone invited before senders were saved.
+  pub inviters: store.Table<Text, Text> = store.Table(),
   pub tables: store.Table<Text, ListedTable, store.InMemory, TableIndexes> = store.Table(),
   pub zone_name: Text? = none,
   pub rounds: store.Table<Text, Round, store.InMemory, RoundIndexes> = store.Table(),
@@ -148,12 +151,19 @@ pub State is saved_state.Stored {
   // This runs after every change, whichever mutation made it. If a rule is broken, nothing is
   // saved.
   fn rules(before: State, after: State, edit tx: saved_state.Tx) {
-    State { names, tables, zone_name, rounds, counts } = after
+    State { names, inviters, tables, zone_name, rounds, counts } = after
     is_staff = tx.role >= Role.staff.rank()
     is_manager = tx.role >= Role.manager.rank()
 
     only_own_name = names.all_changes(before.names, (member_id, _, _) => member_id == tx.user_id)
     tx.guard_rule("only a manager sets someone else's name", is_manager or only_own_name)
+
+    is_own_invitation = inviters.all_changes(before.inviters, (_, _, sender_id) => {
+      is_manager and (sender_id is none or sender_id == tx.user_id)
+    })
+
+    kept_own = tx.keeps_rule("an invitation belongs to the manager who sent it", is_own_invitation)
+    proved require kept_own
 
     same_tables = tables.all_changes(before.tables, (_, _, _) => false)
     kept_tables = tx.keeps_rule(

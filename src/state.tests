@@ -57,6 +57,12 @@ test "only a manager sets someone else's name" {
   expect not is_allowed(:staff, db => db.names.put("bo", "Bo"))
 }
 
+test "an invitation belongs to the manager who sent it" {
+  expect is_allowed(:manager, db => db.inviters.put("cy", "ann"))
+  expect not is_allowed(:manager, db => db.inviters.put("cy", "bo"))
+  expect not is_allowed(:staff, db => db.inviters.put("cy", "ann"))
+}
+
 test "only a manager changes the tables or the time zone" {
   expect is_allowed(:manager, db => db.tables.remove("bay"))
   expect not is_allowed(:staff, db => db.tables.remove("bay"))

@@ -1,0 +1,95 @@
+// Scenes on accounts that were saved before the app knew who sent an invitation.
+import io
+import server/members
+import server/password_reset
+import server/rules
+import server/saved_state
+import server/scenarios { Checkpoint }
+import server/store
+import ./account { mailed_code, signed_in }
+import ./invitations { invite, link_works, names }
+import ./main { play_after }
+import ./people
+import ./people { id_of }
+import ./roles { Role }
+import ./state { store_options, UserName }
+
+with scenarios
+
+// All that was saved about a person then.
+type OldState { names: store.Table<Text, UserName> = store.Table() }
+
+OldState is store.Tables
+
+OldState is saved_state.Stored {
+  keeps_members = true
+  keeps_jobs = true
+
+  fn rules(_before: OldState, _after: OldState, edit _tx: saved_state.Tx) {}
+}
+
+const old_database = saved_state.Database<OldState>.new()
+
+// `user` is what comes before the @ in their address.
+data OldAccount { user: Text, name: UserName, role: Role, is_invited: Bool = false }
+
+const old_accounts: List<OldAccount> = [
+  OldAccount { user: "manager", name: "Manager", role: :manager },
+  OldAccount { user: "dee", name: "Dee", role: :manager },
+  OldAccount { user: "ann", name: "Ann", role: :staff },
+  OldAccount { user: "pat", name: "Pat", role: :staff, is_invited: true },
+  OldAccount { user: "kim", name: "Kim", role: :staff, is_invited: true },
+]
+
+fn save_old_accounts() {
+  if io.exists("saved-old-accounts") { return }  // The server is being restarted.
+  io.save("saved-old-accounts", "")
+  with saved_state.Store = old_database.open(store_options) {
+    password = members.hash_password("a-password", old_database)
+    old_database.change(rules.no_caller(), (db, tx) => {
+      permission = members.allowed_by_app()
+      for account in old_accounts {
+        email = "{account.user}@example.com"
+        id = if account.is_invited {
+          password_reset.invite(edit tx, email, permission, old_database).id
+        } else {
+          members.add_account(edit tx, email, password, old_database).id
+        }
+
+        members.set_role(edit tx, id, account.role.rank(), permission, old_database)
+        db.names.put(id, account.name)
+      }
+    })
+
+    old_database.close()
+  }
+}
+
+fn play_on_old_data(scene: fn()) {
+  play_after(() => save_old_accounts() catch e { panic("{e}") }, scene)
+}
+
+fn first_code(user: Str) -> Text { mailed_code(user, Checkpoint {}) }
+
+test "an invitation with no known sender goes when any manager is disabled or demoted" {
+  play_on_old_data(() => {
+    (manager, for_pat) = (signed_in("manager"), first_code("pat"))
+    (ann_id, dee_id) = (id_of(manager, "ann"), id_of(manager, "dee"))
+    expect link_works(first_code("kim"))
+    for_tom = invite(manager, "tom", :manager)
+
+    // None of these takes a manager away.
+    manager.send(Server.people.set_disabled(ann_id, true))
+    manager.send(Server.people.set_role(ann_id, :viewer))
+    manager.send(Server.people.set_role(dee_id, :manager))
+    manager.send(Server.people.set_disabled(dee_id, false))
+    manager.send(Server.people.set_role(id_of(manager, "tom"), :staff))
+    expect names(manager).has("Pat")
+
+    manager.send(
+      each(Server.people.set_disabled(dee_id, true), Server.people.set_role(dee_id, :staff))
+    )
+    expect names(manager).sorted() == ["Ann", "Dee", "Kim", "Manager", "tom"]
+    expect link_works(for_tom) and not link_works(for_pat)
+  })
+}
