@@ -36,6 +36,7 @@ The charts:
 
 ## Other rules that you'd notice
 - An invitation belongs to whoever sent it last. Disabling or demoting a manager withdraws all of theirs that haven't been accepted, and any that have no known sender. Enabling or promoting them brings none back.
+- People shows who invited each person, by that manager's name today. It's blank where that isn't known.
 - A round belongs to the hour on the library's clock in which it's started, so one begun at 2:55 is the 2 PM round. It can't start until there's a time zone and a table.
 - An hour that's skipped when summer time begins can't have a round.
 - A round closes to staff 60 minutes after it's started, so that it stays a picture of one moment.

@@ -1,5 +1,6 @@
 // An invitation lasts only while its sender is a manager.
 import tasks
+import test_tabs { css }
 import server/scenarios { TestClient, anonymous, checkpoint, kill, start, wait }
 import ./account { mailed_code, signed_in }
 import ./main { play }
@@ -23,6 +24,13 @@ pub fn link_works(code: Str) -> Bool {
 
 pub fn names(manager: TestClient) -> List<Text> {
   manager.send(Server.people.list()).map(it => it.name)
+}
+
+// Each name in People, with who invited them.
+pub fn inviters(manager: TestClient) -> List<Text> {
+  tab = manager.open_tab("/people")
+  expect tab.texts(css("thead th"))[3] == "Invited by"
+  tab.texts(css("tbody tr > *")).chunks(5).map(row => "{row[0]}: {row[3]}")
 }
 
 test "disabling a manager withdraws their invitations for good, and nobody else's" {
@@ -49,7 +57,7 @@ test "disabling a manager withdraws their invitations for good, and nobody else'
   })
 }
 
-test "demoting a manager withdraws what they sent last, even before a restart" {
+test "demoting a manager withdraws what they sent last, even before a restart" with test_tabs {
   play(() => {
     (manager, (dee, dee_id)) = (signed_in("manager"), invited("dee", :manager))
     (for_kim, _, for_max) = (invite(dee, "kim"), invite(dee, "lee"), invite(dee, "max"))
@@ -60,6 +68,7 @@ test "demoting a manager withdraws what they sent last, even before a restart" {
     manager.send(Server.people.set_role(dee_id, :staff))
     expect signed_in("kim").send(Server.account.me()).may_count
     expect link_works(for_lee) and not link_works(for_max)
+    expect inviters(manager) == ["dee: Manager", "kim: dee", "lee: Manager", "Manager: "]
   })
 }
 

@@ -90,6 +90,7 @@ fn Model.compare(self, manager: TestClient) {
     person = everyone.first_where(it => it.name == who.name) else panic("{who.name} isn't listed")
     expect (person.role, person.is_invited, person.is_disabled)
       == (account.role, account.is_invited, account.is_disabled)
+    expect person.invited_by == (account.sender?.name else "Manager")
   }
 }
 

@@ -1,5 +1,6 @@
 // Scenes on accounts that were saved before the app knew who sent an invitation.
 import io
+import test_tabs
 import server/members
 import server/password_reset
 import server/rules
@@ -7,7 +8,7 @@ import server/saved_state
 import server/scenarios { Checkpoint }
 import server/store
 import ./account { mailed_code, signed_in }
-import ./invitations { invite, link_works, names }
+import ./invitations { invite, inviters, link_works, names }
 import ./main { play_after }
 import ./people
 import ./people { id_of }
@@ -91,5 +92,15 @@ test "an invitation with no known sender goes when any manager is disabled or de
     )
     expect names(manager).sorted() == ["Ann", "Dee", "Kim", "Manager", "tom"]
     expect link_works(for_tom) and not link_works(for_pat)
+  })
+}
+
+test "People shows no inviter for anyone, until their invitation is sent again" with test_tabs {
+  play_on_old_data(() => {
+    manager = signed_in("manager")
+    expect link_works(first_code("kim"))
+    expect inviters(manager) == ["Ann: ", "Dee: ", "Kim: ", "Manager: ", "Pat Invited: "]
+    signed_in("dee").send(Server.people.invite("Pat", "pat@example.com", :staff))
+    expect inviters(manager) == ["Ann: ", "Dee: ", "Kim: ", "Manager: ", "Pat Invited: Dee"]
   })
 }

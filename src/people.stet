@@ -32,6 +32,7 @@ pub data Person {
   name: Text,
   email: Text,
   role: Role,
+  invited_by: Text,  // It's blank if that isn't known.
   is_invited: Bool,
   is_disabled: Bool,
   may_change: Bool,
@@ -41,11 +42,13 @@ pub Person is fields.Fields
 
 export query list(staff: Staff) -> List<Person> {
   access.permit(staff.role, :manage)
+  db = database.state()
   database.members().list().items.map(member => Person {
     id: member.id,
-    name: account.name_of(database.state(), member.id),
+    name: account.name_of(db, member.id),
     email: member.name,
     role: roles.with_rank(member.role),
+    invited_by: db.inviters.get(member.id).map(id => account.name_of(db, id)) else "",
     is_invited: member.invited,
     is_disabled: member.disabled,
     may_change: member.id != staff.id,

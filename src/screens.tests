@@ -1,9 +1,11 @@
 // What has to be true of every screen.
 import test_tabs { BrowserTab, css }
 import server/scenarios
+import ./account { signed_in }
 import ./counting { count, saving }
 import ./day { add_round }
 import ./main { play }
+import ./people
 import ./people { invited }
 import ./rounds
 import ./rounds { on_date, small_library }
@@ -38,6 +40,21 @@ test "every screen fits a small phone, even with the longest name on the largest
     for address in screens {
       tab.visit(address)
       expect not tab.overflows_horizontally(css("html"))
+    }
+  })
+}
+
+test "each person's menu is in sight beside who invited them" {
+  set_time_limit(2m)
+  play(() => {
+    manager = signed_in("manager")
+    manager.send(
+      Server.people.invite("Deirdre Okafor-Lindqvist", "d.okafor-l@example.com", :manager)
+    )
+    tab = manager.open_tab("/people")
+    for width in [360, 900, 1024, 1200] {
+      tab.resize(width, 800)
+      expect not tab.overflows_horizontally(css(":has(> table)"))
     }
   })
 }

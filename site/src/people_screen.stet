@@ -25,9 +25,10 @@ view PeopleScreen() at "/people" in Shell {
 
 view PeopleTable(everyone: List<Person>) {
   live columns = [
-    data_table.column("name", "Name"),
+    data_table.column("name", "Name", cell_class: "wrap"),
     data_table.column("email", "Email"),
     data_table.column("role", "Role"),
+    data_table.column("invited_by", "Invited by", cell_class: "wrap"),
     data_table.actions_column("Change"),
   ]
   live listing = data_table.table(everyone, person => person.id, @columns, default_sort: "name")
@@ -47,7 +48,7 @@ view PeopleTable(everyone: List<Person>) {
 }
 
 view PersonName(person: Person) {
-  "{person.name} "
+  <span>"{person.name} "</span>
   if person.is_disabled {
     <span class="badge">"Disabled"</span>
   } else if person.is_invited {
