@@ -1,4 +1,4 @@
-// Scenes on accounts that were saved before the app knew who sent an invitation.
+// Scenes on accounts that were saved before invitations had senders, or names were kept apart.
 import io
 import test_tabs
 import server/members
@@ -9,11 +9,15 @@ import server/scenarios { Checkpoint }
 import server/store
 import ./account { mailed_code, signed_in }
 import ./invitations { invite, inviters, link_works, names }
+import ./counting { count }
 import ./main { play_after }
 import ./people
 import ./people { id_of }
 import ./roles { Role }
+import ./rounds
+import ./rounds { small_library }
 import ./state { store_options, UserName }
+import ./unique_names { added_at_start, name, rename }
 
 with scenarios
 
@@ -34,7 +38,7 @@ const old_database = saved_state.Database<OldState>.new()
 // `user` is what comes before the @ in their address.
 data OldAccount { user: Text, name: UserName, role: Role, is_invited: Bool = false }
 
-const old_accounts: List<OldAccount> = [
+const with_invitations: List<OldAccount> = [
   OldAccount { user: "manager", name: "Manager", role: :manager },
   OldAccount { user: "dee", name: "Dee", role: :manager },
   OldAccount { user: "ann", name: "Ann", role: :staff },
@@ -42,14 +46,21 @@ const old_accounts: List<OldAccount> = [
   OldAccount { user: "kim", name: "Kim", role: :staff, is_invited: true },
 ]
 
-fn save_old_accounts() {
+const with_shared_names: List<OldAccount> = [
+  OldAccount { user: "manager", name: "Manager", role: :manager },
+  OldAccount { user: "bo", name: "Bo", role: :staff },
+  OldAccount { user: "bob", name: "Bo", role: :staff },
+  OldAccount { user: "boris", name: " bo ", role: :staff, is_invited: true },
+]
+
+fn save_old(accounts: [OldAccount]) {
   if io.exists("saved-old-accounts") { return }  // The server is being restarted.
   io.save("saved-old-accounts", "")
   with saved_state.Store = old_database.open(store_options) {
     password = members.hash_password("a-password", old_database)
     old_database.change(rules.no_caller(), (db, tx) => {
       permission = members.allowed_by_app()
-      for account in old_accounts {
+      for account in accounts {
         email = "{account.user}@example.com"
         id = if account.is_invited {
           password_reset.invite(edit tx, email, permission, old_database).id
@@ -66,14 +77,14 @@ fn save_old_accounts() {
   }
 }
 
-fn play_on_old_data(scene: fn()) {
-  play_after(() => save_old_accounts() catch e { panic("{e}") }, scene)
+fn play_on(accounts: [OldAccount], scene: fn()) {
+  play_after(() => save_old(accounts) catch e { panic("{e}") }, scene)
 }
 
 fn first_code(user: Str) -> Text { mailed_code(user, Checkpoint {}) }
 
 test "an invitation with no known sender goes when any manager is disabled or demoted" {
-  play_on_old_data(() => {
+  play_on(with_invitations, () => {
     (manager, for_pat) = (signed_in("manager"), first_code("pat"))
     (ann_id, dee_id) = (id_of(manager, "ann"), id_of(manager, "dee"))
     expect link_works(first_code("kim"))
@@ -96,11 +107,31 @@ test "an invitation with no known sender goes when any manager is disabled or de
 }
 
 test "People shows no inviter for anyone, until their invitation is sent again" with test_tabs {
-  play_on_old_data(() => {
+  play_on(with_invitations, () => {
     manager = signed_in("manager")
     expect link_works(first_code("kim"))
     expect inviters(manager) == ["Ann: ", "Dee: ", "Kim: ", "Manager: ", "Pat Invited: "]
     signed_in("dee").send(Server.people.invite("Pat", "pat@example.com", :staff))
     expect inviters(manager) == ["Ann: ", "Dee: ", "Kim: ", "Manager: ", "Pat Invited: Dee"]
+  })
+}
+
+test "accounts that already share a name work as before, and nobody else can take it" {
+  play_on(with_shared_names, () => {
+    manager = small_library()
+    round = manager.send(Server.rounds.start())
+    for user in ["bo", "bob"] {
+      count(signed_in(user), round, "Oak", 1)
+      manager.send(Server.people.set_role(id_of(manager, user), :manager))
+      expect signed_in(user).send(Server.account.me()).may_manage
+    }
+
+    manager.send(Server.people.invite("Bo", "boris@example.com", :viewer))
+    rename(signed_in("bob"), "BO")
+    expect names(manager).sorted() == ["BO", "Bo", "Bo", "Manager"]
+    expect name(added_at_start("second")) == "Manager 2"
+
+    rename(signed_in("bob"), "Bob")
+    expect rename(signed_in("bob"), "Bo") fails e and e.message == "Someone already has that name."
   })
 }

@@ -1,0 +1,93 @@
+// Staff decide whether to replace a count by whose it is, so each name belongs to one account.
+import calls { Edit }
+import tasks
+import test_tabs
+import server/scenarios { TestClient, checkpoint, start, wait }
+import ./account { signed_in, UserName }
+import ./invitations { invite, names }
+import ./main { play }
+import ./people
+import ./people { id_of, invited }
+
+with scenarios
+
+const taken = "Someone already has that name."
+
+pub fn name(client: TestClient) -> Text { client.send(Server.account.me()).name }
+
+pub fn rename(client: TestClient, wanted: UserName) {
+  _ = client.send(Server.account.rename(Edit.of(client.send(Server.account.me()).name, wanted)))
+}
+
+// Restarts the server with a new ADMIN_EMAIL, and returns that manager.
+pub fn added_at_start(user: Str) -> TestClient {
+  start(["ADMIN_EMAIL={user}@example.com"])
+  signed_in(user)
+}
+
+test "a name is refused while any other account has it, even one that's disabled or invited" {
+  play(() => {
+    (manager, (ann, _), (bo, bo_id)) = (signed_in("manager"), invited("ann", :staff), invited("bo"))
+    rename(ann, "Ann")
+    rename(bo, "Bo Li")
+    manager.send(Server.people.set_disabled(bo_id, true))
+    _ = invite(manager, "cy")
+    for wanted in ["manager", " bo   li ", "CY"] {
+      expect rename(ann, wanted) fails e and e.message == taken
+      expect name(ann) == "Ann"
+    }
+
+    rename(ann, "ANN")
+
+    since = checkpoint()
+    expect manager.send(Server.people.invite("Bo Li", "new@example.com", :staff)) fails e
+      and e.message == taken
+    wait(1m)
+    expect since.outgoing_calls("MAIL").is_empty()
+
+    manager.send(Server.people.withdraw(id_of(manager, "cy")))
+    rename(ann, "Cy")
+    expect names(manager) == ["Manager", "Cy", "Bo Li"]
+  })
+}
+
+test "both forms say that a name is taken, and keep what was typed" with test_tabs {
+  play(() => {
+    (tab, _) = (signed_in("manager").open_tab("/account"), invited("bo"))
+    tab.type("Your name", "Bo")
+    tab.click("Save name")
+    expect tab.is_visible(taken) and tab.value("Your name") == "Bo"
+
+    tab.visit("/people")
+    tab.type("Their name", "Bo")
+    tab.type("Their email", "new@example.com")
+    tab.click("Invite")
+    expect tab.is_visible(taken) and tab.value("Their email") == "new@example.com"
+  })
+}
+
+test "of three people who ask for one free name at once, just one gets it" {
+  play(() => {
+    clients = [invited("ann").0, invited("bo").0, signed_in("manager")]
+    simulate(only: [], () => {
+      replies = tasks.map_index(3, i => match i {
+        0 => clients[i].post_call(Server.account.rename(Edit.of("ann", "Cy")))
+        1 => clients[i].post_call(Server.account.rename(Edit.of("bo", "Cy")))
+        else => clients[i].post_call(Server.people.invite("Cy", "cy@example.com", :staff))
+      })
+
+      expect replies.count(reply => reply.contains(taken)) == 2
+      expect names(clients[2]).count(it => it == "Cy") == 1
+    })
+  })
+}
+
+test "a manager who's added at start-up gets the first name that's free" {
+  play(() => {
+    rename(invited("ann").0, "manager  3")
+    expect name(added_at_start("second")) == "Manager 2"
+    expect name(added_at_start("third")) == "Manager 4"
+    rename(signed_in("manager"), "Meg")
+    expect name(added_at_start("fourth")) == "Manager"
+  })
+}
