@@ -17,6 +17,16 @@ import ./roles { Role }
 pub type UserName = Text
   where not it.is_blank() and it.char_count() <= 100, "Enter a name of up to 100 characters."
 
+// Names are the same if they differ only in capitals or extra spaces.
+pub fn name_key(name: Str) -> Text { unicode.name_key(unicode.words(name).join(" ")) }
+
+// This isn't a unique index, since accounts that were saved earlier may share a name.
+pub data NameIndexes { name: store.Index<Text> }
+
+pub NameIndexes is store.Indexes<Text, UserName> {
+  fn add_keys(edit self, _id: Text, name: UserName) { @name.add(name_key(name)) }
+}
+
 // A table that's in the library now. Staff walk past the tables in the order of their `position`.
 pub data ListedTable { name: TableName, seats: Seats, position: Int }
 
@@ -61,7 +71,7 @@ pub data Count { id: Text, replaces: Text?, tally: Tally, signature: Private<Sig
 
 pub type State {
   // By user id. Show these to others, and not email addresses.
-  pub names: store.Table<Text, UserName> = store.Table(),
+  pub names: store.Table<Text, UserName, store.InMemory, NameIndexes> = store.Table(),
   // The id of whoever last sent each user's invitation. It stays once they've accepted. There's no
   // row for a manager who was added at start-up, or for anyone invited before senders were saved.
   pub inviters: store.Table<Text, Text> = store.Table(),
@@ -157,6 +167,14 @@ pub State is saved_state.Stored {
 
     only_own_name = names.all_changes(before.names, (member_id, _, _) => member_id == tx.user_id)
     tx.guard_rule("only a manager sets someone else's name", is_manager or only_own_name)
+
+    is_unshared = names.all_changes(before.names, (_, old_name, new_name) => {
+      key = name_key(new_name else return true)
+      (old_name is some(had) and name_key(had) == key) or names.count_by(it => it.name, key) == 1
+    })
+
+    kept_unshared = tx.keeps_rule("no account is given a name that another has", is_unshared)
+    proved require kept_unshared
 
     is_own_invitation = inviters.all_changes(before.inviters, (_, _, sender_id) => {
       is_manager and (sender_id is none or sender_id == tx.user_id)

@@ -1,11 +1,13 @@
 // These tests break each rule on purpose. The mutations never do, so nothing else would notice if a
 // rule were weakened or removed.
 
-// It's 9 AM, and a round of one table was started at 8:30. Bo has counted it.
+// It's 9 AM, and a round of one table was started at 8:30. Bo has counted it. Two accounts have
+// shared a name since before that was refused.
 const now = Moment.epoch() + 9h
 
 fn sample_state() -> State {
   var sample = State { zone_name: "UTC" }
+  for id in ["di", "dion"] { sample.names.insert(id, "Di Wu") }
   sample.tables.insert("bay", ListedTable { name: "Bay", seats: 4, position: 0 })
   sample.rounds.insert("eight", Round {
     ..round_for(8),
@@ -55,6 +57,14 @@ test "only a manager sets someone else's name" {
   expect is_allowed(:viewer, db => db.names.put("ann", "Ann"))
   expect is_allowed(:manager, db => db.names.put("bo", "Bo"))
   expect not is_allowed(:staff, db => db.names.put("bo", "Bo"))
+}
+
+test "no account is given a name that another has" {
+  expect is_allowed(:manager, db => db.names.put("di", "DI WU"))
+  expect not is_allowed(:manager, db => db.names.put("ann", " di  wu"))
+  expect not is_allowed(:manager, db => {
+    for id in ["ann", "bo"] { db.names.put(id, "Cy") }
+  })
 }
 
 test "an invitation belongs to the manager who sent it" {

@@ -91,3 +91,48 @@ test "a manager who's added at start-up gets the first name that's free" {
     expect name(added_at_start("fourth")) == "Manager"
   })
 }
+
+// Spellings that have the same `person` are one name to a reader.
+table Spelling | text: Str       | person: Int {
+  manager      | "Manager"       | 0
+  shouted      | " MANAGER "     | 0
+  zoe          | "Zoë Li"        | 1
+  spaced       | "zoë \t  li"    | 1
+  unbroken     | "ZOË\u{a0}LI"   | 1
+  combined     | "Zoe\u{308} Li" | 1
+  unaccented   | "Zoe Li"        | 2
+  joined       | "ZoëLi"         | 3
+}
+
+// The first two have accounts, and rename themselves. The others are invited, perhaps again.
+type Asker = manager | ann | cy | di
+type Asks = List<(Asker, Spelling)> where it.size <= 8
+
+test "a name is refused exactly when another account has it, however it's asked for" (asks: Asks) {
+  set_time_limit(5m)
+  play(() => {
+    (manager, (ann, _)) = (signed_in("manager"), invited("ann"))
+    rename(ann, Spelling.zoe.text)
+    var held = Map<Asker, Spelling>()
+    (held[:manager], held[:ann]) = (:manager, :zoe)
+    for (asker, wanted) in asks {
+      refusal = {
+        match asker {
+          :manager => rename(manager, wanted.text)
+          :ann => rename(ann, wanted.text)
+          else =>
+            manager.send(Server.people.invite(wanted.text, "{asker.name}@example.com", :staff))
+        }
+
+        Text("")
+      } catch e {
+        e.message
+      }
+
+      is_taken = held.any((other, it) => other != asker and it.person == wanted.person)
+      expect refusal == if is_taken { taken } else { "" }
+      if not is_taken { held[asker] = wanted }
+      expect names(manager).sorted() == held.map((_, it) => Text(it.text)).sorted()
+    }
+  })
+}
