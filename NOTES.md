@@ -9,7 +9,7 @@
 - **What if a manager corrects the time zone to one that's behind?** A recent round could then be for an hour that hasn't come, and would keep staff from counting that hour. So the change is refused until the round is deleted or its hour comes.
 - **What about a manager who was removed before senders were saved?** Their invitations can't be told from anyone else's, so they work until they expire, a week after they were sent, or until another manager is disabled or demoted. If a manager has left lately, withdraw the invitations in People that you don't know.
 - **Is someone who's invited as a manager one yet?** The app says no, since they can't have invited anyone. So disabling or demoting them withdraws nothing.
-- **May people pick any name?** Yes, even "Manager" or a colleague's, and their counts, old ones too, are then shown under it. The alternative is names that are unique, or that only a manager sets.
+- **Should names that only look alike be refused too?** They aren't. Names are compared as tables' are, so "Manager" with a Cyrillic "а", or with an invisible character in it, is another name. A name is also free for anyone once its owner has changed it. Only having managers set every name would close both.
 - **How far back may a paper round go?** There's no limit, so a mistyped year, such as 0027, is accepted. The round is then last in Rounds, and missing from Patterns.
 - **Is the library open in the hour that comes twice when summer time ends?** The app assumes not. That hour has one round, so the second time can't be counted if the first was.
 - **Should a rare event be told from none?** Patterns rounds to the nearest, so room for one party in 84 rounds is "0.0", where never is "0", and a table that was free once in 300 is "0%". The alternative is "<0.1" and "<1%".
@@ -18,6 +18,7 @@
 Who may do what:
 - Nobody sees anything without signing in, and nobody gets an account without a manager's invitation.
 - Nobody gets an account through an invitation whose sender was disabled or demoted before it was accepted.
+- No change gives an account a name that another account has, whatever the capitals or extra spaces. Invited and disabled accounts count too.
 - A **viewer**, such as a trustee, sees the charts and downloads their figures. They change nothing, and never learn who counted a table.
 - **Staff** also start this hour's round, and count its tables while it's open.
 - Only a **manager** changes the tables or the time zone, invites people and gives roles, adds a round for an earlier hour and fills it in, corrects a closed round or deletes one.
@@ -37,6 +38,8 @@ The charts:
 ## Other rules that you'd notice
 - An invitation belongs to whoever sent it last. Disabling or demoting a manager withdraws all of theirs that haven't been accepted, and any that have no known sender. Enabling or promoting them brings none back.
 - People shows who invited each person, by that manager's name today. It's blank where that isn't known.
+- A rename or an invitation that asks for someone else's name gets "Someone already has that name.", changes nothing and sends no mail. Accounts that already share a name keep it, and may change its capitals or be invited again under it.
+- A manager who's added at start-up gets the first name that's free of "Manager", "Manager 2", "Manager 3" and so on.
 - A round belongs to the hour on the library's clock in which it's started, so one begun at 2:55 is the 2 PM round. It can't start until there's a time zone and a table.
 - An hour that's skipped when summer time begins can't have a round.
 - A round closes to staff 60 minutes after it's started, so that it stays a picture of one moment.

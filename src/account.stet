@@ -2,7 +2,7 @@
 import calls { Edit }
 import server/backend { Password, Session, User }
 import ./access
-import ./state { database, State }
+import ./state { database, name_key, State }
 
 pub type UserName = state.UserName
 
@@ -21,8 +21,20 @@ export query me(user: User, db: State) -> Me {
 
 export mutation rename(user: User, edit db: State, change: Edit<UserName>) -> UserName {
   name = change.over(own_name(db, user))
-  db.names.put(user.id, name)
+  set_name(edit db, user.id, name)
   name
+}
+
+// Someone who already shares their name may keep it, and change its capitals.
+pub fn set_name(edit db: State, user_id: Str, name: UserName) {
+  is_own = db.names.get(user_id) is some(had) and name_key(had) == name_key(name)
+  if not is_own and is_taken(db, name) { fail calls.invalid("Someone already has that name.") }
+
+  db.names.put(user_id, name)
+}
+
+pub fn is_taken(db: State, name: Str) -> Bool {
+  db.names.count_by(it => it.name, name_key(name)) > 0
 }
 
 fn own_name(db: State, user: User) -> UserName {

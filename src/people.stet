@@ -23,8 +23,22 @@ pub fn add_first_admin() {
     "ADMIN_PASSWORD",
     database,
     Role.manager.rank(),
-    (draft, manager) => { draft.state.names.insert(manager.id, "Manager") },
+    (draft, manager) => {
+      draft.state.names.insert(manager.id, free_manager_name(draft.state))
+    },
   )
+}
+
+fn free_manager_name(db: State) -> UserName {
+  claim not account.is_taken(db, result)
+
+  var name: UserName = "Manager", number = 1
+  while account.is_taken(db, name) {
+    number += 1
+    name = "Manager {number}"
+  }
+
+  name
 }
 
 pub data Person {
@@ -76,7 +90,7 @@ Invitation is backend.Change {
     access.permit(tx.role, :manage)
     member = password_reset.invite(edit tx, @email, members.as_staff(staff), database)
     members.set_role(edit tx, member.id, @role.rank(), members.as_staff(staff), database)
-    db.names.put(member.id, @name)
+    account.set_name(edit db, member.id, @name)
     db.inviters.put(member.id, tx.user_id)
   }
 }
@@ -119,6 +133,11 @@ fn is_manager(tx: Tx, id: Str) -> Bool {
 // invitation with no known sender may be theirs, so that goes too.
 fn withdraw_sent_by(staff: Staff, edit db: State, edit tx: Tx, manager_id: Str) {
   for member in tx.members.list().items {
+    // This gives nobody a new name, which the proof of `State.rules` needs to know.
+    invariant every id: Text {
+      db.names.row(id) is none or db.names.row(id) == (old db).names.row(id)
+    }
+
     sender_id = db.inviters.get(member.id)
     if member.invited and (sender_id is none or sender_id == manager_id) {
       remove_invitee(staff, edit db, edit tx, member.id)
