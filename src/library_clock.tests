@@ -119,6 +119,27 @@ test "a round from paper can have just the hours that the library's clock showed
   })
 }
 
+const too_old = "That's a year or more ago. Check the year."
+
+test "a round from paper may be 364 of the library's days old, and no more" with test_tabs {
+  play(() => {
+    manager = library_at("Pacific/Auckland", "2027-03-01T10:00:00+13:00")  // February 28 in UTC
+    tab = manager.open_tab("/rounds")
+    tab.click("Add an earlier round")
+    tab.type("Hour", "2 PM")
+    for day in ["2026-03-01", "0027-03-01"] {
+      tab.type("Day", day)
+      tab.click("Add round")
+      expect tab.is_visible(too_old) and tab.value("Day") == day and tab.value("Hour") == "14"
+    }
+
+    tab.type("Day", "2026-03-02")
+    tab.click("Add round")
+    tab.visit("/rounds")
+    expect tab.texts(css(".row-link")) == ["Mar 2, 2026, 2 PM"]
+  })
+}
+
 test "when summer time ends, the hour that comes twice has one round, which closes as usual" {
   play(() => {
     manager = library_at("Australia/Adelaide", "2027-04-04T02:10:00+10:30")
