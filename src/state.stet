@@ -202,6 +202,15 @@ pub State is saved_state.Stored {
       tx.keeps_rule("staff start this hour's round, and only a manager an earlier one", is_timely)
     proved require kept_timely
 
+    is_recent = rounds.all_new_values(
+      before.rounds,
+      round => round.slot.date,
+      date => before.slot_at(tx.now) is some(current)
+        and time.days_between(date, current.date) <= 364,
+    )
+    kept_recent = tx.keeps_rule("no round is added for a day over 364 days ago", is_recent)
+    proved require kept_recent
+
     is_fresh = rounds.all_changes(before.rounds, (_, _, new_round) => {
       round = new_round else return true
       round.started_at == tx.now and after.lists_just(round.tables)

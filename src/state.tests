@@ -87,6 +87,14 @@ test "staff start this hour's round, and only a manager an earlier one" {
   expect not is_allowed(:manager, db => db.rounds.put("new", round_for(10)))
 }
 
+test "no round is added for a day over 364 days ago" {
+  for (day, is_recent) in [("1969-01-02", true), ("1969-01-01", false), ("0027-01-01", false)] {
+    date = time.Date.parse(day) else panic("not a date")
+    round = Round { ..round_for(7), slot: Slot { date, hour: 7 } }
+    expect is_allowed(:manager, db => db.rounds.put("new", round)) == is_recent
+  }
+}
+
 test "a round begins now, with the tables that are listed" {
   (round, bay) = (round_for(9), Table { id: "bay", name: "Bay", seats: 4 })
   for wrong in [
