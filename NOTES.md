@@ -10,7 +10,6 @@
 - **What about a manager who was removed before senders were saved?** Their invitations can't be told from anyone else's, so they work until they expire, a week after they were sent, or until another manager is disabled or demoted. If a manager has left lately, withdraw the invitations in People that you don't know.
 - **Is someone who's invited as a manager one yet?** The app says no, since they can't have invited anyone. So disabling or demoting them withdraws nothing.
 - **Should names that only look alike be refused too?** They aren't. Names are compared as tables' are, so "Manager" with a Cyrillic "а", or with an invisible character in it, is another name. A name is also free for anyone once its owner has changed it. Only having managers set every name would close both.
-- **How far back may a paper round go?** There's no limit, so a mistyped year, such as 0027, is accepted. The round is then last in Rounds, and missing from Patterns.
 - **Is the library open in the hour that comes twice when summer time ends?** The app assumes not. That hour has one round, so the second time can't be counted if the first was.
 - **Should a rare event be told from none?** Patterns rounds to the nearest, so room for one party in 84 rounds is "0.0", where never is "0", and a table that was free once in 300 is "0%". The alternative is "<0.1" and "<1%".
 
@@ -43,7 +42,7 @@ The charts:
 - A round belongs to the hour on the library's clock in which it's started, so one begun at 2:55 is the 2 PM round. It can't start until there's a time zone and a table.
 - An hour that's skipped when summer time begins can't have a round.
 - A round closes to staff 60 minutes after it's started, so that it stays a picture of one moment.
-- A round that a manager adds for an earlier hour, as from a paper sheet, has today's tables.
+- A round that a manager adds for an earlier hour, as from a paper sheet, has today's tables. If its day is more than 364 days before today on the library's clock, it gets "That's a year or more ago. Check the year." Older rounds that are saved can still be seen, corrected and deleted.
 - Changing the time zone moves no round that's already there, and is refused while that would leave one in the future.
 - Parties of two, three and four are alternatives. Each figure supposes that only parties of that size came.
 - An hour is marked "No table" when there were enough empty seats for the family but no table for it, and "Half empty" as well when at least half of all seats were empty. With too few empty seats, it's "Full".

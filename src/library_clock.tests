@@ -1,4 +1,5 @@
 // Hours and days go by the library's clock. Most other scenes keep UTC, where that doesn't show.
+import calls { Seen }
 import test_tabs { css }
 import time
 import tzdata
@@ -104,8 +105,8 @@ test "a round from paper can have just the hours that the library's clock showed
       ("Antarctica/Troll", "2026-03-29"),     // Two hours were skipped.
       ("Pacific/Apia", "2011-12-30"),         // The whole day was.
     )
-    (manager, date) = (small_library(), on_date(day))
-    set_zone(manager, zone_name)
+    (manager, date) = (library_at(zone_name, "{day}T00:00:00Z"), on_date(day))
+    move_clock(72h)  // The day is then over, but not too old for a round.
 
     // This watches the clock, a minute at a time, from the day before to the day after.
     clock = tzdata.load(zone_name) else panic("not a zone")
@@ -115,6 +116,7 @@ test "a round from paper can have just the hours that the library's clock showed
       reply = manager.post_call(Server.rounds.add_earlier(date, hour))
       was_shown = seen.any(it => it.date == date and it.time.hour == hour)
       expect reply.status() == if was_shown { 200 } else { 400 }
+      expect was_shown or reply.contains("skipped that hour")
     }
   })
 }
@@ -137,6 +139,21 @@ test "a round from paper may be 364 of the library's days old, and no more" with
     tab.click("Add round")
     tab.visit("/rounds")
     expect tab.texts(css(".row-link")) == ["Mar 2, 2026, 2 PM"]
+  })
+}
+
+test "a round that's over a year old can still be seen, corrected and deleted" with test_tabs {
+  play(() => {
+    round = walk_round(small_library())
+    move_clock(24h * 400)
+    manager = signed_in("manager")
+    expect manager.open_tab("/rounds").texts(css(".row-link")) == ["Mar 1, 2027, 9 AM"]
+    count(manager, round, "Oak", 6)
+    expect manager.open_tab("/?date=2027-03-01").texts(css(".bar")) == ["4", "1", "1", "0"]
+
+    lines = manager.send(Server.counting.sheet(round)).lines
+    manager.send(Server.rounds.delete(round, Seen.of(lines.map(line => line.count?.id))))
+    expect manager.open_tab("/rounds").is_visible("No rounds yet.")
   })
 }
 

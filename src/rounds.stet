@@ -79,8 +79,12 @@ export mutation add_earlier(
   hour: time.Hour,
 ) -> Text {
   access.permit(tx.role, :manage)
-  slot = Slot { date, hour }
-  if slot > current_slot(db, tx.now) { fail calls.invalid("That hour hasn't come yet.") }
+  (slot, current) = (Slot { date, hour }, current_slot(db, tx.now))
+  if slot > current { fail calls.invalid("That hour hasn't come yet.") }
+  if time.days_between(date, current.date) > 364 {
+    fail calls.invalid("That's a year or more ago. Check the year.")
+  }
+
   if db.skips(slot) {
     fail calls.invalid("The clocks went forward that day, and skipped that hour.")
   }

@@ -24,7 +24,8 @@ pub view EarlierRoundButton(today: time.Date) {
           "This is for counts that were made on paper. It will have today's tables."
         </p>
         <div class="pair">
-          <Field label="Day" name="date" type="date" value={today} required/>
+          // Without `min`, the form would refuse a year such as 0027 with a message of its own.
+          <Field label="Day" name="date" type="date" min="0001-01-01" value={today} required/>
           <label>
             "Hour"
             <select name="hour" value="9">
