@@ -59,7 +59,7 @@ test "each person's menu is in sight beside who invited them" {
   })
 }
 
-fn has_overlapping_figures(tab: BrowserTab) -> Bool {
+pub fn has_overlapping_figures(tab: BrowserTab) -> Bool {
   boxes = tab.bounding_boxes(css(".bar b"))
   boxes.any(box => boxes.count(other => other.overlaps(box)) > 1)
 }

@@ -1,0 +1,78 @@
+// In Patterns, a zero means never, and "100%" means every round.
+import calls { Seen }
+import test_tabs { css }
+import time
+import server/scenarios { TestClient }
+import ../share/seating { Tally }
+import ./account { signed_in }
+import ./counting
+import ./main { play }
+import ./rounds
+import ./rounds { on_date }
+import ./screens { has_overlapping_figures }
+import ./tables
+import ./time_zone { set_zone }
+
+with scenarios, test_tabs
+
+// Returns the manager of a library that has these tables, each of four seats.
+fn library_with(names: [Str]) -> TestClient {
+  manager = signed_in("manager")
+  set_zone(manager, "UTC")
+  for name in names { manager.send(Server.tables.add(name, 4, 1)) }
+  manager
+}
+
+// Each table is either wholly free or full.
+fn add_round(manager: TestClient, days_ago: Int, hour: time.Hour, is_free: fn(Str) -> Bool) {
+  date = on_date("2027-03-01").plus_days(-days_ago) else panic("not a date")
+  round = manager.send(Server.rounds.add_earlier(date, hour))
+  for listed in manager.send(Server.tables.list()) {
+    tally = Tally { people: if is_free(listed.name) { 0 } else { 4 } }
+    manager.send(Server.counting.save(round, listed.id, Seen.of(none), tally))
+  }
+}
+
+test "an average that's rare is told from none, and no figure covers another" {
+  set_time_limit(5m)
+  play(() => {
+    manager = library_with(["Oak"])
+
+    // These are an hour, its number of rounds, and how many of them found the table free.
+    for (hour, rounds, free) in [(0, 84, 0), (1, 84, 1), (2, 21, 1), (3, 19, 1)] {
+      for days_ago in 0..rounds { add_round(manager, days_ago, hour, _ => days_ago < free) }
+    }
+
+    add_round(manager, 1, 23, _ => true)  // This crowds the chart with a whole day's hours.
+    tab = manager.open_tab("/patterns?weeks=12")
+    expect tab.texts(css(".bar")).chunks(4).map(hour => hour.join(" "))
+      == ["0 0 0 0", "<0.1 <0.1 <0.1 <0.1", "0.2 0.1 <0.1 <0.1", "0.2 0.1 0.1 0.1", "4 2 1 1"]
+    for width in [360, 768, 960, 1280, 1920] {
+      tab.resize(width, 800)
+      expect not has_overlapping_figures(tab) and not tab.overflows_horizontally(css("html"))
+    }
+  })
+}
+
+test "a share that's rare or nearly whole says so, and sorts between its neighbors" {
+  set_time_limit(5m)
+  play(() => {
+    // A table's name is how many of the 300 rounds find it free. No tie would sort these rightly.
+    manager = library_with(["300", "299", "3", "1", "0"])
+    for number in 0..300 {
+      add_round(
+        manager,
+        1 + number / 24,
+        number % 24,
+        name => name.to_int() is some(free) and number < free,
+      )
+    }
+
+    tab = manager.open_tab("/patterns")
+    shares = css(".table-uses tbody tr > :last-child")
+    tab.click("Was wholly free")
+    expect tab.texts(shares) == ["0%", "<1%", "1%", ">99%", "100%"]
+    tab.click("Was wholly free")
+    expect tab.texts(shares) == ["100%", ">99%", "1%", "<1%", "0%"]
+  })
+}
