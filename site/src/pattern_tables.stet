@@ -104,4 +104,9 @@ view Share(share: Int, color: Literal) {
 }
 
 // Rounds to the nearest whole percent.
-fn percent(part: Int, whole: Int) -> Int { (200 * part + whole) / (2 * whole) }
+fn percent(part: Int, whole: Int) -> Int {
+  require 0 <= part <= whole and whole > 0
+  claim (result == 0) == (part == 0) and (result == 100) == (part == whole)
+
+  (200 * part + whole) / (2 * whole)
+}
