@@ -11,7 +11,6 @@
 - **Is someone who's invited as a manager one yet?** The app says no, since they can't have invited anyone. So disabling or demoting them withdraws nothing.
 - **Should names that only look alike be refused too?** They aren't. Names are compared as tables' are, so "Manager" with a Cyrillic "а", or with an invisible character in it, is another name. A name is also free for anyone once its owner has changed it. Only having managers set every name would close both.
 - **Is the library open in the hour that comes twice when summer time ends?** The app assumes not. That hour has one round, so the second time can't be counted if the first was.
-- **Should a rare event be told from none?** Patterns rounds to the nearest, so room for one party in 84 rounds is "0.0", where never is "0", and a table that was free once in 300 is "0%". The alternative is "<0.1" and "<1%".
 
 ## Rules that must always hold
 Who may do what:
@@ -33,6 +32,7 @@ The charts:
 - A round joins the charts only when every one of its tables has been counted.
 - A party is never split across tables, and never takes a seat that holds a person.
 - A seat that holds only belongings isn't empty, until the switch clears them away. Clearing never leaves less room, and changes nothing that's saved.
+- In Patterns, a zero always means never, and "100%" means every round.
 
 ## Other rules that you'd notice
 - An invitation belongs to whoever sent it last. Disabling or demoting a manager withdraws all of theirs that haven't been accepted, and any that have no known sender. Enabling or promoting them brings none back.
@@ -48,6 +48,7 @@ The charts:
 - An hour is marked "No table" when there were enough empty seats for the family but no table for it, and "Half empty" as well when at least half of all seats were empty. With too few empty seats, it's "Full".
 - A day opens on its emptiest "No table" hour, as staff found it, or else on its latest finished round.
 - Patterns go back one, four or twelve weeks from today, and are worked out when they're opened. Their "no table" counts include the rounds that were full. An average of ten or more is shown as a whole number.
+- An average above zero that would round to "0.0" is shown as "<0.1". A share that would wrongly round to "0%" or "100%" is shown as "<1%" or ">99%", and sorts between its neighbors.
 - In Patterns, a table that was renamed or resized has one row, with its name and seats from the latest finished round that had it.
 - A table's count isn't kept until its Save is pressed, so the page asks before one is left. If the round closes first, it's shown as "Not saved".
 - A library has up to 200 tables, each with 1 to 20 seats and a name of its own, whatever the capitals or extra spaces.

@@ -88,8 +88,10 @@ fn average(hour: HourFigures, total: Int) -> F64 {
   if hour.rounds == 0 { 0.0 } else { F64(total) / F64(hour.rounds) }
 }
 
-// A small average keeps a decimal, so that "0" always means that there was never any room.
+// A small average keeps a decimal, and isn't rounded to nothing, so that a zero always means that
+// there was never any room.
 fn figure_text(total: Int, rounds: Int) -> Text {
+  if total > 0 and 20 * total < rounds { return "<0.1" }
   is_whole = total % rounds == 0 or total >= 10 * rounds
   (F64(total) / F64(rounds)).to_fixed(if is_whole { 0 } else { 1 })
 }

@@ -51,9 +51,9 @@ data UseRow {
   name: Text,
   seats: Int,
   rounds: Int,
-  alone: Int,
-  belongings: Int,
-  free: Int,
+  alone: F64,
+  belongings: F64,
+  free: F64,
 }
 
 UseRow is fields.Fields
@@ -99,14 +99,28 @@ pub view TableUses(tables: List<TableUse>) {
   if @listing.page_count > 1 { <data_table.Footer table={@listing}/> }
 }
 
-view Share(share: Int, color: Literal) {
-  <span class="share">"{share}%"<span style.--share="{share}%" style.color={color}></span></span>
+view Share(share: F64, color: Literal) {
+  <span class="share">
+    {percent_text(share)}
+    <span style.--share="{share}%" style.color={color}></span>
+  </span>
 }
 
-// Rounds to the nearest whole percent.
-fn percent(part: Int, whole: Int) -> Int {
+// Rounds to the nearest whole percent, but not to never or to always. A share that would be gets
+// 0.5 or 99.5, which sorts between its neighbors.
+fn percent(part: Int, whole: Int) -> F64 {
   require 0 <= part <= whole and whole > 0
-  claim (result == 0) == (part == 0) and (result == 100) == (part == whole)
+  claim (result == 0.0) == (part == 0) and (result == 100.0) == (part == whole)
 
-  (200 * part + whole) / (2 * whole)
+  match (200 * part + whole) / (2 * whole) {
+    0 if part > 0 => 0.5
+    100 if part < whole => 99.5
+    nearest => F64(nearest)
+  }
+}
+
+fn percent_text(share: F64) -> Text {
+  if 0.0 < share < 1.0 { return "<1%" }
+  if 99.0 < share < 100.0 { return ">99%" }
+  "{share.to_fixed(0)}%"
 }
