@@ -1,16 +1,9 @@
 # Notes
 
 ## Open questions
-- **Would a party share a table with strangers?** The brief doesn't say. The charts assume so, and five empty seats at one table then hold two parties of two. A second switch counts only the tables that are wholly free, at one party each.
-- **How big is a family?** Four, unless the reader picks two or three.
-- **Can there be two rounds in an hour?** No. The chart is by the hour, so each hour has one round, and whoever starts it second joins the first.
-- **What's "every table" when the furniture changes?** The tables that were listed when the round began.
-- **May staff type in a paper round for a manager?** No. They can read it, but might otherwise fill it with the room as it is now.
-- **What if a manager corrects the time zone to one that's behind?** A recent round could then be for an hour that hasn't come, and would keep staff from counting that hour. So the change is refused until the round is deleted or its hour comes.
 - **What about a manager who was removed before senders were saved?** Their invitations can't be told from anyone else's, so they work until they expire, a week after they were sent, or until another manager is disabled or demoted. If a manager has left lately, withdraw the invitations in People that you don't know.
 - **Is someone who's invited as a manager one yet?** The app says no, since they can't have invited anyone. So disabling or demoting them withdraws nothing.
 - **Should names that only look alike be refused too?** They aren't. Names are compared as tables' are, so "Manager" with a Cyrillic "а", or with an invisible character in it, is another name. A name is also free for anyone once its owner has changed it. Only having managers set every name would close both.
-- **Is the library open in the hour that comes twice when summer time ends?** The app assumes not. That hour has one round, so the second time can't be counted if the first was.
 
 ## Rules that must always hold
 Who may do what:
@@ -25,8 +18,8 @@ Counting:
 - Nobody replaces a table's count without having seen it first.
 - A count never has more people and belongings than its table has seats.
 - A count is saved with the account that made it, and only goes when its round is deleted.
-- An hour has at most one round, and an hour that hasn't come has none.
-- A round keeps the hour and the tables that it began with, so changing the furniture never rewrites the past.
+- An hour has at most one round, even the one that repeats in autumn, and an hour that hasn't come has none.
+- A round keeps the hour and the tables that were listed when it began, so changing the furniture never rewrites the past.
 
 The charts:
 - A round joins the charts only when every one of its tables has been counted.
@@ -39,11 +32,13 @@ The charts:
 - People shows who invited each person, by that manager's name today. It's blank where that isn't known.
 - A rename or an invitation that asks for someone else's name gets "Someone already has that name.", changes nothing and sends no mail. Accounts that already share a name keep it, and may change its capitals or be invited again under it.
 - A manager who's added at start-up gets the first name that's free of "Manager", "Manager 2", "Manager 3" and so on.
-- A round belongs to the hour on the library's clock in which it's started, so one begun at 2:55 is the 2 PM round. It can't start until there's a time zone and a table.
+- A round belongs to the hour on the library's clock in which it's started, so one begun at 2:55 is the 2 PM round. Whoever starts it second joins the first. It can't start until there's a time zone and a table.
 - An hour that's skipped when summer time begins can't have a round.
 - A round closes to staff 60 minutes after it's started, so that it stays a picture of one moment.
-- A round that a manager adds for an earlier hour, as from a paper sheet, has today's tables. If its day is more than 364 days before today on the library's clock, it gets "That's a year or more ago. Check the year." Older rounds that are saved can still be seen, corrected and deleted.
+- A round that a manager adds for an earlier hour, as from a paper sheet, has today's tables. Staff can read it, but only managers type it in. If its day is more than 364 days before today on the library's clock, it gets "That's a year or more ago. Check the year." Older rounds that are saved can still be seen, corrected and deleted.
 - Changing the time zone moves no round that's already there, and is refused while that would leave one in the future.
+- Parties share tables, so five empty seats at one table hold two parties of two. A second switch counts only the tables that are wholly free, at one party each.
+- A family is four, unless the reader picks two or three.
 - Parties of two, three and four are alternatives. Each figure supposes that only parties of that size came.
 - An hour is marked "No table" when there were enough empty seats for the family but no table for it, and "Half empty" as well when at least half of all seats were empty. With too few empty seats, it's "Full".
 - A day opens on its emptiest "No table" hour, as staff found it, or else on its latest finished round.
