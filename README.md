@@ -7,7 +7,7 @@ Library staff count who is sitting at each table, and this web app shows when a 
 - **Rounds** is where staff count, on a phone, alone or together.
 - **Tables** and **People** are the manager's.
 
-[NOTES.md](NOTES.md) has the rules, and the questions that the brief left open.
+[NOTES.md](NOTES.md) has the rules, and the questions that are still open.
 
 ## Starting it
 It's written in Stet, and needs Node 22.15 or later to run this way.
@@ -20,10 +20,12 @@ Open http://127.0.0.1:8081 and sign in with those, as the first manager. List th
 `stet prove` shows the following. It takes Stet's store on trust, and says nothing of a call that panics. Reading the library's clock is only tested.
 
 **For every mutation** (src/state.stet):
-- A count is only replaced by one that names it, and only goes when its round does. It fits its table, and is saved with the account that made it. The name that's shown for an account is its owner's choice.
+- A count is only replaced by one that names it, and only goes when its round does. It fits its table, and is saved with the account that made it.
+- No account is given a name that another has, though accounts that already shared one may keep it. Which spellings count as one name is only tested, and so is that a free name is accepted.
+- Whoever is saved as an invitation's sender is the manager who made that change. That every invitation has its sender saved, and is withdrawn when they're disabled or demoted, is only tested.
 - Only staff and managers count or start a round. Only a manager changes the tables or the time zone, adds an earlier round, counts in a closed one or deletes one. A round for an earlier hour is closed from the start.
 - A round begins with exactly the tables that are listed, and its hour and tables never change.
-- No round is added for an hour that hasn't come, and no change of time zone puts one there.
+- No round is added for an hour that hasn't come, and no change of time zone puts one there. None is added for a day more than 364 days ago.
 
 **For saving a count** (src/counting.stet):
 - It's saved exactly when the table's count is the one that the caller says they saw, the new one fits a table in the round, and the caller is a manager, or is staff and within the 60 minutes of a round that isn't from paper.
@@ -36,7 +38,9 @@ Open http://127.0.0.1:8081 and sign in with those, as the first manager. List th
 - By day is sent every round of its day and no other, with a room for just the finished ones. Its "today" is the library's (src/day.stet). The two functions that the page then calls give each hour the totals of its own rooms, and count the rooms where no one table had space for the family (share/figures.stet).
 - Patterns and the CSV file get their rounds from one function, which gives every finished round of the period, today's included, and no other. The totals for each hour, the "no table" counts and each table's use are from just those rounds, and a table has the name and seats of its latest one (src/patterns.stet).
 
-These stop short of the screen. What the page passes to those two functions, its averages and percentages, all that it draws and the CSV file's rows are only tested. So is that no round, table or hour of the week is listed twice.
+On the page, the function that works out a percentage gives 0 only for never, and 100 only for every round (site/src/pattern_tables.stet).
+
+These stop short of the screen. What the page passes to its functions, its averages, the rest of its rounding, all that it draws and the CSV file's rows are only tested. So is that no round, table or hour of the week is listed twice.
 
 **For privacy:** the one function through which a query can read who made a count tells only staff and managers (src/access.stet).
 
@@ -53,7 +57,7 @@ Everything else, which includes all that the page shows, accounts, who may call 
     stet test --scripts                   # needs Chromium and Python 3
     stet build && slow/twelve_weeks.sh    # about 400,000 counts, in two or three minutes
 
-The tests have people race for one table, lose replies and crash the server. They compare the charts with figures that were worked out by hand, and both the server and the screen for counting with plain models. They also keep the library's clock on another date than UTC's, half an hour off, and across both changes for summer time.
+The tests have people race for one table, lose replies and crash the server. They compare the charts with figures that were worked out by hand, and the server's figures, the screen for counting, invitations and names with plain models. They open accounts that were saved before senders were, or that share a name. They also keep the library's clock on another date than UTC's, half an hour off, and across both changes for summer time.
 
 ## Reading the code
 Begin with share/seating.stet, which is the arithmetic. src/state.stet has the saved data and its rules, and src/access.stet says who may do what. The rest of src/ is what the screens in site/src/ call.
