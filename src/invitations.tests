@@ -72,6 +72,23 @@ test "demoting a manager withdraws what they sent last, even before a restart" w
   })
 }
 
+test "an invitation that's accepted just as its sender is disabled is either used or gone" {
+  play(() => {
+    (manager, (dee, dee_id)) = (signed_in("manager"), invited("dee", :manager))
+    code = invite(dee, "max", :manager)
+    simulate(only: [], () => {
+      worked = tasks.map_index(2, i => if i == 0 {
+        link_works(code)
+      } else {
+        manager.post_call(Server.people.set_disabled(dee_id, true)).status() == 200
+      })
+
+      expect worked[1] and not link_works(code)
+      expect names(manager).has("max") == worked[0]
+    })
+  })
+}
+
 test "an invitation that's sent just as its sender is removed doesn't outlast her" {
   play(() => {
     (manager, (dee, dee_id)) = (signed_in("manager"), invited("dee", :manager))
