@@ -1,9 +1,8 @@
 # Notes
 
 ## Open questions
-- **What about a manager who was removed before senders were saved?** Their invitations can't be told from anyone else's, so they work until they expire, a week after they were sent, or until another manager is disabled or demoted. If a manager has left lately, withdraw the invitations in People that you don't know.
-- **Is someone who's invited as a manager one yet?** The app says no, since they can't have invited anyone. So disabling or demoting them withdraws nothing.
-- **Should names that only look alike be refused too?** They aren't. Names are compared as tables' are, so "Manager" with a Cyrillic "а", or with an invisible character in it, is another name. A name is also free for anyone once its owner has changed it. Only having managers set every name would close both.
+- **Does an unfinished round count as "on show"?** On By day it does, since its hour is on the chart, so its areas are offered there. Patterns offers only the areas of finished rounds.
+- **Should a day open on a "No seats" hour?** It doesn't while another finished round has seats in the chosen areas, even an earlier one. The reader can still pick that hour, and see which tables were out of use.
 
 ## Rules that must always hold
 Who may do what:
@@ -12,38 +11,53 @@ Who may do what:
 - No change gives an account a name that another account has, whatever the capitals or extra spaces. Invited and disabled accounts count too.
 - A **viewer**, such as a trustee, sees the charts and downloads their figures. They change nothing, and never learn who counted a table.
 - **Staff** also start this hour's round, and count its tables while it's open.
-- Only a **manager** changes the tables or the time zone, invites people and gives roles, adds a round for an earlier hour and fills it in, corrects a closed round or deletes one.
+- Only a **manager** changes the tables, their areas or the time zone, invites people and gives roles, adds a round for an earlier hour and fills it in, corrects a closed round or deletes one.
 
 Counting:
 - Nobody replaces a table's count without having seen it first.
 - A count never has more people and belongings than its table has seats.
+- "Out of use" is a count like any other, in place of numbers, and lasts for that round alone.
 - A count is saved with the account that made it, and only goes when its round is deleted.
 - An hour has at most one round, even the one that repeats in autumn, and an hour that hasn't come has none.
-- A round keeps the hour and the tables that were listed when it began, so changing the furniture never rewrites the past.
+- A round keeps the hour and the tables that were listed when it began, so changing the furniture never rewrites the past. Moving a table to another area changes no figure of a round that has begun.
 
 The charts:
-- A round joins the charts only when every one of its tables has been counted.
+- A round joins the charts only when every one of its tables has been counted, in every area.
+- A table that's out of use, or outside the chosen areas, never adds a seat or a party, whatever the switches.
+- In every round, the areas' seats, empty seats and parties add up to the whole library's.
 - A party is never split across tables, and never takes a seat that holds a person.
 - A seat that holds only belongings isn't empty, until the switch clears them away. Clearing never leaves less room, and changes nothing that's saved.
 - In Patterns, a zero always means never, and "100%" means every round.
 
 ## Other rules that you'd notice
 - An invitation belongs to whoever sent it last. Disabling or demoting a manager withdraws all of theirs that haven't been accepted, and any that have no known sender. Enabling or promoting them brings none back.
+- An invitation with no known sender works until it expires, a week after it was sent, or until a manager is next disabled or demoted. That's so even if its sender was removed before senders were saved.
+- Someone who's invited as a manager isn't one until they accept, so disabling or demoting them withdraws nothing.
+- Names that only look alike, as with a Cyrillic "а" or an invisible character, are different names. A name is free for anyone once its owner has changed it.
 - People shows who invited each person, by that manager's name today. It's blank where that isn't known.
 - A rename or an invitation that asks for someone else's name gets "Someone already has that name.", changes nothing and sends no mail. Accounts that already share a name keep it, and may change its capitals or be invited again under it.
 - A manager who's added at start-up gets the first name that's free of "Manager", "Manager 2", "Manager 3" and so on.
 - A round belongs to the hour on the library's clock in which it's started, so one begun at 2:55 is the 2 PM round. Whoever starts it second joins the first. It can't start until there's a time zone and a table.
 - An hour that's skipped when summer time begins can't have a round.
 - A round closes to staff 60 minutes after it's started, so that it stays a picture of one moment.
-- A round that a manager adds for an earlier hour, as from a paper sheet, has today's tables. Staff can read it, but only managers type it in. If its day is more than 364 days before today on the library's clock, it gets "That's a year or more ago. Check the year." Older rounds that are saved can still be seen, corrected and deleted.
+- A round that a manager adds for an earlier hour, as from a paper sheet, has today's tables and areas. Staff can read it, but only managers type it in. If its day is more than 364 days before today on the library's clock, it gets "That's a year or more ago. Check the year." Older rounds that are saved can still be seen, corrected and deleted.
 - Changing the time zone moves no round that's already there, and is refused while that would leave one in the future.
 - Parties share tables, so five empty seats at one table hold two parties of two. A second switch counts only the tables that are wholly free, at one party each.
 - A family is four, unless the reader picks two or three.
 - Parties of two, three and four are alternatives. Each figure supposes that only parties of that size came.
-- An hour is marked "No table" when there were enough empty seats for the family but no table for it, and "Half empty" as well when at least half of all seats were empty. With too few empty seats, it's "Full".
-- A day opens on its emptiest "No table" hour, as staff found it, or else on its latest finished round.
+- An hour is marked "No table" when there were enough empty seats for the family but no table for it, and "Half empty" as well when at least half of the seats in use were empty. With too few empty seats, it's "Full".
+- A finished round with no table in use in the chosen areas is marked "No seats" and has no bars. It's left out of averages, "no table" counts and the CSV file.
+- A headline is in the warning color when it says that a family had no table, even if that's because the room was full.
+- A day opens on its emptiest "No table" hour, as staff found it, or else on its latest finished round that had seats, or else on its latest finished round. All of that goes by the chosen areas.
 - Patterns go back one, four or twelve weeks from today, and are worked out when they're opened. Their "no table" counts include the rounds that were full. An average of ten or more is shown as a whole number.
 - An average above zero that would round to "0.0" is shown as "<0.1". A share that would wrongly round to "0%" or "100%" is shown as "<1%" or ">99%", and sorts between its neighbors.
-- In Patterns, a table that was renamed or resized has one row, with its name and seats from the latest finished round that had it.
+- In Patterns, a table that was renamed or resized has one row, with its name and seats from the latest finished round that had it in the chosen areas.
+- A table's "Out of use" is the number of finished rounds that found it so. Those aren't among its "Rounds" or in its shares. With no rounds left, its shares show "–" and sort as less than "0%".
 - A table's count isn't kept until its Save is pressed, so the page asks before one is left. If the round closes first, it's shown as "Not saved".
 - A library has up to 200 tables, each with 1 to 20 seats and a name of its own, whatever the capitals or extra spaces.
+- A table may have an area, whose name has up to 40 characters once extra spaces are dropped. A name that an area has, whatever the capitals or extra spaces, means that area, even if it has no tables now. Blank means "No area", and the names "No area" and "Whole library" are refused.
+- Renaming an area shows in past rounds too. It can't take another area's name, and areas are never merged or deleted.
+- Staff can narrow a round's screen to one area, and keep their unsaved picks in the others. Its progress stays the whole round's.
+- On By day and Patterns, a reader chooses one or more areas, or "Whole library". They're offered the areas of the rounds on show and any that they've chosen, and the choice is hidden while that's only "No area". Like the switches, it carries between both screens until the page is reloaded.
+- Every figure, mark, sentence and picture goes by the tables that were in the chosen areas in each round. The room's picture groups them by area, in alphabetical order with "No area" last.
+- The CSV file follows the choice. "Areas" has "Whole library", or the chosen names in alphabetical order, joined by "; ". "Seats out of use" counts those in the chosen areas.
