@@ -45,8 +45,9 @@ fieldset[name=code] { display: contents }
   font-size: clamp(1.3rem, 2.1vw, 1.65rem);
   font-weight: 500;
   line-height: 1.25;
-  color: var(--primary-text);
 }
+
+.finding h2:not(.warning) { color: var(--primary-text) }
 
 .key {
   display: flex;

@@ -135,6 +135,22 @@ test "a smaller family is shut out of fewer hours, and any hour can be picked" {
   })
 }
 
+test "the headline is a warning just when it says that a family had no table" {
+  play(() => {
+    tab = busy_saturday()
+    for (control, is_warning) in [
+      ("10 AM", false),
+      ("11 AM", true),
+      ("2 PM", true),
+      ("3 PM", true),
+      ("Clear unattended belongings", false),
+    ] {
+      tab.click(control)
+      expect tab.is_visible(css(".finding h2.warning")) == is_warning
+    }
+  })
+}
+
 test "the room shows each seat of the chosen hour, and the tables that a family could take" {
   play(() => {
     tab = busy_saturday()

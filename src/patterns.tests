@@ -85,6 +85,15 @@ test "each hour of the week says how often a family was shut out" {
   })
 }
 
+test "the headline is a warning unless a family always had a table" {
+  play(() => {
+    tab = month_of_rounds().open_tab("/patterns")
+    expect tab.is_visible(css(".finding h2.warning"))
+    tab.click("Family of 2")
+    expect tab.is_visible(css(".finding h2:not(.warning)"))
+  })
+}
+
 test "the tables that most often had belongings come first" {
   play(() => {
     expect table_rows(month_of_rounds())

@@ -17,7 +17,9 @@ pub view DayChart(rounds: List<HourRound>, edit wanted_hour: Int?) {
 
   if @chosen is some(chosen) and chosen.room is some(room) {
     <div class="finding">
-      <h2>{headline(chosen.hour, room, what_if.family, what_if.switches)}</h2>
+      <h2 class.warning={room.outcome(what_if.family, what_if.switches) is not :seated}>
+        {headline(chosen.hour, room, what_if.family, what_if.switches)}
+      </h2>
       <p>{summary(rounds, what_if.family, what_if.switches.needs_own_table)}</p>
     </div>
     <what_if.Controls/>

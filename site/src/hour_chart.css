@@ -13,13 +13,24 @@ figure { display: grid; gap: 1rem; margin-inline: 0; container-type: inline-size
 .swatch.dashed { width: 1.2rem; height: 0; border-top: 1px dashed var(--input); border-radius: 0 }
 .bar, .swatch { print-color-adjust: exact }
 
-.chart { display: flex; margin: 0; padding: 0; list-style: none }
+.chart { --behind: var(--background); display: flex; margin: 0; padding: 0; list-style: none }
 .chart > li { position: relative; display: flex; margin: 0; border-radius: var(--radius) }
-.chart > .chosen { background: var(--muted); box-shadow: inset 0 0 0 1px var(--border) }
+
+.chart > .chosen {
+  --behind: var(--muted);
+  background: var(--behind);
+  box-shadow: inset 0 0 0 1px var(--border);
+  print-color-adjust: exact;
+}
+
 .plot { position: relative; display: flex; gap: 2px }
 .caption { display: grid; gap: 0.25rem; font-size: 0.85rem }
 .bar { position: relative }
 .bar b { position: absolute; font-size: 0.72rem; font-weight: 600; line-height: 1 }
+
+/* The half line breaks off where it would run through a figure. */
+.bar b { background: var(--behind); box-shadow: 0 0 0 2px var(--behind) }
+
 .zero b { color: var(--destructive); font-weight: 800 }
 .half, .gain { position: absolute; border-radius: inherit }
 

@@ -25,7 +25,6 @@ view SheetScreen(id: Text) at "/rounds/{id}" in Shell {
       <h1>"{hour_name(@sheet.slot.hour)} round"</h1>
       <p>{day_name(@sheet.slot.date)}</p>
     </hgroup>
-    if @sheet.may_delete { <DeleteButton sheet={@sheet}/> }
   </header>
   <Progress sheet={@sheet}/>
   <div class="row tools">
@@ -43,6 +42,7 @@ view SheetScreen(id: Text) at "/rounds/{id}" in Shell {
       <CountCard round_id={id} line={line} may_count={@sheet.may_count}/>
     }
   </ul>
+  if @sheet.may_delete { <div><DeleteButton sheet={@sheet}/></div> }
 }
 
 view Progress(sheet: Sheet) {
