@@ -6,8 +6,10 @@ pub type PartySize = Int where 2 <= it <= 4
 
 pub const party_sizes: List<PartySize> = [2, 3, 4]
 
-// How many of a table's seats hold a person, and how many hold only belongings.
-pub data Tally { people: SeatCount = 0, belongings: SeatCount = 0 }
+// How many of a table's seats hold a person, and how many hold only belongings. A table that's out
+// of use has no numbers.
+pub data Tally { people: SeatCount = 0, belongings: SeatCount = 0, is_out_of_use: Bool = false }
+  where not is_out_of_use or (people == 0 and belongings == 0)
 
 pub data CountedTable { key id: Text, name: Text, seats: Seats, tally: Tally }
   where tally.people + tally.belongings <= seats
@@ -15,11 +17,16 @@ pub data CountedTable { key id: Text, name: Text, seats: Seats, tally: Tally }
 // The charts' two switches.
 pub data WhatIf { is_cleared: Bool = false, needs_own_table: Bool = false }
 
+pub fn CountedTable.seats_in_use(self) -> SeatCount {
+  if @tally.is_out_of_use { 0 } else { @seats }
+}
+
 pub fn CountedTable.empty_seats(self, what_if: WhatIf) -> SeatCount {
   // Each seat is counted once, and clearing frees just those that hold only belongings.
-  claim result + @tally.people + (if what_if.is_cleared { 0 } else { @tally.belongings }) == @seats
+  claim result + @tally.people + (if what_if.is_cleared { 0 } else { @tally.belongings })
+    == (if @tally.is_out_of_use { 0 } else { @seats })
 
-  unoccupied = @seats - @tally.people
+  unoccupied = @seats_in_use() - @tally.people
   if what_if.is_cleared { unoccupied } else { unoccupied - @tally.belongings }
 }
 
@@ -41,7 +48,11 @@ pub fn CountedTable.parties(self, size: PartySize, what_if: WhatIf) -> SeatCount
 // Every table of one round.
 pub data Room { tables: List<CountedTable> }
 
-pub fn Room.seats(self) -> Int { @tables.sum(it => Int(it.seats)) }
+// A room with no table in use has no figures, and is left out of every average.
+pub fn Room.has_seats(self) -> Bool { @tables.any(it => not it.tally.is_out_of_use) }
+
+pub fn Room.seats(self) -> Int { @tables.sum(it => Int(it.seats_in_use())) }
+pub fn Room.seats_out_of_use(self) -> Int { @tables.sum(it => Int(it.seats)) - @seats() }
 pub fn Room.people(self) -> Int { @tables.sum(it => Int(it.tally.people)) }
 pub fn Room.belongings(self) -> Int { @tables.sum(it => Int(it.tally.belongings)) }
 
@@ -83,16 +94,19 @@ pub proof fn clearing_never_leaves_less_room(room: Room, size: PartySize, needs_
 // What a family would have found on coming in.
 pub type Outcome =
   | seated
+  | no_seats    // No table was in use.
   | full        // There were fewer empty seats than there are of them.
   | scattered   // There were enough, but no table had room for them.
   | half_empty  // The same, with at least half of all the seats empty.
 
 pub fn Room.outcome(self, family: PartySize, what_if: WhatIf) -> Outcome {
   claim (result is :seated) == (@parties(family, what_if) > 0)
-  claim (result is :full) == (@empty_seats(what_if) < family)
+  claim (result is :no_seats) == (@seats() == 0)
+  claim (result is :full) == (@seats() > 0 and @empty_seats(what_if) < family)
   claim if result is :half_empty { 2 * @empty_seats(what_if) >= @seats() }
   claim if result is :scattered { 2 * @empty_seats(what_if) < @seats() }
 
+  if not @has_seats() { return :no_seats }
   if @parties(family, what_if) > 0 { return :seated }
   empty = @empty_seats(what_if)
   if empty < family { :full } else if 2 * empty >= @seats() { :half_empty } else { :scattered }

@@ -38,7 +38,17 @@ test "a room is half empty from exactly half, and full below the family's size" 
   expect room_of([(4, 2, 0), (4, 1, 1)]).outcome(4, as_found) == :half_empty
   expect room_of([(4, 2, 0), (5, 3, 0)]).outcome(4, as_found) == :scattered
   expect room_of([(4, 2, 0), (4, 3, 0)]).outcome(4, as_found) == :full
-  expect room_of([]).outcome(2, as_found) == :full
+  expect room_of([]).outcome(2, as_found) == :no_seats
+}
+
+test "a table that's out of use adds nothing, even to the total that half empty goes by" (
+  what_if: WhatIf,
+) {
+  roped_off = CountedTable { id: "", name: "", seats: 20, tally: Tally { is_out_of_use: true } }
+  room = Room { tables: room_of([(4, 2, 0), (4, 2, 0)]).tables + [roped_off] }
+  expect (room.seats(), room.seats_out_of_use(), room.empty_seats(what_if)) == (8, 20, 4)
+  expect room.outcome(4, what_if) == :half_empty
+  expect Room { tables: [roped_off] }.outcome(2, what_if) == :no_seats
 }
 
 // A slow model, which shows parties in one at a time until the next finds no table.

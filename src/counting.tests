@@ -27,6 +27,12 @@ pub fn count(client: TestClient, round_id: Str, name: Str, people: Int, belongin
   client.send(saving(round_id, line_for(client, round_id, name), people, belongings))
 }
 
+pub fn put_out_of_use(client: TestClient, round_id: Str, name: Str) {
+  line = line_for(client, round_id, name)
+  tally = Tally { is_out_of_use: true }
+  client.send(Server.counting.save(round_id, line.table.id, Seen.of(line.count?.id), tally))
+}
+
 test "of three people who count a table at once, one is saved and the others are told" {
   play(() => {
     staff = [small_library(), invited("ann", :staff).0, invited("bo", :staff).0]

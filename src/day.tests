@@ -1,6 +1,6 @@
 import calls { Edit }
 import server/scenarios { TestClient }
-import ./counting { count }
+import ./counting { count, put_out_of_use }
 import ./main { play }
 import ./people { invited }
 import ./rounds
@@ -9,12 +9,20 @@ import ./tables { Details, table_named }
 
 with scenarios
 
+// This stands in for a table's people and belongings.
+pub const out_of_use = (-1, -1)
+
 // Adds a round to the small library. Each count is its people and belongings, for the Window's four
 // seats, the Oak's six and the Nook's two.
 pub fn add_round(manager: TestClient, date: Str, hour: Int, counts: [(Int, Int)]) {
   round = manager.send(Server.rounds.add_earlier(on_date(date), hour))
   for at, tally in counts {
-    count(manager, round, ["Window", "Oak", "Nook"][at], tally.0, tally.1)
+    name = ["Window", "Oak", "Nook"][at]
+    if tally == out_of_use {
+      put_out_of_use(manager, round, name)
+    } else {
+      count(manager, round, name, tally.0, tally.1)
+    }
   }
 }
 

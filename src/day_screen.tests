@@ -3,7 +3,7 @@ import test_tabs { BrowserTab, css }
 import server/scenarios { becomes_true }
 import ./account { signed_in }
 import ./counting { count }
-import ./day { add_round }
+import ./day { add_round, out_of_use }
 import ./main { play }
 import ./people { invited }
 import ./rounds
@@ -183,6 +183,42 @@ test "the room marks just the tables that a family could take, whichever switche
       marks = tab.texts(css(".has-room .name, .plan small")).join(", ")
       expect "{tab.texts(css(".stats dd"))[3]}: {marks}" == marked
     }
+  })
+}
+
+test "a table that's out of use is marked, and an hour with none in use has no seats" {
+  play(() => {
+    manager = small_library()
+    add_round(manager, "2027-02-27", 10, [(2, 0), out_of_use, (0, 0)])  // 2 - 2
+    add_round(manager, "2027-02-27", 11, [(0, 0), out_of_use, (2, 0)])  // 4 - 0
+    add_round(manager, "2027-02-27", 12, [out_of_use, out_of_use, out_of_use])
+    tab = manager.open_tab("/?date=2027-02-27")
+    expect bars(tab, "empty") == "4 4" and bars(tab, "fours") == "0 1"
+    expect captions(tab) == "10 AM, No table, Half empty, 11 AM, 12 PM, No seats"
+    expect tab.texts(css(".finding > *")) == [
+      "At 10 AM, 4 of 6 seats were empty, with nowhere for a family of four to sit.",
+      "A family of four had no table in 1 of 2 rounds. Clearing belongings wouldn't have changed that.",
+    ]
+    expect tab.texts(css(".stats dd")) == ["2", "0", "4", "0", "6"]
+    expect tab.texts(css(".plan .name, .plan small")) == ["Window", "Oak", "Out of use", "Nook"]
+    expect tab.count(css(".plan .holds-nothing")) == 4
+
+    tab.click("Family of 2")  // No hour shuts them out, so it's the latest that had seats.
+    expect tab.is_visible("The room at 11 AM")
+    tab.click("12 PM")
+    expect tab.is_visible("At 12 PM, there were no seats in use.")
+    expect tab.count(css(".plan .out-of-use")) == 3
+  })
+}
+
+test "a day that never had a table in use doesn't say that a family always had one" {
+  play(() => {
+    manager = small_library()
+    add_round(manager, "2027-03-01", 8, [out_of_use, out_of_use, out_of_use])
+    add_round(manager, "2027-03-01", 9, [out_of_use])
+    tab = manager.open_tab("/")
+    expect tab.texts(css(".finding > *")) == ["At 8 AM, there were no seats in use."]
+    expect captions(tab) == "8 AM, No seats, 9 AM, Unfinished" and bars(tab, "empty") == ""
   })
 }
 

@@ -11,7 +11,7 @@ import ./words { family_name, shut_out_words }
 
 pub view DayChart(rounds: List<HourRound>, edit wanted_hour: Int?) {
   live hours =
-    figures.by_hour(rounds.map(it => (it.hour, it.room)), what_if.switches.needs_own_table)
+    figures.by_hour(rounds.map(it => (it.hour, charted_room(it))), what_if.switches.needs_own_table)
   live chosen = rounds.first_where(it => it.hour == @wanted_hour and it.room is not none)
     else most_telling(rounds, what_if.family)
 
@@ -20,7 +20,9 @@ pub view DayChart(rounds: List<HourRound>, edit wanted_hour: Int?) {
       <h2 class.warning={room.outcome(what_if.family, what_if.switches) is not :seated}>
         {headline(chosen.hour, room, what_if.family, what_if.switches)}
       </h2>
-      <p>{summary(rounds, what_if.family, what_if.switches.needs_own_table)}</p>
+      if summary(rounds, what_if.family, what_if.switches.needs_own_table) is some(words) {
+        <p>{words}</p>
+      }
     </div>
     <what_if.Controls/>
     <HourChart hours={@hours} is_cleared={what_if.switches.is_cleared} chosen={chosen.hour}>
@@ -53,6 +55,7 @@ view Caption(hour: time.Hour, round: read HourRound?, is_chosen: Bool, on.pick) 
 view Flags(outcome: Outcome) {
   match outcome {
     :seated => {}
+    :no_seats => <span class="badge">"No seats"</span>
     :full => <span class="badge">"Full"</span>
     :scattered => <span class="badge danger">"No table"</span>
     :half_empty => {
@@ -62,11 +65,18 @@ view Flags(outcome: Outcome) {
   }
 }
 
-// The emptiest hour that had no table for a family, or else the latest that's finished. It doesn't
-// depend on the switches, so that flipping one compares the same hour.
+// A round only has figures if it's finished, and found a table in use.
+fn charted_room(round: HourRound) -> Room? {
+  room = try round.room
+  if room.has_seats() { room } else { none }
+}
+
+// The emptiest hour that had no table for a family, or else the latest that's finished, with seats
+// if any has them. It doesn't depend on the switches, so that flipping one compares the same hour.
 fn most_telling(rounds: [HourRound], family: PartySize) -> HourRound? {
   rounds.max_by(round => {
-    room = round.room else return (-1, round.hour)
+    room = round.room else return (-2, round.hour)
+    if not room.has_seats() { return (-1, round.hour) }
     is_shut_out = room.outcome(family, WhatIf {}) is :scattered | :half_empty
     (if is_shut_out { room.empty_seats(WhatIf {}) } else { 0 }, round.hour)
   })
@@ -83,12 +93,14 @@ fn headline(hour: time.Hour, room: Room, family: PartySize, switches: WhatIf) ->
 
   match room.outcome(family, switches) {
     :seated => "{opening}, with room for a {family_name(family)}."
+    :no_seats => "At {hour_name(hour)}, there were no seats in use."
     :full => "{opening}, too few for a {family_name(family)}."
     :scattered | :half_empty => "{opening}, with nowhere for a {family_name(family)} to sit."
   }
 }
 
-fn summary(rounds: [HourRound], family: PartySize, needs_own_table: Bool) -> Text {
-  rooms = rounds.filter_map(round => round.room)
+fn summary(rounds: [HourRound], family: PartySize, needs_own_table: Bool) -> Text? {
+  rooms = rounds.filter_map(round => charted_room(round))
+  if rooms.is_empty() { return none }
   shut_out_words(figures.shut_out_of(rooms, family, needs_own_table), family)
 }

@@ -27,6 +27,9 @@ pub view RoomPlan(hour: time.Hour, room: Room) {
         <dt>"Tables for a {family_name(what_if.family)}"</dt>
         <dd class.danger={@with_room == 0}>"{@with_room}"</dd>
       </div>
+      if room.seats_out_of_use() > 0 {
+        <div><dt>"Seats out of use"</dt><dd>"{room.seats_out_of_use()}"</dd></div>
+      }
     </dl>
     <ul class="plan">
       for counted in room.tables { <PlannedTable counted={counted}/> }
@@ -40,8 +43,9 @@ view PlannedTable(counted: CountedTable) {
   live belongings = if what_if.switches.is_cleared { 0 } else { counted.tally.belongings }
 
   <li class.has-room={@has_room} class.long={counted.seats > 8}>
-    <TablePicture seats={counted.seats} people={counted.tally.people} belongings={@belongings}/>
+    <TablePicture seats={counted.seats} people={counted.tally.people} belongings={@belongings} is_out_of_use={counted.tally.is_out_of_use}/>
     <span class="name">{counted.name}</span>
     if @has_room { <small class="success">"Room for {what_if.family}"</small> }
+    if counted.tally.is_out_of_use { <small class="muted">"Out of use"</small> }
   </li>
 }

@@ -31,3 +31,9 @@
 .holds-nothing { border: 1.5px solid var(--input); background: var(--card) }
 .holds-person { background: var(--person); color: var(--card) }
 .holds-belongings { background: var(--belongings); color: #3d2600 }
+
+.out-of-use { color: var(--muted-foreground); print-color-adjust: exact }
+
+.out-of-use .top {
+  background: repeating-linear-gradient(135deg, var(--input) 0 2px, transparent 2px 6px);
+}
