@@ -14,7 +14,8 @@ pub type Weeks = Int where 1 <= it <= 12, "Choose from 1 to 12 weeks."
 // One hour of the week. Monday is weekday 1.
 pub data WeekHour { weekday: Int, hour: time.Hour, shut_out: ShutOut = ShutOut {} }
 
-// How many of a table's rounds found it in each state. Its name and seats are from the last one.
+// How many finished rounds found a table in each state. Its name and seats are from the last one.
+// Those that found it out of use aren't among its `rounds`.
 pub data TableUse {
   id: Text,
   name: Text = "",
@@ -23,6 +24,7 @@ pub data TableUse {
   with_one_person: Int = 0,
   with_belongings: Int = 0,
   wholly_free: Int = 0,
+  out_of_use: Int = 0,
 }
 
 // It says which weeks and family it's for, since the page goes on showing it while it asks again.
@@ -43,16 +45,20 @@ export query over(
   family: PartySize,
   needs_own_table: Bool,
 ) -> Patterns {
-  // Every figure is made from all of the period's finished rounds, and from nothing else.
-  spec charted = finished_rounds(db, user, now, weeks)
+  // Every figure is made from all of the period's finished rounds, and from nothing else. One that
+  // had no seats only counts toward each table's use.
+  spec finished = finished_rounds(db, user, now, weeks)
+  spec charted = finished.filter(round => round.1.has_seats())
   claim succeeds
     and (result.weeks, result.family) == (weeks, family)
     and result.shut_out.is_count_of(charted.map(round => round.1), family, needs_own_table)
     and is_day_of(result.hours, charted, needs_own_table)
     and is_week_of(result.week, charted, family, needs_own_table)
-    and are_uses_of(result.tables, all_counts(charted))
+    and are_uses_of(result.tables, all_counts(finished))
 
-  rounds = finished_rounds(db, user, now, weeks)
+  var rounds = finished_rounds(db, user, now, weeks)
+  tables = table_uses(rounds)
+  rounds.retain(round => round.1.has_seats())
   var shut_out = ShutOut {}
   for round in rounds { shut_out.add(round.1, family, needs_own_table) }
 
@@ -62,7 +68,7 @@ export query over(
     shut_out,
     hours: average_day(rounds, needs_own_table),
     week: week_hours(rounds, family, needs_own_table),
-    tables: table_uses(rounds),
+    tables,
   }
 }
 
@@ -175,10 +181,13 @@ pub spec fn TableUse.is_summary_of(self, counts: [CountedTable]) -> Bool {
   own.last() is some(last)
     and @name == last.name
     and @seats == last.seats
-    and @rounds == own.size
+    and @out_of_use == own.count(it => it.tally.is_out_of_use)
+    and @rounds == own.size - @out_of_use
     and @with_one_person == own.count(it => it.tally.people == 1)
     and @with_belongings == own.count(it => it.tally.belongings > 0)
-    and @wholly_free == own.count(it => it.tally.people == 0 and it.tally.belongings == 0)
+    and @wholly_free == own.count(
+      it => it.tally.people == 0 and it.tally.belongings == 0 and not it.tally.is_out_of_use
+    )
 }
 
 // Each table that was counted is there, and is described by just its own counts.
@@ -216,6 +225,11 @@ fn table_uses(rounds: [(Slot, Room)]) -> List<TableUse> {
 
 fn TableUse.add(edit self, counted: CountedTable) {
   (@name, @seats) = (counted.name, counted.seats)
+  if counted.tally.is_out_of_use {
+    @out_of_use += 1
+    return
+  }
+
   @rounds += 1
   if counted.tally.people == 1 { @with_one_person += 1 }
   if counted.tally.belongings > 0 { @with_belongings += 1 }

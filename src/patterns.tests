@@ -3,7 +3,7 @@ import test_tabs { BrowserTab, css }
 import server/scenarios { TestClient, wait }
 import ./account { signed_in }
 import ./counting { count }
-import ./day { add_round }
+import ./day { add_round, out_of_use }
 import ./main { play }
 import ./people { invited }
 import ./rounds { small_library }
@@ -37,7 +37,7 @@ fn share(tab: BrowserTab, selector: Str) -> F64? {
 
 fn table_rows(client: TestClient) -> List<Text> {
   cells = client.open_tab("/patterns").texts(css(".table-uses tbody tr > *"))
-  cells.chunks(6).map(row => row.join(" "))
+  cells.chunks(7).map(row => row.join(" "))
 }
 
 test "an average day is made of the finished rounds in the period" {
@@ -97,7 +97,7 @@ test "the headline is a warning unless a family always had a table" {
 test "the tables that most often had belongings come first" {
   play(() => {
     expect table_rows(month_of_rounds())
-      == ["Nook 2 3 33% 67% 33%", "Window 4 3 67% 33% 33%", "Oak 6 3 33% 33% 33%"]
+      == ["Nook 2 3 33% 67% 33% 0", "Window 4 3 67% 33% 33% 0", "Oak 6 3 33% 33% 33% 0"]
   })
 }
 
@@ -137,11 +137,39 @@ test "a table that was renamed and resized has one row, as its last finished rou
     round = manager.send(Server.rounds.start())
     for name in ["Window", "Elm"] { count(manager, round, name, 0) }
     expect table_rows(manager)
-      == ["Oak 6 1 100% 100% 0%", "Window 4 1 0% 0% 100%", "Nook 2 1 0% 0% 0%"]
+      == ["Oak 6 1 100% 100% 0% 0", "Window 4 1 0% 0% 100% 0", "Nook 2 1 0% 0% 0% 0"]
 
     count(manager, round, "Nook", 1)
     expect table_rows(manager)
-      == ["Elm 8 2 50% 50% 50%", "Window 4 2 0% 0% 100%", "Nook 2 2 50% 0% 0%"]
+      == ["Elm 8 2 50% 50% 50% 0", "Window 4 2 0% 0% 100% 0", "Nook 2 2 50% 0% 0% 0"]
+  })
+}
+
+test "a round with no seats is in no average or count, but says which tables were out of use" {
+  play(() => {
+    manager = small_library()
+    for hour in [14, 15] {
+      add_round(manager, "2027-02-20", hour, [out_of_use, out_of_use, out_of_use])
+    }
+
+    tab = manager.open_tab("/patterns")
+    expect tab.is_visible("No seats in this time") and bars(tab) == ""
+    expect table_rows(manager) == ["Window 4 0 – – – 2", "Oak 6 0 – – – 2", "Nook 2 0 – – – 2"]
+
+    add_round(manager, "2027-02-27", 14, [(1, 0), out_of_use, (0, 0)])  // 3 - 2
+    tab.reload()
+    expect tab.texts(css(".caption > *")) == ["2 PM", "1 round"] and bars(tab) == "5 2 1 0"
+    expect tab.has_text(css(".finding"), "no table in 1 of 1 round.")
+    expect tab.texts(css(".heat")) == ["1 of 1"]
+    expect manager.send(Server.spreadsheet.of_rounds(4, false)).lines().size == 2
+    expect table_rows(manager)
+      == ["Window 4 1 100% 0% 0% 2", "Nook 2 1 0% 0% 100% 2", "Oak 6 0 – – – 3"]
+
+    shares = css(".table-uses tbody tr > :nth-child(4)")
+    tab.click("Had one person")
+    expect tab.texts(shares) == ["–", "0%", "100%"]
+    tab.click("Had one person")
+    expect tab.texts(shares) == ["100%", "0%", "–"]
   })
 }
 

@@ -69,7 +69,7 @@ test "a share that's rare or nearly whole says so, and sorts between its neighbo
     }
 
     tab = manager.open_tab("/patterns")
-    shares = css(".table-uses tbody tr > :last-child")
+    shares = css(".table-uses tbody tr > :nth-child(6)")
     tab.click("Was wholly free")
     expect tab.texts(shares) == ["0%", "<1%", "1%", ">99%", "100%"]
     tab.click("Was wholly free")

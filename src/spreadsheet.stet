@@ -1,4 +1,4 @@
-// The charts' figures as a CSV file, with a row for each finished round.
+// The charts' figures as a CSV file, with a row for each finished round that had seats.
 import csv
 import server/backend { Now, User }
 import ../share/seating { party_sizes, Room, WhatIf }
@@ -20,6 +20,7 @@ export query of_rounds(
   sheet.write_row(titles + figure_titles + figure_titles.map(title => "{title} if cleared"))
   for round in patterns.finished_rounds(db, user, now, weeks) {
     (slot, room) = round
+    if not room.has_seats() { continue }
     var row: List<Text> = ["{slot.date}"]
     for number in [Int(slot.hour), room.seats(), room.people(), room.belongings()] {
       row.push("{number}")

@@ -45,7 +45,10 @@ view Heat(shut_out: ShutOut) {
   </span>
 }
 
-// The last three are percentages of the table's rounds.
+// This is the share of a table that has no rounds. It sorts as less than any other.
+const no_share = -1.0
+
+// `alone`, `belongings` and `free` are percentages of the table's rounds.
 data UseRow {
   id: Text,
   name: Text,
@@ -54,6 +57,7 @@ data UseRow {
   alone: F64,
   belongings: F64,
   free: F64,
+  out_of_use: Int,
 }
 
 UseRow is fields.Fields
@@ -64,10 +68,15 @@ fn UseRow.new(used: TableUse) -> UseRow {
     name: used.name,
     seats: used.seats,
     rounds: used.rounds,
-    alone: percent(used.with_one_person, used.rounds),
-    belongings: percent(used.with_belongings, used.rounds),
-    free: percent(used.wholly_free, used.rounds),
+    alone: share_of(used.with_one_person, used.rounds),
+    belongings: share_of(used.with_belongings, used.rounds),
+    free: share_of(used.wholly_free, used.rounds),
+    out_of_use: used.out_of_use,
   }
+}
+
+fn share_of(part: Int, rounds: Int) -> F64 {
+  if rounds == 0 { no_share } else { percent(part, rounds) }
 }
 
 pub view TableUses(tables: List<TableUse>) {
@@ -78,6 +87,7 @@ pub view TableUses(tables: List<TableUse>) {
     data_table.column("alone", "Had one person"),
     data_table.column("belongings", "Had belongings"),
     data_table.column("free", "Was wholly free"),
+    data_table.column("out_of_use", "Out of use"),
   ]
   live listing = data_table.table(
     tables.map(it => UseRow(it)),
@@ -100,10 +110,14 @@ pub view TableUses(tables: List<TableUse>) {
 }
 
 view Share(share: F64, color: Literal) {
-  <span class="share">
-    {percent_text(share)}
-    <span style.--share="{share}%" style.color={color}></span>
-  </span>
+  if share == no_share {
+    <span class="muted" role="img" aria-label="No rounds">"–"</span>
+  } else {
+    <span class="share">
+      {percent_text(share)}
+      <span style.--share="{share}%" style.color={color}></span>
+    </span>
+  }
 }
 
 // Rounds to the nearest whole percent, but not to never or to always. A share that would be gets

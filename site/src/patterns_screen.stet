@@ -46,8 +46,19 @@ view PatternsScreen(edit weeks: Weeks = 4) at "/patterns" in Shell {
   } else if @shown.value is some(found) {
     if found.shut_out.rounds > 0 {
       <Findings found={found} is_stale={@shown.is_stale}/>
-    } else {
+    } else if found.tables.is_empty() {
       <NoPatterns/>
+    } else {
+      <NoSeats/>
+    }
+    if not found.tables.is_empty() {
+      <section class.stale={@shown.is_stale}>
+        <hgroup>
+          <h2>"How staff found each table"</h2>
+          <p>"A large table that often has one person at it may serve better as two small ones."</p>
+        </hgroup>
+        <TableUses tables={found.tables}/>
+      </section>
     }
   }
 }
@@ -73,13 +84,14 @@ view Findings(found: Patterns, is_stale: Bool) {
     </h2>
     <WeekGrid hours={found.hours.map(it => it.hour)} week={found.week}/>
   </section>
-  <section class.stale={is_stale}>
-    <hgroup>
-      <h2>"How staff found each table"</h2>
-      <p>"A large table that often has one person at it may serve better as two small ones."</p>
-    </hgroup>
-    <TableUses tables={found.tables}/>
-  </section>
+}
+
+view NoSeats() {
+  <div class="empty">
+    <Icon name={icons.armchair}/>
+    <h2>"No seats in this time"</h2>
+    <p>"None of the finished rounds had a table in use here."</p>
+  </div>
 }
 
 view NoPatterns() {
