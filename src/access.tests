@@ -4,7 +4,7 @@ import server/scenarios { TestClient, anonymous }
 import server/two_worlds
 import ../share/seating { Tally }
 import ./account { signed_in }
-import ./counting { count, line_for, saving }
+import ./counting { count, saving }
 import ./main { play }
 import ./people { invited }
 import ./tables { Details, table_named }
@@ -79,13 +79,14 @@ test "only a manager can tell what someone's email address is" {
   })
 }
 
-test "a viewer can't tell who counted a table" {
+test "a viewer can't tell who counted a table, or who said that it was out of use" {
   set_time_limit(5m)
+  tally = each(Tally { people: 2 }, Tally { is_out_of_use: true })
   two_worlds.run(play, worlds => {
     (manager, (ann, _), (viewer, _)) = (small_library(), invited("ann", :staff), invited("vi"))
     round = manager.send(Server.rounds.start())
     for name in ["Window", "Nook"] { count(manager, round, name, 1) }
-    call = saving(round, line_for(manager, round, "Oak"), 2)
+    call = Server.counting.save(round, table_named(manager, "Oak").id, Seen.of(none), tally)
     _ = worlds.secretly_either(
       owner: manager,
       outsiders: [copy viewer, anonymous()],

@@ -86,6 +86,20 @@ test "a count can fill its table, but no more" {
   })
 }
 
+test "a table that's out of use can't have numbers too" {
+  play(() => {
+    manager = small_library()
+    round = manager.send(Server.rounds.start())
+    oak = line_for(manager, round, "Oak").table.id
+    for (people, is_saved) in [(1, false), (0, true)] {
+      tally = "\{\"people\":{people},\"belongings\":0,\"is_out_of_use\":true}"
+      body = "\{\"round_id\":\"{round}\",\"table_id\":\"{oak}\",\"seen\":null,\"tally\":{tally}}"
+      _ = manager.post("/_calls/counting/save", body)
+      expect (line_for(manager, round, "Oak").count is not none) == is_saved
+    }
+  })
+}
+
 test "a round keeps the tables that it began with" {
   play(() => {
     manager = small_library()
@@ -109,6 +123,7 @@ test "a round closes to staff after an hour, but not to a manager" {
     count(ann, round, "Oak", 1)
     wait(1m)
     expect count(ann, round, "Nook", 1) fails e and e.message.starts_with("This round has closed.")
+    expect put_out_of_use(ann, round, "Nook") fails e and e.kind is :forbidden
     count(manager, round, "Nook", 1)
   })
 }

@@ -2,7 +2,7 @@
 import sim { always }
 import test_tabs { BrowserTab, css, in_row }
 import server/scenarios { TestClient, becomes_true, wait }
-import ./counting { count, line_for }
+import ./counting { count, line_for, put_out_of_use }
 import ./day { add_round }
 import ./main { play }
 import ./people { invited }
@@ -68,6 +68,41 @@ test "a count that comes while Ann is counting is shown, and she chooses which s
     ann.click(button)
     expect line_for(bo, round, "Oak").count?.tally.people == people
     expect saved_counts(ann).size == 1
+  })
+}
+
+test "a table is saved as out of use in place of numbers, for that round alone" {
+  play(() => {
+    (_, ann, bo) = shared_round()
+    pick(ann, "Oak", 2, 1)
+    ann.click(in_row("Oak", "Out of use"))
+    expect ann.texts(css("li[aria-label=Oak] [aria-pressed=true]")) == ["Out of use"]
+    ann.click("Save as out of use")
+    expect saved_counts(ann) == ["Out of use"] and ann.texts(css(".saved small")) == ["Ann, now"]
+    expect ann.is_visible("1 of 3 tables counted") and ann.count(css(".sheet .out-of-use")) == 1
+
+    ann.click("Change")
+    (press, saved) = each(("People: 1", "1 person, 5 empty"), ("Out of use", "All empty"))
+    ann.click(in_row("Oak", press))
+    ann.click(css("li[aria-label=Oak] button.primary"))
+    expect saved_counts(ann) == [saved]
+
+    put_out_of_use(bo, bo.send(Server.rounds.start()), "Oak")
+    wait(1h)
+    expect line_for(bo, bo.send(Server.rounds.start()), "Oak").count is none
+  })
+}
+
+test "out of use doesn't replace a count that Ann hasn't seen" {
+  play(() => {
+    (round, ann, bo) = shared_round()
+    ann.click(in_row("Oak", "Out of use"))
+    ann.set_network(:late_request(1s))
+    ann.click("Save as out of use")
+    count(bo, round, "Oak", 5)
+    wait(5s)
+    expect ann.texts(css(".clash p")) == ["Theirs: 5 people, 1 empty", "Yours: Out of use"]
+    expect line_for(bo, round, "Oak").count?.tally.people == 5
   })
 }
 

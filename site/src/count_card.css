@@ -17,7 +17,7 @@ form > * { width: 100% }
 
 .numbers button { min-width: 0; min-height: 2.6rem; padding: 0 }
 
-.numbers [aria-pressed=true] {
+[aria-pressed=true] {
   background: var(--selected);
   color: var(--primary-text);
   font-weight: 700;

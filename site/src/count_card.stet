@@ -42,7 +42,12 @@ pub view CountCard(round_id: Text, line: Line, may_count: Bool) {
         <small class="muted">{line.table.seats.with_noun("seat", "seats")}</small>
       </div>
       if @shown is some(tally) {
-        <TablePicture seats={line.table.seats} people={tally.people} belongings={tally.belongings}/>
+        <TablePicture
+          seats={line.table.seats}
+          people={tally.people}
+          belongings={tally.belongings}
+          is_out_of_use={tally.is_out_of_use}
+        />
       }
     </div>
     if not @is_counting {
@@ -71,7 +76,13 @@ pub view CountCard(round_id: Text, line: Line, may_count: Bool) {
             <button type="button" on.click={@begun = none}>"Cancel"</button>
           }
           <button class.primary={@begun is not none}>
-            if @entry.tally == Tally {} { "Save as empty" } else { "Save" }
+            if @entry.tally.is_out_of_use {
+              "Save as out of use"
+            } else if @entry.tally == Tally {} {
+              "Save as empty"
+            } else {
+              "Save"
+            }
           </button>
         </div>
       </form>
@@ -130,7 +141,7 @@ view TallyPicker(counted: Table, tally: Tally, on.pick: Tally) {
     label="People"
     seats={counted.seats}
     most={counted.seats}
-    chosen={tally.people}
+    chosen={if tally.is_out_of_use { none } else { tally.people }}
     on.pick={on.pick(Tally {
       people: value,
       belongings: min(tally.belongings, counted.seats - value),
@@ -140,13 +151,23 @@ view TallyPicker(counted: Table, tally: Tally, on.pick: Tally) {
     label="Only belongings"
     seats={counted.seats}
     most={counted.seats - tally.people}
-    chosen={tally.belongings}
+    chosen={if tally.is_out_of_use { none } else { tally.belongings }}
     on.pick={on.pick(Tally { people: tally.people, belongings: value })}
   />
+  <div>
+    <button
+      type="button"
+      class="small"
+      aria-pressed={tally.is_out_of_use}
+      on.click={on.pick(Tally { is_out_of_use: not tally.is_out_of_use })}
+    >
+      <Icon name={icons.ban}/>"Out of use"
+    </button>
+  </div>
 }
 
 // There's a button for each number, so that a table takes two taps on a phone.
-view NumberRow(label: Str, seats: Int, most: Int, chosen: Int, on.pick: Int) {
+view NumberRow(label: Str, seats: Int, most: Int, chosen: Int?, on.pick: Int) {
   live lines = (seats + 1).ceil_div(7)  // Seven buttons fit across a phone.
 
   <div role="group" aria-label={label}>

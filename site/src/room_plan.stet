@@ -43,7 +43,12 @@ view PlannedTable(counted: CountedTable) {
   live belongings = if what_if.switches.is_cleared { 0 } else { counted.tally.belongings }
 
   <li class.has-room={@has_room} class.long={counted.seats > 8}>
-    <TablePicture seats={counted.seats} people={counted.tally.people} belongings={@belongings} is_out_of_use={counted.tally.is_out_of_use}/>
+    <TablePicture
+      seats={counted.seats}
+      people={counted.tally.people}
+      belongings={@belongings}
+      is_out_of_use={counted.tally.is_out_of_use}
+    />
     <span class="name">{counted.name}</span>
     if @has_room { <small class="success">"Room for {what_if.family}"</small> }
     if counted.tally.is_out_of_use { <small class="muted">"Out of use"</small> }

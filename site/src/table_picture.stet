@@ -9,9 +9,18 @@ table Holding | label: Str {
 
 // A count doesn't say which seats were taken, so people are drawn first and then belongings. The
 // seats alternate between the table's two sides.
-pub view TablePicture(seats: Int, people: Int = 0, belongings: Int = 0, is_out_of_use: Bool = false) {
+pub view TablePicture(
+  seats: Int,
+  people: Int = 0,
+  belongings: Int = 0,
+  is_out_of_use: Bool = false,
+) {
   live taken = people + belongings
-  live words = if is_out_of_use { "{seats.with_noun("seat", "seats")} out of use" } else { "{seats - @taken} of {seats} seats empty" }
+  live words = if is_out_of_use {
+    "{seats.with_noun("seat", "seats")} out of use"
+  } else {
+    "{seats - @taken} of {seats} seats empty"
+  }
 
   <div class="table-picture" class.out-of-use={is_out_of_use} role="img" aria-label={@words}>
     <span class="top" style.grid-column-end="span {seats.ceil_div(2)}"></span>

@@ -7,6 +7,8 @@ import ../../share/seating { PartySize, Tally }
 pub fn day_name(date: time.Date) -> Text { locale.date(date, :full) }
 
 pub fn tally_words(seats: Int, tally: Tally) -> Text {
+  if tally.is_out_of_use { return "Out of use" }
+
   empty = seats - tally.people - tally.belongings
   if empty == seats { return "All empty" }
 
