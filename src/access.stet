@@ -2,9 +2,10 @@
 // test the user themselves.
 import calls
 import time
+import extra/text_order
 import server/backend { User }
 import server/private_rows
-import ../share/furniture { Table }
+import ../share/furniture { Area, no_area, Table }
 import ../share/hours { Slot }
 import ../share/seating { Room }
 import ./roles { Role }
@@ -35,7 +36,14 @@ pub fn listed_tables(db: State, _user: User) -> List<Table> {
   claim db.lists_just(result)
 
   in_order = db.tables.all().to_list().sorted_by(((_, listed)) => listed.position)
-  in_order.map(((id, listed)) => Table { id, name: listed.name, seats: listed.seats })
+  in_order.map(((id, listed)) => listed.with_id(id))
+}
+
+// Every area in alphabetical order, and then "No area".
+pub fn all_areas(db: State, _user: User) -> List<Area> {
+  var areas = db.areas.all().to_list().map(((id, name)) => Area { id, name })
+  text_order.sort_by(edit areas, area => area.name)
+  areas + [Area { id: none, name: no_area }]
 }
 
 // The rounds of these days in order, each with its room if it's finished. Every chart is made from

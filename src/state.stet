@@ -8,7 +8,7 @@ import server/members
 import server/private_rows { Private }
 import server/saved_state
 import server/store
-import ../share/furniture { Seats, Table, TableName }
+import ../share/furniture { no_area, Seats, Table, TableName, whole_library }
 import ../share/hours { Slot }
 import ../share/seating { Tally }
 import ./roles { Role }
@@ -27,8 +27,24 @@ pub NameIndexes is store.Indexes<Text, UserName> {
   fn add_keys(edit self, _id: Text, name: UserName) { @name.add(name_key(name)) }
 }
 
+pub type AreaName = Text where not it.is_blank() and it.char_count() <= 40
+
+pub fn is_reserved_name(name: Str) -> Bool {
+  name_key(name) == name_key(no_area) or name_key(name) == name_key(whole_library)
+}
+
+pub data AreaIndexes { name: store.Index<Text> }
+
+pub AreaIndexes is store.Indexes<Text, AreaName> {
+  fn add_keys(edit self, _id: Text, name: AreaName) { @name.add_unique(name_key(name)) }
+}
+
 // A table that's in the library now. Staff walk past the tables in the order of their `position`.
-pub data ListedTable { name: TableName, seats: Seats, position: Int }
+pub data ListedTable { name: TableName, seats: Seats, position: Int, area_id: Text? = none }
+
+pub fn ListedTable.with_id(self, id: Str) -> Table {
+  Table { id, name: @name, seats: @seats, area_id: @area_id }
+}
 
 pub data TableIndexes { name: store.Index<Text> }
 
@@ -76,6 +92,8 @@ pub type State {
   // row for a manager who was added at start-up, or for anyone invited before senders were saved.
   pub inviters: store.Table<Text, Text> = store.Table(),
   pub tables: store.Table<Text, ListedTable, store.InMemory, TableIndexes> = store.Table(),
+  // By id. Tables and rounds hold only an area's id, so a new name shows in past rounds too.
+  pub areas: store.Table<Text, AreaName, store.InMemory, AreaIndexes> = store.Table(),
   pub zone_name: Text? = none,
   pub rounds: store.Table<Text, Round, store.InMemory, RoundIndexes> = store.Table(),
   pub counts: store.Table<(Text, Text), Count> = store.Table(),  // by round and table
@@ -121,11 +139,15 @@ pub fn State.saved_between(self, first: time.Date, last: time.Date) -> List<(Tex
   @rounds.all_by(it => it.slot).from(hours.first_of(first)).through(hours.last_of(last)).to_list()
 }
 
-// Whether these are the listed tables, each once and in any order.
+// Whether these are the listed tables, each once, in its own area and in any order.
 pub fn State.lists_just(self, tables: [Table]) -> Bool {
   rows = @tables.all().to_list()
-  tables.size == rows.size
-    and rows.all(((id, listed)) => tables.has(Table { id, name: listed.name, seats: listed.seats }))
+  tables.size == rows.size and rows.all(((id, listed)) => tables.has(Table {
+    id,
+    name: listed.name,
+    seats: listed.seats,
+    area_id: listed.area_id,
+  }))
 }
 
 // Whether there's a round for an hour that the library's clock hasn't reached.
@@ -161,7 +183,7 @@ pub State is saved_state.Stored {
   // This runs after every change, whichever mutation made it. If a rule is broken, nothing is
   // saved.
   fn rules(before: State, after: State, edit tx: saved_state.Tx) {
-    State { names, inviters, tables, zone_name, rounds, counts } = after
+    State { names, inviters, tables, areas, zone_name, rounds, counts } = after
     is_staff = tx.role >= Role.staff.rank()
     is_manager = tx.role >= Role.manager.rank()
 
@@ -184,11 +206,28 @@ pub State is saved_state.Stored {
     proved require kept_own
 
     same_tables = tables.all_changes(before.tables, (_, _, _) => false)
+    same_areas = areas.all_changes(before.areas, (_, _, _) => false)
     kept_tables = tx.keeps_rule(
-      "only a manager changes the tables or the time zone",
-      is_manager or (same_tables and zone_name == before.zone_name),
+      "only a manager changes the tables, the areas or the time zone",
+      is_manager or (same_tables and same_areas and zone_name == before.zone_name),
     )
     proved require kept_tables
+
+    // Past rounds go on using an area that has no tables now.
+    areas_stay = areas.all_changes(before.areas, (_, _, new_name) => {
+      new_name is some(name) and not is_reserved_name(name)
+    })
+
+    kept_areas = tx.keeps_rule("an area is never removed, or given a reserved name", areas_stay)
+    proved require kept_areas
+
+    is_in_area = tables.all_new_values(
+      before.tables,
+      listed => listed.area_id,
+      area_id => areas.has(area_id else return true),
+    )
+    kept_in_area = tx.keeps_rule("a table is only put in an area that's there", is_in_area)
+    proved require kept_in_area
 
     is_timely = rounds.all_new_values(
       before.rounds,

@@ -9,6 +9,7 @@ fn sample_state() -> State {
   var sample = State { zone_name: "UTC" }
   for id in ["di", "dion"] { sample.names.insert(id, "Di Wu") }
   sample.tables.insert("bay", ListedTable { name: "Bay", seats: 4, position: 0 })
+  sample.areas.insert("kids", "Kids")
   sample.rounds.insert("eight", Round {
     ..round_for(8),
     started_at: now - 30m,
@@ -79,6 +80,20 @@ test "only a manager changes the tables or the time zone" {
   expect not is_allowed(:staff, db => { db.zone_name = "Asia/Tokyo" })
 }
 
+test "only a manager changes an area, and none is removed or given a reserved name" {
+  expect is_allowed(:manager, db => db.areas.put("kids", "Children"))
+  expect not is_allowed(:staff, db => db.areas.put("kids", "Children"))
+  expect not is_allowed(:manager, db => db.areas.remove("kids"))
+  expect not is_allowed(:manager, db => db.areas.put("new", each("no  AREA", "Whole library")))
+}
+
+test "a table is only put in an area that's there" {
+  for (area_id, is_there) in [("kids", true), ("attic", false)] {
+    moved = ListedTable { name: "Bay", seats: 4, position: 0, area_id }
+    expect is_allowed(:manager, db => db.tables.put("bay", moved)) == is_there
+  }
+}
+
 test "staff start this hour's round, and only a manager an earlier one" {
   expect is_allowed(:staff, db => db.rounds.put("new", round_for(9)))
   expect is_allowed(:manager, db => db.rounds.put("new", round_for(7)))
@@ -101,6 +116,7 @@ test "a round begins now, with the tables that are listed" {
     Round { ..round, started_at: now + 1s },
     Round { ..round, tables: [Table { ..bay, seats: 5 }] },
     Round { ..round, tables: [Table { ..bay, id: "sofa" }] },
+    Round { ..round, tables: [Table { ..bay, area_id: "kids" }] },
     Round { ..round, tables: [bay, bay] },
   ] {
     expect not is_allowed(:manager, db => db.rounds.put("new", wrong))

@@ -4,11 +4,13 @@ import unicode
 import server/backend { Tx, User }
 import ../share/furniture { max_tables, Seats, Table, TableName }
 import ./access
+import ./areas
 import ./state { ListedTable, State }
 
 pub type HowMany = Int where 1 <= it <= max_tables, "Add from 1 to 200 tables."
 
-pub data Details { name: TableName, seats: Seats }
+// `area` is an area's name, or is blank.
+pub data Details { name: TableName, seats: Seats, area: Text = "" }
 
 export query list(user: User, db: State) -> List<Table> {
   access.permit(user.role, :manage)
@@ -16,12 +18,20 @@ export query list(user: User, db: State) -> List<Table> {
 }
 
 // Several tables that are added at once are numbered, as in "Window 1" and "Window 2".
-export mutation add(edit db: State, edit tx: Tx, name: TableName, seats: Seats, how_many: HowMany) {
+export mutation add(
+  edit db: State,
+  edit tx: Tx,
+  name: TableName,
+  seats: Seats,
+  how_many: HowMany,
+  area: Text = "",
+) {
   access.permit(tx.role, :manage)
   if db.tables.size() + how_many > max_tables {
     fail calls.invalid("A library can list up to {max_tables} tables.", field: "how_many")
   }
 
+  area_id = areas.find_or_add(edit db, edit tx, area)
   first_position = (db.tables.all().map(row => row.value().position).max() else 0) + 1
   for added in 0..how_many {
     wanted = if how_many == 1 { Text(name) } else { with_next_number(db, tidied(name)) }
@@ -30,6 +40,7 @@ export mutation add(edit db: State, edit tx: Tx, name: TableName, seats: Seats, 
       name: free_name(db, id, wanted),
       seats,
       position: first_position + added,
+      area_id,
     }
 
     db.tables.insert(id, listed)
@@ -39,10 +50,12 @@ export mutation add(edit db: State, edit tx: Tx, name: TableName, seats: Seats, 
 export mutation update(edit db: State, edit tx: Tx, id: Text, change: Edit<Details>) -> Details {
   access.permit(tx.role, :manage)
   saved = listed_table(db, id)
-  Details { name: typed, seats } = change.over(Details { name: saved.name, seats: saved.seats })
+  shown = Details { name: saved.name, seats: saved.seats, area: areas.name_of(db, saved.area_id) }
+  Details { name: typed, seats, area } = change.over(shown)
   name = free_name(db, id, typed)
-  db.tables.put(id, ListedTable { name, seats, position: saved.position })
-  Details { name, seats }
+  area_id = areas.find_or_add(edit db, edit tx, area)
+  db.tables.put(id, ListedTable { name, seats, position: saved.position, area_id })
+  Details { name, seats, area: areas.name_of(db, area_id) }
 }
 
 // Each round has its own copy of the tables, so those that have begun keep this one.
@@ -50,7 +63,7 @@ export mutation remove(edit db: State, edit tx: Tx, seen: Seen<Table>) {
   access.permit(tx.role, :manage)
   id = seen.value.id
   saved = listed_table(db, id)
-  seen.check_unchanged(Table { id, name: saved.name, seats: saved.seats })
+  seen.check_unchanged(saved.with_id(id))
   db.tables.remove(id)
 }
 

@@ -1,17 +1,24 @@
 // The forms that add tables and edit one.
 import editing { Draft }
+import text_search
+import widgets/combobox
 import widgets/dialog
-import ../../share/furniture { Table }
+import widgets/floating
+import ../../share/furniture { Area, no_area, Table }
 import ../../src/tables { Details }
 import ./layout { Field }
 
-pub view NewTableForm() {
+pub view NewTableForm(areas: List<Area>) {
+  var area = ""
+
+  // allow(unchecked-edit): this form only adds, and its area starts out blank.
   <form
     class="card"
     key={1}
     on.submit={
       await Server.tables.add(form)
       form.reset()
+      @area = ""
     }
   >
     <h2>"Add tables"</h2>
@@ -20,13 +27,15 @@ pub view NewTableForm() {
       <Field label="Seats at each" name="seats" type="number" value="4" required/>
       <Field label="How many" name="how_many" type="number" value="1" required/>
     </div>
+    <AreaField label="Area" name="area" areas={areas} typed={@area} on.enter={@area = value}/>
     <small class="muted">"Tables that are added together get a number after their name."</small>
     <button class="primary">"Add"</button>
   </form>
 }
 
-pub view TableEditor(listed: Table, on.close) {
-  var draft = Draft.of(Details { name: listed.name, seats: listed.seats })
+pub view TableEditor(listed: Table, areas: List<Area>, on.close) {
+  var draft =
+    Draft.of(Details { name: listed.name, seats: listed.seats, area: listed.area_name(areas) })
 
   <dialog.Dialog aria-label="Edit a table" on.close={on.close()}>
     <form
@@ -40,10 +49,41 @@ pub view TableEditor(listed: Table, on.close) {
       <h2>"Edit a table"</h2>
       <Field label="Its name" value={edit @draft.name} required autofocus/>
       <Field label="Its seats" type="number" value={edit @draft.seats} required/>
+      <AreaField
+        label="Its area"
+        areas={areas}
+        typed={@draft.area.text()}
+        on.enter={@draft.area.set(value)}
+        form-part={edit @draft.area}
+      />
       <footer>
         <button type="button" on.click={on.close()}>"Cancel"</button>
         <button class="primary">"Save"</button>
       </footer>
     </form>
   </dialog.Dialog>
+}
+
+// It suggests the areas that there are, and takes a new one's name too. The list opens upward, so
+// that it doesn't cover the form's buttons.
+view AreaField(label: Str, areas: List<Area>, typed: Text, on.enter: Text, ...combobox.Combobox) {
+  live names = areas.map(it => it.name).filter(name => text_search.contains(name, typed))
+
+  <div>
+    <label>
+      {label}
+      <combobox.Combobox
+        text={typed}
+        options={@names}
+        no_options=""
+        placement={floating.Placement { side: :top }}
+        placeholder={no_area}
+        on.input={on.enter(value)}
+        on.pick={on.enter(value)}
+        ...
+      >
+        view row(name) { {name} }
+      </combobox.Combobox>
+    </label>
+  </div>
 }

@@ -3,16 +3,19 @@ import calls
 import icons { Icon }
 import extra/sortable { Sortable }
 import widgets/dialog
-import ../../share/furniture { Table }
+import ../../share/furniture { Area, Table }
+import ../../src/areas
 import ../../src/tables
 import ./layout { Shell }
 import ./table_forms { NewTableForm, TableEditor }
 import ./table_picture { TablePicture }
 import ./time_zone_form { TimeZoneForm }
+import ./words { table_words }
 import ../../src/time_zone
 
 view TablesScreen() at "/tables" in Shell {
   live saved = await Server.tables.list()
+  live all_areas = await Server.areas.list()
   live zone_name = await Server.time_zone.chosen()
   live zone_names = await Server.time_zone.names()
   live seats = @saved.sum(it => Int(it.seats))
@@ -27,15 +30,15 @@ view TablesScreen() at "/tables" in Shell {
     </hgroup>
   </header>
   <div class="with-aside">
-    <WalkingOrder saved={@saved}/>
+    <WalkingOrder saved={@saved} all_areas={@all_areas}/>
     <div class="stack">
-      <NewTableForm/>
+      <NewTableForm areas={@all_areas}/>
       <TimeZoneForm saved={@zone_name} names={@zone_names}/>
     </div>
   </div>
 }
 
-view WalkingOrder(saved: List<Table>) {
+view WalkingOrder(saved: List<Table>, all_areas: List<Area>) {
   // A row stays where it was dropped while the move is being saved.
   live shown = {
     var order = copy saved
@@ -60,12 +63,12 @@ view WalkingOrder(saved: List<Table>) {
       by_handle_only
       on.move={Server.tables.move(value.id, value.before)}
     >
-      view row(listed) { <TableRow listed={listed}/> }
+      view row(listed) { <TableRow listed={listed} all_areas={all_areas}/> }
     </Sortable>
   </div>
 }
 
-view TableRow(listed: Table) {
+view TableRow(listed: Table, all_areas: List<Area>) {
   live decision = calls.deciding_on(listed)
   var is_editing = false
 
@@ -84,7 +87,7 @@ view TableRow(listed: Table) {
   <div class="listed">
     <div class="words">
       <strong>{listed.name}</strong>
-      <small class="muted">{listed.seats.with_noun("seat", "seats")}</small>
+      <small class="muted">{table_words(listed, all_areas)}</small>
     </div>
     <TablePicture seats={listed.seats}/>
     <button
@@ -105,6 +108,6 @@ view TableRow(listed: Table) {
     </button>
   </div>
   if @is_editing {
-    <TableEditor listed={listed} on.close={@is_editing = false}/>
+    <TableEditor listed={listed} areas={all_areas} on.close={@is_editing = false}/>
   }
 }

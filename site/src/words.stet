@@ -2,9 +2,15 @@
 import locale
 import time
 import ../../share/figures { ShutOut }
+import ../../share/furniture { Area, Table }
 import ../../share/seating { PartySize, Tally }
 
 pub fn day_name(date: time.Date) -> Text { locale.date(date, :full) }
+
+pub fn table_words(listed: Table, areas: [Area]) -> Text {
+  seats = listed.seats.with_noun("seat", "seats")
+  if listed.area_id is none { seats } else { "{seats} · {listed.area_name(areas)}" }
+}
 
 pub fn tally_words(seats: Int, tally: Tally) -> Text {
   if tally.is_out_of_use { return "Out of use" }
