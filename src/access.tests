@@ -4,6 +4,7 @@ import server/scenarios { TestClient, anonymous }
 import server/two_worlds
 import ../share/seating { Tally }
 import ./account { signed_in }
+import ./areas { renaming }
 import ./counting { count, saving }
 import ./main { play }
 import ./people { invited }
@@ -49,6 +50,9 @@ fn set_up_users(name: Str) -> Customer {
   clerk.send(saving(round, clerk.send(Server.counting.sheet(round)).lines[0], 1))
   oak = Details { name: "Oak", seats: 6 }
   _ = manager.send(Server.tables.update(table_named(manager, "Oak").id, Edit.of(oak, oak)))
+  manager.send(Server.tables.add("Desk", 2, 1, "Attic"))
+  manager.send(Server.tables.remove(Seen.of(table_named(manager, "Desk"))))
+  _ = manager.send(renaming(manager, "Attic", "Loft {name}"))
   spare = manager.send(Server.rounds.add_earlier(on_date("2027-02-01"), 9))
   lines = manager.send(Server.counting.sheet(spare)).lines
   manager.send(Server.rounds.delete(spare, Seen.of(lines.map(line => line.count?.id))))
@@ -102,5 +106,6 @@ fn try_awkward_calls(outsider: TestClient) {
   details = Details { name: "Bay", seats: 4 }
   _ = outsider.post_call(Server.tables.update("bay", Edit.of(details, details)))
   _ = outsider.post_call(Server.counting.save("round", "bay", Seen.of(none), Tally {}))
+  _ = outsider.post_call(Server.areas.rename("kids", Edit.of(Text("Kids"), Text("Teens"))))
   _ = outsider.post_call(Server.time_zone.choose(Edit.of(none, some(Text("UTC")))))
 }

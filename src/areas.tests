@@ -1,4 +1,4 @@
-import calls { Edit, Seen }
+import calls { ExportCall, Seen }
 import tasks
 import test_tabs { BrowserTab, css, role }
 import server/scenarios { TestClient }
@@ -31,6 +31,15 @@ pub fn move_to_area(manager: TestClient, name: Str, area: Str) {
   (listed, areas) = (table_named(manager, name), manager.send(Server.areas.list()))
   was = Details { name, seats: listed.seats, area: listed.area_name(areas) }
   _ = manager.send(Server.tables.update(listed.id, Edit.of(was, Details { ..was, area })))
+}
+
+pub fn area_id(manager: TestClient, name: Str) -> Text {
+  manager.send(Server.areas.list()).first_where(it => it.name == name)?.id
+    else panic("no such area")
+}
+
+pub fn renaming(manager: TestClient, name: Str, new_name: Str) -> ExportCall<Text> {
+  Server.areas.rename(area_id(manager, name), Edit.of(Text(name), Text(new_name)))
 }
 
 fn area_names(manager: TestClient) -> List<Text> {
@@ -90,11 +99,10 @@ test "a name means its area whatever the capitals or spaces, even when that has 
   play(() => {
     (manager, longest) = (library_with_areas(), "é".repeat(19) + " " + "w".repeat(20))
     move_to_area(manager, "Fir", " {longest.replace(" ", "  ")} ")
-    area_id = table_named(manager, "Fir").area_id
     move_to_area(manager, "Fir", "\u{a0}")
     expect table_named(manager, "Fir").area_id is none
     move_to_area(manager, "Oak", "E\u{301}".repeat(19) + "\t" + "W".repeat(20))
-    expect table_named(manager, "Oak").area_id == area_id
+    expect table_named(manager, "Oak").area_id == area_id(manager, longest)
 
     expect move_to_area(manager, "Oak", longest + "w") fails e
       and e.message == "Enter an area's name of up to 40 characters."
@@ -128,6 +136,56 @@ test "managers who name a new area at the same time get the same one" {
       )
       expect area_names(managers[0]).size == 1
       expect table_named(managers[0], "T0").area_id == table_named(managers[0], "T1").area_id
+    })
+  })
+}
+
+test "a manager renames an area, but not to another's name or a reserved one" {
+  play(() => {
+    tab = library_with_areas().open_tab("/tables")
+    tab.click("Rename Children")
+    for (typed, refusal) in [
+      ("silent", "There's already an area called Silent."),
+      ("no area", "An area can't be called no area."),
+      ("WHOLE  library", "An area can't be called WHOLE library."),
+      ("w".repeat(41), "Enter an area's name of up to 40 characters."),
+      (" ", "Enter an area's name of up to 40 characters."),
+    ] {
+      tab.type("Its name", typed)
+      tab.click("Save")
+      expect tab.is_visible(refusal)
+    }
+
+    tab.type("Its name", " Young  readers")
+    tab.click("Save")
+    tab.click("Rename Silent")
+    tab.type("Its name", "SILENT")
+    tab.click("Save")
+    expect rows(tab)[1..3] == ["6 seats · Young readers", "4 seats · SILENT"]
+    expect tab.texts(css(".areas .name")) == ["SILENT 2 tables", "Young readers 2 tables"]
+  })
+}
+
+test "an area isn't renamed by staff, or from a screen that's behind" {
+  play(() => {
+    (manager, (ann, _)) = (library_with_areas(), invited("ann", :staff))
+    call = renaming(manager, "Children", "Kids")
+    expect ann.send(call) fails e and e.kind is :forbidden
+    expect ann.send(Server.tables.add("Pine", 4, 1, "Café")) fails e and e.kind is :forbidden
+    _ = manager.send(renaming(manager, "Children", "Juniors"))
+    expect manager.send(call) fails e and e.code == "changed_elsewhere"
+    expect area_names(manager) == ["Juniors", "Silent"]
+  })
+}
+
+test "of two areas that are given one name at the same time, one gets it" {
+  play(() => {
+    managers = [library_with_areas(), invited("dee", :manager).0]
+    sent = [renaming(managers[0], "Children", "Kids"), renaming(managers[0], "Silent", "Kids")]
+    simulate(only: [], () => {
+      replies = tasks.map_index(2, i => managers[i].post_call(sent[i]))
+      expect replies.count(reply => reply.contains("There's already an area called Kids.")) == 1
+      expect area_names(managers[0]).count(name => name == "Kids") == 1
     })
   })
 }

@@ -6,6 +6,7 @@ import widgets/dialog
 import ../../share/furniture { Area, Table }
 import ../../src/areas
 import ../../src/tables
+import ./area_list { AreaList }
 import ./layout { Shell }
 import ./table_forms { NewTableForm, TableEditor }
 import ./table_picture { TablePicture }
@@ -33,6 +34,7 @@ view TablesScreen() at "/tables" in Shell {
     <WalkingOrder saved={@saved} all_areas={@all_areas}/>
     <div class="stack">
       <NewTableForm areas={@all_areas}/>
+      if not @all_areas.is_empty() { <AreaList all_areas={@all_areas} tables={@saved}/> }
       <TimeZoneForm saved={@zone_name} names={@zone_names}/>
     </div>
   </div>

@@ -1,0 +1,1 @@
+.name { min-width: 0; overflow-wrap: anywhere }
