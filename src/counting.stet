@@ -2,7 +2,7 @@
 import calls { Seen }
 import server/backend { Now, Tx, User }
 import server/private_rows { Private }
-import ../share/furniture { Table }
+import ../share/furniture { Area, Table }
 import ../share/hours { Slot }
 import ../share/seating { Tally }
 import ./access
@@ -19,6 +19,7 @@ pub data Sheet {
   id: Text,
   slot: Slot,
   lines: List<Line>,
+  areas: List<Area>,  // those that its tables were in when it began
   closes_at: Moment,
   is_open: Bool,
   is_from_paper: Bool,
@@ -50,6 +51,7 @@ export query sheet(user: User, db: State, now: Now, round_id: Text) -> Sheet {
       table: it,
       count: shown_count(db, user, round_id, it.id),
     }),
+    areas: access.all_areas(db, user).filter(area => round.tables.any(it => it.area_id == area.id)),
     closes_at: round.closes_at(),
     is_open: round.is_open(now),
     is_from_paper: round.is_from_paper,

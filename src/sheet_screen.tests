@@ -2,12 +2,13 @@
 import sim { always }
 import test_tabs { BrowserTab, css, in_row }
 import server/scenarios { TestClient, becomes_true, wait }
+import ./areas { library_with_areas, move_to_area, renaming }
 import ./counting { count, line_for, put_out_of_use }
 import ./day { add_round }
 import ./main { play }
 import ./people { invited }
 import ./rounds
-import ./rounds { small_library }
+import ./rounds { on_date, small_library }
 
 with scenarios, test_tabs
 
@@ -114,6 +115,44 @@ test "counted tables can be hidden, but not one that Ann is in the middle of" {
     for name in ["Window", "Oak"] { count(bo, round, name, 3) }
     wait(2s)
     expect ann.texts(css(".sheet h2")) == ["Oak", "Nook"]
+  })
+}
+
+test "Ann narrows her screen to an area, and keeps her picks and the whole round's progress" {
+  play(() => {
+    manager = library_with_areas()
+    round = manager.send(Server.rounds.start())
+    move_to_area(manager, "Oak", "Attic")  // This is too late for the round.
+    ann = invited("Ann", :staff).0.open_tab("/rounds/{round}")
+    expect ann.texts(css("option")) == ["Whole library", "Children", "Silent", "No area"]
+    pick(ann, "Oak", 2, 1)
+    ann.click("Hide counted tables")
+    ann.type("Area", "Silent")
+    _ = manager.send(renaming(manager, "Silent", "Quiet"))
+    wait(2s)
+    expect ann.texts(css(".heading small")) == ["4 seats · Quiet", "2 seats · Quiet"]
+    for name in ["Ash", "Yew"] { ann.click(in_row(name, "Save as empty")) }
+    expect ann.is_visible("2 of 5 tables counted") and ann.texts(css(".sheet h2")) == ["Ash", "Yew"]
+
+    ann.type("Area", "No area")
+    expect ann.texts(css(".sheet h2")) == ["Fir"]
+    ann.click("By day")  // She's asked about the Oak, and says no.
+    ann.type("Area", "Whole library")
+    expect ann.texts(css(".sheet h2")) == ["Oak", "Elm", "Fir"]
+    ann.click(in_row("Oak", "Save"))
+    expect line_for(manager, round, "Oak").count?.tally.belongings == 1
+  })
+}
+
+test "a round with no areas offers none, and a paper round has today's" {
+  play(() => {
+    manager = small_library()
+    expect manager.open_tab("/rounds/{manager.send(Server.rounds.start())}").count(css("select"))
+      == 0
+    move_to_area(manager, "Oak", "Attic")
+    paper = manager.send(Server.rounds.add_earlier(on_date("2027-02-01"), 9))
+    expect manager.open_tab("/rounds/{paper}").texts(css(".heading small"))
+      == ["4 seats", "6 seats · Attic", "2 seats"]
   })
 }
 

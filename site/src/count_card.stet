@@ -3,16 +3,22 @@ import calls { Seen }
 import icons { Icon }
 import router
 import widgets/relative_time { RelativeTime }
-import ../../share/furniture { Table }
+import ../../share/furniture { Area, Table }
 import ../../share/seating { Tally }
 import ../../src/counting { Line, ShownCount }
 import ./table_picture { TablePicture }
-import ./words { tally_words }
+import ./words { table_words, tally_words }
 
 // A count that hasn't been saved. `seen` is the id of the one that was showing when it was begun.
 data Entry { tally: Tally, seen: Text? }
 
-pub view CountCard(round_id: Text, line: Line, may_count: Bool) {
+pub view CountCard(
+  round_id: Text,
+  line: Line,
+  areas: List<Area>,
+  may_count: Bool,
+  is_elsewhere: Bool,
+) {
   var begun: Entry? = none
   live entry = @begun else Entry { tally: line.count?.tally else Tally {}, seen: line.count?.id }
   live is_counting = may_count and (@begun is not none or line.count is none)
@@ -33,13 +39,14 @@ pub view CountCard(round_id: Text, line: Line, may_count: Bool) {
   <li
     class="card"
     class.settled={line.count is not none and not @is_counting}
+    class.elsewhere={is_elsewhere}
     aria-label={line.table.name}
     tabindex="-1"
   >
     <div class="heading">
       <div>
         <h2>{line.table.name}</h2>
-        <small class="muted">{line.table.seats.with_noun("seat", "seats")}</small>
+        <small class="muted">{table_words(line.table, areas)}</small>
       </div>
       if @shown is some(tally) {
         <TablePicture

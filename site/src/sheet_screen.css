@@ -21,5 +21,7 @@
 
 progress { width: 100% }
 .tools { justify-content: space-between }
-.hides-counted :global(.settled) { display: none }
+.tools label:has(select) { display: flex; align-items: center; gap: 0.5rem; max-width: 100% }
+.tools select { min-width: 0; text-overflow: ellipsis }
+.hides-counted :global(.settled), .sheet :global(.elsewhere) { display: none }
 .progress p { margin: 0 }

@@ -4,8 +4,9 @@ import icons { Icon }
 import router
 import widgets/dialog
 import widgets/relative_time { RelativeTime }
+import ../../share/furniture { Area, whole_library }
 import ../../share/hours { hour_name }
-import ../../src/counting { Sheet }
+import ../../src/counting { Line, Sheet }
 import ../../src/rounds
 import ./count_card { CountCard }
 import ./layout { Shell }
@@ -14,7 +15,8 @@ import ./words { day_name }
 
 view SheetScreen(id: Text) at "/rounds/{id}" in Shell {
   live sheet = await Server.counting.sheet(id)
-  live has_uncounted = @sheet.lines.any(line => line.count is none)
+  var only: Area? = none
+  live has_uncounted = @sheet.lines.any(line => line.count is none and is_shown(line, @only))
   var hides_counted = false
 
   task live { await Server.follow_changes() }
@@ -29,6 +31,9 @@ view SheetScreen(id: Text) at "/rounds/{id}" in Shell {
   <Progress sheet={@sheet}/>
   <div class="row tools">
     <SeatKey/>
+    if @sheet.areas.any(area => area.id is not none) {
+      <AreaSelect areas={@sheet.areas} only={edit @only}/>
+    }
     if @has_uncounted {
       <label>
         <input type="checkbox" role="switch" checked={edit @hides_counted}/>"Hide counted tables"
@@ -36,13 +41,38 @@ view SheetScreen(id: Text) at "/rounds/{id}" in Shell {
     }
   </div>
 
-  // A style does the hiding, so that a table stays if someone else counts it during an entry.
+  // A style does the hiding, so that a table stays if someone else counts it during an entry, and
+  // one in another area keeps its picks.
   <ul class="sheet" class.hides-counted={@hides_counted and @has_uncounted}>
     for line in @sheet.lines key line.table.id {
-      <CountCard round_id={id} line={line} may_count={@sheet.may_count}/>
+      <CountCard
+        round_id={id}
+        line={line}
+        areas={@sheet.areas}
+        may_count={@sheet.may_count}
+        is_elsewhere={not is_shown(line, @only)}
+      />
     }
   </ul>
   if @sheet.may_delete { <div><DeleteButton sheet={@sheet}/></div> }
+}
+
+fn is_shown(line: Line, only: Area?) -> Bool { line.table.area_id == (only else return true).id }
+
+// An option's value is its area's id, which a rename leaves alone.
+view AreaSelect(areas: List<Area>, edit only: Area?) {
+  fn option_value(area: Area) -> Text { area.id else "none" }
+
+  <label>
+    "Area"
+    <select
+      value={@only.map(area => option_value(area)) else "all"}
+      on.change={@only = areas.first_where(area => option_value(area) == value)}
+    >
+      <option value="all">{whole_library}</option>
+      for area in areas key area.id { <option value={option_value(area)}>{area.name}</option> }
+    </select>
+  </label>
 }
 
 view Progress(sheet: Sheet) {
