@@ -11,8 +11,13 @@ pub const party_sizes: List<PartySize> = [2, 3, 4]
 pub data Tally { people: SeatCount = 0, belongings: SeatCount = 0, is_out_of_use: Bool = false }
   where not is_out_of_use or (people == 0 and belongings == 0)
 
-pub data CountedTable { key id: Text, name: Text, seats: Seats, tally: Tally }
-  where tally.people + tally.belongings <= seats
+pub data CountedTable {
+  key id: Text,
+  name: Text,
+  seats: Seats,
+  tally: Tally,
+  area_id: Text? = none,
+} where tally.people + tally.belongings <= seats
 
 // The charts' two switches.
 pub data WhatIf { is_cleared: Bool = false, needs_own_table: Bool = false }
@@ -45,7 +50,7 @@ pub fn CountedTable.parties(self, size: PartySize, what_if: WhatIf) -> SeatCount
   if empty == @seats and empty >= size { 1 } else { 0 }
 }
 
-// Every table of one round.
+// Every table of one round, or those of them that were in some of its areas.
 pub data Room { tables: List<CountedTable> }
 
 // A room with no table in use has no figures, and is left out of every average.

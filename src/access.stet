@@ -70,6 +70,11 @@ pub fn rounds_between(
   rows.map(((id, saved)) => (saved.slot, rooms.counted_room(db, id, saved)))
 }
 
+// The areas that a day's rounds began with, whether or not they're finished.
+pub fn area_ids_on(db: State, _user: User, date: time.Date) -> Set<Text?> {
+  Set.of(db.saved_between(date, date).flat_map(((_, saved)) => saved.tables.map(it => it.area_id)))
+}
+
 // The latest hour comes first.
 pub fn round_ids(db: State, user: User) -> List<Text> {
   permit(user.role, :count)

@@ -1,7 +1,8 @@
-// One day's rounds, for the chart. The page works out the figures, so that its switches act at
-// once.
+// One day's rounds, for the chart. The page works out the figures, so that its switches and its
+// choice of areas act at once.
 import time
 import server/backend { Now, User }
+import ../share/choices { AreaMenu }
 import ../share/hours
 import ../share/seating { Room }
 import ./access
@@ -17,6 +18,7 @@ pub data Day {
   earlier: time.Date?,
   later: time.Date?,
   rounds: List<HourRound>,
+  areas: AreaMenu,
 }
 
 // With no date, this gives today's. It's none until the library has a time zone.
@@ -42,5 +44,9 @@ export query on(user: User, db: State, now: Now, wanted: time.Date?) -> Day? {
     earlier,
     later: if next is none and date < today { today } else { next },
     rounds,
+    areas: AreaMenu {
+      all: access.all_areas(db, user),
+      on_show: access.area_ids_on(db, user, date),
+    },
   }
 }

@@ -22,9 +22,11 @@ fn busy_saturday() -> BrowserTab {
   invited("vi").0.open_tab("/?date=2027-02-27")
 }
 
-fn bars(tab: BrowserTab, series: Str) -> Text { tab.texts(css(".bar.series-{series}")).join(" ") }
+pub fn bars(tab: BrowserTab, series: Str) -> Text {
+  tab.texts(css(".bar.series-{series}")).join(" ")
+}
 
-fn captions(tab: BrowserTab) -> Text { tab.texts(css(".caption > *")).join(", ") }
+pub fn captions(tab: BrowserTab) -> Text { tab.texts(css(".caption > *")).join(", ") }
 
 test "each finished hour has its empty seats and its parties, and the others have no bars" {
   play(() => {

@@ -12,7 +12,8 @@ pub spec fn is_room_of(db: State, id: Text, round: Round, charted: Room?) -> Boo
   room = charted else return not is_finished(db, id, round)
   room.tables.size == round.tables.size and every at, it in round.tables {
     counted = room.tables[at]
-    (counted.id, counted.name, counted.seats) == (it.id, it.name, it.seats)
+    (counted.id, counted.name, counted.seats, counted.area_id)
+        == (it.id, it.name, it.seats, it.area_id)
       and db.counts.row((id, it.id))?.tally == counted.tally
   }
 }
@@ -31,7 +32,13 @@ pub fn counted_room(db: State, id: Text, round: Round) -> Room? {
   var tables = List<CountedTable>()
   for it in round.tables {
     count = try db.counts.get((id, it.id))
-    tables.push(CountedTable { id: it.id, name: it.name, seats: it.seats, tally: count.tally })
+    tables.push(CountedTable {
+      id: it.id,
+      name: it.name,
+      seats: it.seats,
+      tally: count.tally,
+      area_id: it.area_id,
+    })
   }
 
   Room { tables }

@@ -36,7 +36,7 @@ pub view DayChart(rounds: List<HourRound>, edit wanted_hour: Int?) {
         />
       }
     </HourChart>
-    <RoomPlan hour={chosen.hour} room={room}/>
+    if not room.tables.is_empty() { <RoomPlan hour={chosen.hour} room={room}/> }
   }
 }
 

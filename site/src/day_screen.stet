@@ -2,10 +2,13 @@
 import icons { Icon }
 import locale
 import time
+import ../../share/choices { Choice }
 import ../../src/account
-import ../../src/day { Day }
+import ../../src/day { Day, HourRound }
+import ./area_picker { AreaPicker }
 import ./day_chart { DayChart }
 import ./layout { Shell }
+import ./what_if
 import ./words { day_name }
 
 view DayScreen(edit date: time.Date? = none, edit hour: Int? = none) at "/" in Shell {
@@ -26,14 +29,19 @@ view DayScreen(edit date: time.Date? = none, edit hour: Int? = none) at "/" in S
       </hgroup>
       <DayPicker shown={shown} on.pick={show(value)}/>
     </header>
+    <AreaPicker menu={shown.areas} showing={what_if.choice}/>
     if shown.rounds.any(round => round.room is not none) {
-      <DayChart rounds={shown.rounds} wanted_hour={edit @hour}/>
+      <DayChart rounds={narrowed(shown.rounds, what_if.choice)} wanted_hour={edit @hour}/>
     } else {
       <NothingCharted shown={shown} may_count={@me.may_count} on.pick={show(value)}/>
     }
   } else {
     <Welcome may_manage={@me.may_manage}/>
   }
+}
+
+fn narrowed(rounds: [HourRound], choice: Choice) -> List<HourRound> {
+  rounds.map(round => HourRound { hour: round.hour, room: round.room.map(it => choice.narrow(it)) })
 }
 
 // Picking none stands for today, and goes on doing so after midnight.

@@ -1,8 +1,13 @@
-// The switches above the charts. They're kept here, so that every chart answers the same question.
+// The switches above the charts, and the choice of areas. They're kept here, so that every chart
+// answers the same question.
+import ../../share/choices { Choice }
 import ../../share/seating { party_sizes, PartySize, WhatIf }
 
 pub var switches = WhatIf {}
 pub var family: PartySize = 4
+pub var choice = Choice {}
+
+pub fn choose_areas(ids: [Text?]) { @choice = Choice { ids: Set.of(ids) } }
 
 pub view Controls() {
   <div class="controls">

@@ -1,0 +1,185 @@
+// One day in a library with areas, whose figures were worked out by hand. Children has Oak (4
+// seats) and Elm (6), Silent has Ash (4) and Yew (2), and Fir (4) has no area.
+import test_tabs { BrowserTab, css, in_row, role }
+import server/scenarios { TestClient, kill, start, wait }
+import ./areas { library_with_areas, move_to_area, renaming }
+import ./counting { count, line_for, put_out_of_use }
+import ./day { out_of_use }
+import ./day_screen { bars, captions }
+import ./main { play }
+import ./people { invited }
+import ./rounds
+import ./tables
+
+with scenarios, test_tabs
+
+// Each is the people and belongings at Oak, Elm, Ash, Yew and Fir.
+const at_ten: List<(Int, Int)> = [(1, 0), (2, 2), (0, 0), (1, 0), (3, 0)]
+const at_eleven: List<(Int, Int)> = [(1, 0), (2, 2), out_of_use, (1, 0), (2, 0)]
+const at_noon: List<(Int, Int)> = [out_of_use, out_of_use, (0, 0), (0, 0), (0, 0)]
+
+// Waits for the next hour, and returns the id of its round.
+fn next_round(counter: TestClient, counts: [(Int, Int)]) -> Text {
+  wait(1h)
+  round = counter.send(Server.rounds.start())
+  for at, tally in counts {
+    name = ["Oak", "Elm", "Ash", "Yew", "Fir", "Pine"][at]
+    if tally == out_of_use {
+      put_out_of_use(counter, round, name)
+    } else {
+      count(counter, round, name, tally.0, tally.1)
+    }
+  }
+
+  round
+}
+
+// Returns the manager, once the noon round is finished.
+fn three_rounds() -> TestClient {
+  manager = library_with_areas()
+  for counts in [at_ten, at_eleven, at_noon] { _ = next_round(manager, counts) }
+  manager
+}
+
+// Adds an area to the choice.
+pub fn choose(tab: BrowserTab, name: Str) {
+  tab.click("Areas")
+  tab.click(role(:option, name))
+  tab.press("escape")
+}
+
+fn offered(tab: BrowserTab) -> List<Text> {
+  tab.click("Areas")
+  names = tab.texts(css("[role=option]"))
+  tab.press("escape")
+  names
+}
+
+// The open hour's empty seats and parties, and then its name and marks.
+fn open_hour(tab: BrowserTab) -> Text {
+  tab.texts(css(".chosen .bar, .chosen .caption > *")).join(", ")
+}
+
+test "a free table in the silent room no longer hides a packed children's corner" {
+  play(() => {
+    (manager, (viewer, _)) = (library_with_areas(), invited("vi"))
+    _ = next_round(manager, at_ten)
+    tab = [manager, viewer][each(0, 1)].open_tab("/")
+    expect tab.is_visible("Showing the whole library") and open_hour(tab) == "11, 4, 2, 1, 10 AM"
+    expect tab.has_text(css(".finding h2"), "11 of 20 seats")
+    expect offered(tab) == ["Whole library", "Children", "Silent", "No area"]
+
+    choose(tab, "Children")
+    expect tab.is_visible("Showing Children")
+    expect open_hour(tab) == "5, 2, 1, 0, 10 AM, No table, Half empty"
+    expect tab.texts(css(".finding > *")) == [
+      "At 10 AM, 5 of 10 seats were empty, with nowhere for a family of four to sit.",
+      "A family of four had no table in 1 of 1 round. With belongings cleared, that would be 0.",
+    ]
+    expect tab.texts(css(".stats dd")) == ["3", "2", "5", "0"]
+    expect tab.texts(css(".plan .name")) == ["Oak", "Elm"]
+    tab.click("Clear unattended belongings")
+    expect open_hour(tab) == "7, 3, 2, 1, 10 AM"
+    tab.click("Clear unattended belongings")
+
+    choose(tab, "No area")
+    expect tab.is_visible("Showing Children and No area")
+    expect open_hour(tab) == "6, 2, 1, 0, 10 AM, No table"
+    expect tab.has_text(css(".finding h2"), "6 of 14 seats")
+    tab.click(css(".chip:first-of-type .chip-remove"))
+    expect open_hour(tab) == "1, 0, 0, 0, 10 AM, Full"
+    choose(tab, "Whole library")
+    expect open_hour(tab) == "11, 4, 2, 1, 10 AM"
+  })
+}
+
+test "Ann is shown that Bo found a table out of use and keeps that, and a viewer isn't told who" {
+  play(() => {
+    (manager, (bo, _)) = (library_with_areas(), invited("Bo", :staff))
+    _ = next_round(manager, at_ten)
+    round = next_round(manager, at_eleven[..2])
+    for (name, people) in [("Yew", 1), ("Fir", 2)] { count(manager, round, name, people) }
+    ann = invited("Ann", :staff).0.open_tab("/rounds/{round}")
+    ann.click(in_row("Ash", "People: 2"))
+    put_out_of_use(bo, round, "Ash")
+    wait(2s)
+    expect ann.texts(css(".clash p")) == ["Theirs: Out of use", "Yours: 2 people, 2 empty"]
+    ann.click("Keep theirs")
+
+    tab = invited("vi").0.open_tab("/")
+    expect open_hour(tab) == "8, 3, 1, 0, 11 AM, No table, Half empty"
+    expect tab.has_text(css(".finding h2"), "8 of 16 seats")
+    expect tab.texts(css(".plan li:has(.out-of-use)")) == ["Ash Out of use"]
+    expect not tab.screen().contains("Bo")
+    tab.click("Clear unattended belongings")
+    expect open_hour(tab) == "10, 4, 2, 1, 11 AM"
+  })
+}
+
+test "an area waits for the whole round, and has no seats if all its tables are out of use" {
+  play(() => {
+    (manager, (ann, _)) = (library_with_areas(), invited("Ann", :staff))
+    for counts in [at_ten, at_eleven] { _ = next_round(manager, counts) }
+    round = next_round(manager, [])
+    expect line_for(ann, round, "Ash").count is none
+    sheet = ann.open_tab("/rounds/{round}")
+    sheet.type("Area", "Silent")
+    for name in ["Ash", "Yew"] { sheet.click(in_row(name, "Save as empty")) }
+    expect sheet.is_visible("2 of 5 tables counted")
+    tab = ann.open_tab("/")
+    choose(tab, "Silent")
+    expect captions(tab) == "10 AM, 11 AM, Full, 12 PM, Unfinished"
+
+    for name in ["Oak", "Elm"] { put_out_of_use(ann, round, name) }
+    count(ann, round, "Fir", 0)
+    wait(2s)
+    expect open_hour(tab) == "6, 3, 1, 1, 12 PM"
+    choose(tab, "Whole library")
+    expect tab.is_visible("The room at 11 AM")
+    tab.click("12 PM")
+    expect open_hour(tab) == "10, 5, 2, 2, 12 PM" and tab.has_text(css(".finding h2"), "10 of 10")
+    choose(tab, "Children")
+    expect open_hour(tab) == "12 PM, No seats" and bars(tab, "empty") == "5 5"
+  })
+}
+
+test "a day offers the areas of its rounds and any that are chosen, by their names today" {
+  play(() => {
+    manager = library_with_areas()
+    manager.send(Server.tables.add("Pine", 2, 1, "Attic"))
+    move_to_area(manager, "Pine", "Silent")
+    tab = manager.open_tab("/")
+    expect not tab.is_visible("Areas")
+    _ = next_round(manager, [])
+    wait(2s)
+    expect offered(tab) == ["Whole library", "Children", "Silent", "No area"]
+    choose(tab, "Silent")
+    tab.type("Day", "2027-02-01")
+    _ = manager.send(renaming(manager, "Silent", "Quiet"))
+    wait(2s)
+    expect tab.is_visible("Showing Quiet") and offered(tab) == ["Whole library"]
+  })
+}
+
+test "a move changes no round that has begun, and a new name shows in all of them" {
+  play(() => {
+    manager = three_rounds()
+    at_one = next_round(manager, at_ten[..4])
+    move_to_area(manager, "Oak", " SILENT ")
+    _ = manager.send(renaming(manager, "Children", "Kids"))
+    kill()
+    start([])
+    count(manager, at_one, "Fir", 3)
+    _ = next_round(manager, at_ten)
+
+    tab = manager.open_tab("/")
+    choose(tab, "Kids")
+    expect bars(tab, "empty") == "5 5 5 2" and bars(tab, "threes") == "1 1 1 0"
+    tab.click("1 PM")
+    expect tab.texts(css(".plan .name")) == ["Oak", "Elm"]
+    tab.click(css(".chip:first-of-type .chip-remove"))
+    choose(tab, "Silent")
+    tab.click("2 PM")
+    expect tab.texts(css(".plan .name")) == ["Oak", "Ash", "Yew"]
+  })
+}
