@@ -183,3 +183,17 @@ test "a move changes no round that has begun, and a new name shows in all of the
     expect tab.texts(css(".plan .name")) == ["Oak", "Ash", "Yew"]
   })
 }
+
+test "the room's picture groups tables by area, each in the order that staff walk past them" {
+  play(() => {
+    manager = library_with_areas()
+    _ = next_round(manager, at_ten)
+    for name in ["Oak", "Yew"] { move_to_area(manager, name, "étage") }
+    _ = next_round(manager, at_eleven)
+    tab = manager.open_tab("/?hour=10")
+    picture = css("section h3, .plan .name")
+    expect tab.texts(picture).join(" ") == "Children Oak Elm Silent Ash Yew No area Fir"
+    tab.click("11 AM")
+    expect tab.texts(picture).join(" ") == "Children Elm étage Oak Yew Silent Ash No area Fir"
+  })
+}

@@ -1,6 +1,7 @@
 // A day that has finished rounds: what they come to in a sentence, and their chart.
 import time
 import ../../share/figures
+import ../../share/furniture { Area }
 import ../../share/hours { hour_name }
 import ../../share/seating { Outcome, PartySize, Room, WhatIf }
 import ../../src/day { HourRound }
@@ -9,7 +10,7 @@ import ./room_plan { RoomPlan }
 import ./what_if
 import ./words { family_name, shut_out_words }
 
-pub view DayChart(rounds: List<HourRound>, edit wanted_hour: Int?) {
+pub view DayChart(rounds: List<HourRound>, areas: List<Area>, edit wanted_hour: Int?) {
   live hours =
     figures.by_hour(rounds.map(it => (it.hour, charted_room(it))), what_if.switches.needs_own_table)
   live chosen = rounds.first_where(it => it.hour == @wanted_hour and it.room is not none)
@@ -36,7 +37,9 @@ pub view DayChart(rounds: List<HourRound>, edit wanted_hour: Int?) {
         />
       }
     </HourChart>
-    if not room.tables.is_empty() { <RoomPlan hour={chosen.hour} room={room}/> }
+    if not room.tables.is_empty() {
+      <RoomPlan hour={chosen.hour} room={room} areas={areas}/>
+    }
   }
 }
 

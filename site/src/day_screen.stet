@@ -31,7 +31,11 @@ view DayScreen(edit date: time.Date? = none, edit hour: Int? = none) at "/" in S
     </header>
     <AreaPicker menu={shown.areas} showing={what_if.choice}/>
     if shown.rounds.any(round => round.room is not none) {
-      <DayChart rounds={narrowed(shown.rounds, what_if.choice)} wanted_hour={edit @hour}/>
+      <DayChart
+        rounds={narrowed(shown.rounds, what_if.choice)}
+        areas={shown.areas.all}
+        wanted_hour={edit @hour}
+      />
     } else {
       <NothingCharted shown={shown} may_count={@me.may_count} on.pick={show(value)}/>
     }

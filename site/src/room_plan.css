@@ -20,5 +20,6 @@ li {
   overflow-wrap: anywhere;
 }
 
+h3 { overflow-wrap: anywhere }
 .long { grid-column: span 2 }
 .has-room { background: var(--success-soft); box-shadow: inset 0 0 0 1.5px var(--success-mark) }

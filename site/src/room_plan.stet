@@ -1,14 +1,17 @@
 // Every table as one round found it, which shows why a room with empty seats had no room.
 import time
+import ../../share/furniture { Area }
 import ../../share/hours { hour_name }
 import ../../share/seating { CountedTable, Room }
 import ./table_picture { SeatKey, TablePicture }
 import ./what_if
 import ./words { family_name }
 
-pub view RoomPlan(hour: time.Hour, room: Room) {
+pub view RoomPlan(hour: time.Hour, room: Room, areas: List<Area>) {
   live is_cleared = what_if.switches.is_cleared
   live with_room = room.tables.count(it => it.parties(what_if.family, what_if.switches) > 0)
+  live in_room = areas.filter(area => room.tables.any(it => it.area_id == area.id))
+  live has_areas = @in_room.any(area => area.id is not none)
 
   <section>
     <h2>
@@ -31,9 +34,14 @@ pub view RoomPlan(hour: time.Hour, room: Room) {
         <div><dt>"Seats out of use"</dt><dd>"{room.seats_out_of_use()}"</dd></div>
       }
     </dl>
-    <ul class="plan">
-      for counted in room.tables { <PlannedTable counted={counted}/> }
-    </ul>
+    for area in @in_room key area.id {
+      if @has_areas { <h3>{area.name}</h3> }
+      <ul class="plan">
+        for counted in room.tables if counted.area_id == area.id {
+          <PlannedTable counted={counted}/>
+        }
+      </ul>
+    }
     <SeatKey/>
   </section>
 }
