@@ -1,5 +1,6 @@
 // One day in a library with areas, whose figures were worked out by hand. Children has Oak (4
 // seats) and Elm (6), Silent has Ash (4) and Yew (2), and Fir (4) has no area.
+import csv
 import test_tabs { BrowserTab, css, in_row, role }
 import server/scenarios { TestClient, kill, start, wait }
 import ./areas { library_with_areas, move_to_area, renaming }
@@ -58,6 +59,17 @@ fn offered(tab: BrowserTab) -> List<Text> {
 // The open hour's empty seats and parties, and then its name and marks.
 fn open_hour(tab: BrowserTab) -> Text {
   tab.texts(css(".chosen .bar, .chosen .caption > *")).join(", ")
+}
+
+fn table_uses(tab: BrowserTab) -> List<Text> {
+  tab.texts(css(".table-uses tbody tr > *")).chunks(7).map(row => row.join(" "))
+}
+
+// The rows of the file, without its titles or any quotes that are put around its cells.
+fn download(tab: BrowserTab) -> List<Text> {
+  tab.click("Download CSV")
+  file = tab.downloads().last() else panic("no file")
+  csv.rows(file.text().replace("\u{feff}", ""), ',')[1..].map(row => row.join(","))
 }
 
 test "a free table in the silent room no longer hides a packed children's corner" {
@@ -195,5 +207,83 @@ test "the room's picture groups tables by area, each in the order that staff wal
     expect tab.texts(picture).join(" ") == "Children Oak Elm Silent Ash Yew No area Fir"
     tab.click("11 AM")
     expect tab.texts(picture).join(" ") == "Children Elm étage Oak Yew Silent Ash No area Fir"
+  })
+}
+
+test "Patterns and its file go by the choice, which carries between the screens" {
+  play(() => {
+    _ = three_rounds()
+    tab = invited("vi").0.open_tab("/patterns")
+    expect tab.has_text(css(".finding"), "no table in 1 of 3 rounds")
+    expect table_uses(tab).has("Oak 4 2 100% 0% 0% 1") and table_uses(tab).size == 5
+    expect download(tab)[1] == "2027-03-01,11,16,6,2,yes,8,3,1,0,10,4,2,1,Whole library,4"
+
+    tab.click("By day")
+    choose(tab, "Children")
+    tab.click("Patterns")
+    expect tab.is_visible("Showing Children")
+    expect tab.has_text(css(".finding"), "no table in 2 of 2 rounds")
+    expect captions(tab) == "10 AM, 1 round, 11 AM, 1 round" and bars(tab, "empty") == "5 5"
+    expect tab.texts(css(".heat")) == ["1 of 1", "1 of 1"]
+    expect table_uses(tab) == ["Elm 6 2 0% 100% 0% 1", "Oak 4 2 100% 0% 0% 1"]
+    expect download(tab) == [
+      "2027-03-01,10,10,3,2,yes,5,2,1,0,7,3,2,1,Children,0",
+      "2027-03-01,11,10,3,2,yes,5,2,1,0,7,3,2,1,Children,0",
+    ]
+
+    for name in ["Silent", "No area"] { choose(tab, name) }
+    expect download(tab)[2]
+      == "2027-03-01,12,10,0,0,yes,10,5,2,2,10,5,2,2,Children; No area; Silent,10"
+    tab.click("By day")
+    expect tab.is_visible("Showing Children, Silent, and No area")
+  })
+}
+
+test "a reader can go back from an area that never had a table in use" {
+  play(() => {
+    manager = three_rounds()
+    manager.send(Server.tables.add("Pine", 4, 1, "Café"))
+    at_one = next_round(manager, at_ten)
+    tab = manager.open_tab("/patterns")
+    expect not offered(tab).has("Café")  // Its only round isn't finished yet.
+    put_out_of_use(manager, at_one, "Pine")
+
+    tab.click("By day")
+    choose(tab, "Café")
+    expect captions(tab) == "10 AM, No seats, 11 AM, No seats, 12 PM, No seats, 1 PM, No seats"
+    expect tab.count(css(".bar, .half")) == 0
+    expect tab.texts(css(".finding > *")) == ["At 1 PM, there were no seats in use."]
+    tab.click(each("By day", "Patterns"))
+    if tab.address() == "/patterns" {
+      expect tab.is_visible("No seats in this time") and download(tab).is_empty()
+    }
+
+    choose(tab, "Whole library")
+    expect bars(tab, "empty") == "11 8 10 11"
+    tab.click("Patterns")
+    expect table_uses(tab).last() == "Pine 4 0 – – – 1"
+  })
+}
+
+test "on a slow network, Patterns says which areas its figures are still for" {
+  play(() => {
+    tab = three_rounds().open_tab("/patterns")
+    tab.set_network(:late_reply(1s), only: "/_calls/")
+    choose(tab, "Children")
+    expect tab.is_visible("Showing the whole library") and bars(tab, "empty") == "11 8 10"
+    wait(2s)
+    expect tab.is_visible("Showing Children") and bars(tab, "empty") == "5 5"
+  })
+}
+
+test "a spreadsheet reads an area's accents, and doesn't run its name as a formula" {
+  play(() => {
+    manager = three_rounds()
+    _ = manager.send(renaming(manager, "Children", "=Café, 1"))
+    tab = manager.open_tab("/patterns")
+    _ = download(tab)
+    choose(tab, "=Café, 1")
+    expect download(tab)[0].ends_with(",'=Café, 1,0")
+    expect tab.downloads().map(file => file.body.starts_with("\u{feff}")) == [false, true]
   })
 }

@@ -136,7 +136,7 @@ fn Model.compare(self, client: TestClient, family: PartySize, needs_own_table: B
     found = figures_of(round, false, needs_own_table)
     cleared = figures_of(round, true, needs_own_table)
     shared = if needs_own_table { "no" } else { "yes" }
-    rows.push("{slot.0},{slot.1},{cells(totals)},{shared},{cells(found + cleared)}")
+    rows.push("{slot.0},{slot.1},{cells(totals)},{shared},{cells(found + cleared)},Whole library,0")
     if found[family - 1] == 0 { shut_out.0 += 1 }
     if cleared[family - 1] == 0 { shut_out.1 += 1 }
   }

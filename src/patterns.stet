@@ -1,6 +1,7 @@
 // What the finished rounds of the last few weeks have in common.
 import time
 import server/backend { Now, User }
+import ../share/choices { AreaMenu, Choice }
 import ../share/figures
 import ../share/figures { HourFigures, ShutOut }
 import ../share/hours { Slot }
@@ -27,10 +28,13 @@ pub data TableUse {
   out_of_use: Int = 0,
 }
 
-// It says which weeks and family it's for, since the page goes on showing it while it asks again.
+// It says which weeks, family and areas it's for, since the page goes on showing it while it asks
+// again.
 pub data Patterns {
   weeks: Weeks,
   family: PartySize,
+  choice: Choice,
+  areas: AreaMenu,
   shut_out: ShutOut,
   hours: List<HourFigures>,
   week: List<WeekHour>,
@@ -44,10 +48,11 @@ export query over(
   weeks: Weeks,
   family: PartySize,
   needs_own_table: Bool,
+  choice: Choice = Choice {},
 ) -> Patterns {
-  // Every figure is made from all of the period's finished rounds, and from nothing else. One that
-  // had no seats only counts toward each table's use.
-  spec finished = finished_rounds(db, user, now, weeks)
+  // Every figure is made from the chosen areas of all the period's finished rounds, and from
+  // nothing else. A round that had no seats there only counts toward each table's use.
+  spec finished = narrowed(finished_rounds(db, user, now, weeks), choice)
   spec charted = finished.filter(round => round.1.has_seats())
   claim succeeds
     and (result.weeks, result.family) == (weeks, family)
@@ -57,6 +62,8 @@ export query over(
     and are_uses_of(result.tables, all_counts(finished))
 
   var rounds = finished_rounds(db, user, now, weeks)
+  areas = AreaMenu { all: access.all_areas(db, user), on_show: area_ids(rounds) }
+  rounds = narrowed(rounds, choice)
   tables = table_uses(rounds)
   rounds.retain(round => round.1.has_seats())
   var shut_out = ShutOut {}
@@ -65,11 +72,29 @@ export query over(
   Patterns {
     weeks,
     family,
+    choice,
+    areas,
     shut_out,
     hours: average_day(rounds, needs_own_table),
     week: week_hours(rounds, family, needs_own_table),
     tables,
   }
+}
+
+pub fn narrowed(take rounds: List<(Slot, Room)>, choice: Choice) -> List<(Slot, Room)> {
+  var kept = List<(Slot, Room)>()
+  for (slot, room) in take rounds { kept.push((slot, choice.narrow(room))) }
+
+  kept
+}
+
+fn area_ids(rounds: [(Slot, Room)]) -> Set<Text?> {
+  var ids = Set<Text?>()
+  for round in rounds {
+    for it in round.1.tables { ids.add(it.area_id) }
+  }
+
+  ids
 }
 
 // The weeks end today, so one week has each weekday once.

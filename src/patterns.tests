@@ -112,8 +112,8 @@ test "a week is today and the six days before it, from the first hour to the lat
     expect week.map(it => (it.weekday, Int(it.hour))) == [(2, 0), (1, 9)]
     rows = manager.send(Server.spreadsheet.of_rounds(1, false))
     expect rows.lines()[1..] == [
-      "2027-02-23,0,12,0,0,yes,12,6,3,2,12,6,3,2",
-      "2027-03-01,9,12,0,0,yes,12,6,3,2,12,6,3,2",
+      "2027-02-23,0,12,0,0,yes,12,6,3,2,12,6,3,2,Whole library,0",
+      "2027-03-01,9,12,0,0,yes,12,6,3,2,12,6,3,2,Whole library,0",
     ]
   })
 }

@@ -1,7 +1,12 @@
-// The charts' figures as a CSV file, with a row for each finished round that had seats.
+// The charts' figures as a CSV file, with a row for each finished round that had seats in the
+// chosen areas.
 import csv
+import extra/text_order
 import server/backend { Now, User }
+import ../share/choices { Choice }
+import ../share/furniture { Area, whole_library }
 import ../share/seating { party_sizes, Room, WhatIf }
+import ./access
 import ./patterns { Weeks }
 import ./state { State }
 
@@ -14,11 +19,14 @@ export query of_rounds(
   now: Now,
   weeks: Weeks,
   needs_own_table: Bool,
+  choice: Choice = Choice {},
 ) -> Text {
   titles: List<Text> = ["Date", "Hour", "Seats", "People", "Belongings", "Tables shared"]
+  cleared_titles = figure_titles.map(title => "{title} if cleared")
+  areas = areas_cell(choice, access.all_areas(db, user))
   var sheet = csv.Writer.for_people(',')
-  sheet.write_row(titles + figure_titles + figure_titles.map(title => "{title} if cleared"))
-  for round in patterns.finished_rounds(db, user, now, weeks) {
+  sheet.write_row(titles + figure_titles + cleared_titles + ["Areas", "Seats out of use"])
+  for round in patterns.narrowed(patterns.finished_rounds(db, user, now, weeks), choice) {
     (slot, room) = round
     if not room.has_seats() { continue }
     var row: List<Text> = ["{slot.date}"]
@@ -31,10 +39,17 @@ export query of_rounds(
       row.append(figures(room, WhatIf { is_cleared, needs_own_table }))
     }
 
-    sheet.write_row(row)
+    sheet.write_row(row + [areas, "{room.seats_out_of_use()}"])
   }
 
   sheet.take_text()
+}
+
+fn areas_cell(choice: Choice, areas: [Area]) -> Text {
+  if choice.is_whole_library() { return whole_library }
+  var chosen = choice.areas_among(areas)
+  text_order.sort_by(edit chosen, area => area.name)
+  chosen.map(area => area.name).join("; ")
 }
 
 fn figures(room: Room, what_if: WhatIf) -> List<Text> {

@@ -5,6 +5,7 @@ import icons { Icon }
 import ../../share/hours { hour_name }
 import ../../src/patterns { Patterns, Weeks }
 import ../../src/spreadsheet
+import ./area_picker { AreaPicker }
 import ./hour_chart { HourChart }
 import ./layout { Shell }
 import ./pattern_tables { TableUses, WeekGrid }
@@ -15,13 +16,18 @@ const periods: List<Weeks> = [1, 4, 12]
 
 // This screen doesn't follow changes, since its query reads weeks of counts.
 view PatternsScreen(edit weeks: Weeks = 4) at "/patterns" in Shell {
-  live asked = Server.patterns.over(@weeks, what_if.family, what_if.switches.needs_own_table)
+  live asked =
+    Server.patterns.over(@weeks, what_if.family, what_if.switches.needs_own_table, what_if.choice)
   live shown = calls.keep_previous(@asked)
   live days = 7 * (@shown.value?.weeks else @weeks)
 
   fn download() {
-    text = await Server.spreadsheet.of_rounds(@weeks, what_if.switches.needs_own_table)
-    Files.download(File([text], "empty-seats.csv"))
+    text =
+      await Server.spreadsheet.of_rounds(@weeks, what_if.switches.needs_own_table, what_if.choice)
+
+    // Excel needs this mark to read a name such as "Café".
+    mark = if text.size > text.char_count() { "\u{feff}" } else { "" }
+    Files.download(File(["{mark}{text}"], "empty-seats.csv"))
   }
 
   <title>"Patterns"</title>
@@ -41,12 +47,13 @@ view PatternsScreen(edit weeks: Weeks = 4) at "/patterns" in Shell {
       <Icon name={icons.download}/>"Download CSV"
     </button>
   </header>
+  if @shown.value is some(found) { <AreaPicker menu={found.areas} showing={found.choice}/> }
   if @asked.failure is some(failure) {
     <p class="alert danger">{failure.message}</p>
   } else if @shown.value is some(found) {
     if found.shut_out.rounds > 0 {
       <Findings found={found} is_stale={@shown.is_stale}/>
-    } else if found.tables.is_empty() {
+    } else if found.areas.on_show.is_empty() {
       <NoPatterns/>
     } else {
       <NoSeats/>
