@@ -1,8 +1,9 @@
 // What has to be true of every screen.
-import test_tabs { BrowserTab, css }
+import test_tabs { BrowserTab, css, in_row }
 import server/scenarios
 import ./account { signed_in }
-import ./counting { count, saving }
+import ./area_charts { choose }
+import ./counting { count, put_out_of_use, saving }
 import ./day { add_round }
 import ./main { play }
 import ./people
@@ -10,6 +11,7 @@ import ./people { invited }
 import ./rounds
 import ./rounds { on_date, small_library }
 import ./tables
+import ./time_zone { set_zone }
 
 with scenarios, test_tabs
 
@@ -41,6 +43,68 @@ test "every screen fits a small phone, even with the longest name on the largest
       tab.visit(address)
       expect not tab.overflows_horizontally(css("html"))
     }
+  })
+}
+
+test "every screen fits a small phone, with 200 tables in 20 areas that have the longest names" {
+  set_time_limit(5m)
+  play(() => {
+    manager = signed_in("manager")
+    set_zone(manager, "UTC")
+    names = List.filled_by(20, at => "{"W".repeat(38)}{at.zero_pad(2)}")
+    for name in names { manager.send(Server.tables.add("T", 20, 10, name)) }
+    round = manager.send(Server.rounds.start())
+    for line in manager.send(Server.counting.sheet(round)).lines {
+      manager.send(saving(round, line, 1))
+    }
+
+    put_out_of_use(manager, round, "T 1")
+    tab = manager.open_tab("/")
+    tab.resize(360, 740)
+    for name in names[..2] { choose(tab, name) }
+    for screen in ["By day", "Patterns"] {
+      tab.click(screen)
+      tab.click("Areas")
+      expect fits_phone(tab, ".chip, [role=listbox], .showing")
+      tab.press("escape")
+    }
+
+    screens: List<Text> = ["/", "/patterns", "/rounds", "/people", "/rounds/{round}"]
+    for address in screens {
+      tab.visit(address)
+      expect fits_phone(tab, "main")
+    }
+
+    tab.type("Area", names[0])
+    tab.click(in_row("T 1", "Change"))
+    expect fits_phone(tab, "select, .sheet")
+    tab.visit("/tables")
+    tab.type("Area", "w")
+    expect fits_phone(tab, "[role=listbox], .areas button")
+  })
+}
+
+// Whether the page needs no scrolling sideways, and these parts of it aren't cut off.
+fn fits_phone(tab: BrowserTab, parts: Str) -> Bool {
+  boxes = tab.bounding_boxes(css(parts))
+  not tab.overflows_horizontally(css("html"))
+    and not boxes.is_empty()
+    and boxes.all(box => box.x >= 0.0 and box.x + box.width <= 360.0)
+}
+
+test "53 of 118 empty seats with no table is a warning" {
+  play(() => {
+    manager = signed_in("manager")
+    set_zone(manager, "UTC")
+    manager.send(Server.tables.add("T", 4, 29))
+    manager.send(Server.tables.add("Nook", 2, 1))
+    round = manager.send(Server.rounds.start())
+    for at, line in manager.send(Server.counting.sheet(round)).lines {
+      manager.send(saving(round, line, if at < 5 { 3 } else { 2 }))
+    }
+
+    expect manager.open_tab("/").texts(css(".finding h2.warning"))
+      == ["At 9 AM, 53 of 118 seats were empty, with nowhere for a family of four to sit."]
   })
 }
 

@@ -164,7 +164,6 @@ view TallyPicker(counted: Table, tally: Tally, on.pick: Tally) {
   <div>
     <button
       type="button"
-      class="small"
       aria-pressed={tally.is_out_of_use}
       on.click={on.pick(Tally { is_out_of_use: not tally.is_out_of_use })}
     >

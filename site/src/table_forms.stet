@@ -27,8 +27,8 @@ pub view NewTableForm(areas: List<Area>) {
       <Field label="Seats at each" name="seats" type="number" value="4" required/>
       <Field label="How many" name="how_many" type="number" value="1" required/>
     </div>
-    <AreaField label="Area" name="area" areas={areas} typed={@area} on.enter={@area = value}/>
     <small class="muted">"Tables that are added together get a number after their name."</small>
+    <AreaField label="Area" name="area" areas={areas} typed={@area} on.enter={@area = value}/>
     <button class="primary">"Add"</button>
   </form>
 }
