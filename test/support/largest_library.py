@@ -3,6 +3,7 @@
 Usage: largest_library.py PROGRAM DAYS
 """
 import contextlib
+import csv
 import datetime
 import http.client
 import json
@@ -14,6 +15,7 @@ import time
 from concurrent.futures import ThreadPoolExecutor
 
 EMAIL, PASSWORD = "manager@example.com", "a-long-password"
+AREAS = [f"{number:02}".rjust(40, "W") for number in range(20)]
 
 
 class Client:
@@ -72,7 +74,8 @@ def count_round(manager, date, hour):
 
 def fill(manager, dates):
     manager.call("time_zone/choose", change={"was": None, "now": "UTC"})
-    manager.call("tables/add", name="Table", seats=20, how_many=200)
+    for area in AREAS:
+        manager.call("tables/add", name="Table", seats=20, how_many=10, area=area)
     slots = [(date, hour) for date in dates for hour in range(24)]
     with ThreadPoolExecutor(8) as pool:
         list(pool.map(lambda slot: count_round(manager, *slot), slots))
@@ -91,6 +94,20 @@ def check(manager, dates):
     assert len(sheet.splitlines()) == days * 24 + 1
 
 
+def check_areas(manager, dates):
+    """Chooses all the areas but one, which leaves 190 tables."""
+    days, started = len(dates), time.monotonic()
+    choice = {"ids": [area["id"] for area in manager.call("areas/list")[1:]]}
+    asked = {"weeks": 12, "needs_own_table": False, "choice": choice}
+    patterns = manager.call("patterns/over", family=4, **asked)
+    print(f"patterns of 19 areas took {time.monotonic() - started:.2f} s")
+    assert [hour["found"]["empty_seats"] for hour in patterns["hours"]] == [days * 570] * 24
+    assert len(patterns["tables"]) == 190
+    rows = list(csv.DictReader(manager.call("spreadsheet/of_rounds", **asked).splitlines()))
+    expected = ("3800", "; ".join(AREAS[1:]))
+    assert [(row["Seats"], row["Areas"]) for row in rows] == [expected] * days * 24
+
+
 def main(program, days):
     today = datetime.datetime.now(datetime.timezone.utc).date()
     dates = [str(today - datetime.timedelta(ago + 1)) for ago in range(days)]
@@ -99,6 +116,7 @@ def main(program, days):
             fill(manager, dates)
         with running(program, folder) as manager:
             check(manager, dates)
+            check_areas(manager, dates)
 
 
 main(sys.argv[1], int(sys.argv[2]))
