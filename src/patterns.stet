@@ -55,7 +55,7 @@ export query over(
   spec finished = narrowed(finished_rounds(db, user, now, weeks), choice)
   spec charted = finished.filter(round => round.1.has_seats())
   claim succeeds
-    and (result.weeks, result.family) == (weeks, family)
+    and (result.weeks, result.family, result.choice) == (weeks, family, choice)
     and result.shut_out.is_count_of(charted.map(round => round.1), family, needs_own_table)
     and is_day_of(result.hours, charted, needs_own_table)
     and is_week_of(result.week, charted, family, needs_own_table)
@@ -82,6 +82,8 @@ export query over(
 }
 
 pub fn narrowed(take rounds: List<(Slot, Room)>, choice: Choice) -> List<(Slot, Room)> {
+  claim identical(result, (old rounds).map(((slot, room)) => (slot, choice.narrow(room))))
+
   var kept = List<(Slot, Room)>()
   for (slot, room) in take rounds { kept.push((slot, choice.narrow(room))) }
 

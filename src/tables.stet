@@ -48,6 +48,9 @@ export mutation add(
 }
 
 export mutation update(edit db: State, edit tx: Tx, id: Text, change: Edit<Details>) -> Details {
+  // Moving a table to another area changes nothing about a round that has begun.
+  claim identical(db.rounds, old db.rounds) and identical(db.counts, old db.counts)
+
   access.permit(tx.role, :manage)
   saved = listed_table(db, id)
   shown = Details { name: saved.name, seats: saved.seats, area: areas.name_of(db, saved.area_id) }
