@@ -75,18 +75,6 @@ proof fn sum_by_area(
 
   claim areas.sum(of_area) == room.tables.sum(of_table)
 
-  prove every it in room.tables {
-    areas.sum(area => if area.includes(it.area_id) { of_table(it) } else { 0 }) == of_table(it)
-  } by {
-    sum_of_matches(areas, it.area_id, of_table(it))
-  }
-
-  prove every area in areas {
-    of_area(area) == room.tables.sum(it => if area.includes(it.area_id) { of_table(it) } else { 0 })
-  } by {
-    filter_sum(room.tables, it => area.includes(it.area_id), of_table)
-  }
-
   sum_by_rows_or_columns(
     areas,
     room.tables,
@@ -94,11 +82,6 @@ proof fn sum_by_area(
     of_area,
     of_table,
   )
-}
-
-proof fn sum_of_matches(areas: [Choice], area_id: Text?, figure: Int) {
-  claim areas.sum(area => if area.includes(area_id) { figure } else { 0 })
-    == figure * areas.count(area => area.includes(area_id))
 }
 
 pub fn Choice.areas_among(self, areas: [Area]) -> List<Area> {
