@@ -173,6 +173,19 @@ test "a day offers the areas of its rounds and any that are chosen, by their nam
   })
 }
 
+test "an area can be found by typing, and a hidden choice of No area is still named" {
+  play(() => {
+    tab = three_rounds().open_tab("/")
+    tab.type("Areas", "no a")
+    expect tab.texts(css("[role=option]")) == ["No area"]
+    tab.click(role(:option, "No area"))
+    tab.press("escape")
+    expect offered(tab) == ["Whole library", "Children", "Silent"]
+    tab.type("Day", "2027-02-01")
+    expect tab.is_visible("Showing No area") and not tab.is_visible("Areas")
+  })
+}
+
 test "a move changes no round that has begun, and a new name shows in all of them" {
   play(() => {
     manager = three_rounds()
@@ -242,17 +255,19 @@ test "Patterns and its file go by the choice, which carries between the screens"
 test "a reader can go back from an area that never had a table in use" {
   play(() => {
     manager = three_rounds()
+    for _ in 0..2 { _ = next_round(manager, []) }
     manager.send(Server.tables.add("Pine", 4, 1, "Café"))
-    at_one = next_round(manager, at_ten)
+    at_three = next_round(manager, at_ten)
     tab = manager.open_tab("/patterns")
     expect not offered(tab).has("Café")  // Its only round isn't finished yet.
-    put_out_of_use(manager, at_one, "Pine")
+    put_out_of_use(manager, at_three, "Pine")
 
     tab.click("By day")
     choose(tab, "Café")
-    expect captions(tab) == "10 AM, No seats, 11 AM, No seats, 12 PM, No seats, 1 PM, No seats"
+    expect captions(tab)
+      == "10 AM, No seats, 11 AM, No seats, 12 PM, No seats, 1 PM, Unfinished, 2 PM, Unfinished, 3 PM, No seats"
     expect tab.count(css(".bar, .half")) == 0
-    expect tab.texts(css(".finding > *")) == ["At 1 PM, there were no seats in use."]
+    expect tab.texts(css(".finding > *")) == ["At 3 PM, there were no seats in use."]
     tab.click(each("By day", "Patterns"))
     if tab.address() == "/patterns" {
       expect tab.is_visible("No seats in this time") and download(tab).is_empty()
