@@ -47,7 +47,7 @@ The charts:
 - Parties of two, three and four are alternatives. Each figure supposes that only parties of that size came.
 - An hour is marked "No table" when there were enough empty seats for the family but no table for it, and "Half empty" as well when at least half of the seats in use were empty. With too few empty seats, it's "Full".
 - A finished round with no table in use in the chosen areas is marked "No seats" and has no bars. It's left out of averages, "no table" counts and the CSV file.
-- A headline is in the warning color when it says that a family had no table, even if that's because the room was full.
+- A headline is in the warning color when it says that a family had no table, even if that's because the room was full or had no seats.
 - A day opens on its emptiest "No table" hour, as staff found it, or else on its latest finished round that had seats, or else on its latest finished round. All of that goes by the chosen areas.
 - Patterns go back one, four or twelve weeks from today, and are worked out when they're opened. Their "no table" counts include the rounds that were full. An average of ten or more is shown as a whole number.
 - An average above zero that would round to "0.0" is shown as "<0.1". A share that would wrongly round to "0%" or "100%" is shown as "<1%" or ">99%", and sorts between its neighbors.
@@ -58,6 +58,6 @@ The charts:
 - A table may have an area, whose name has up to 40 characters once extra spaces are dropped. A name that an area has, whatever the capitals or extra spaces, means that area, even if it has no tables now. Blank means "No area", and the names "No area" and "Whole library" are refused.
 - Renaming an area shows in past rounds too. It can't take another area's name, and areas are never merged or deleted.
 - Staff can narrow a round's screen to one area, and keep their unsaved picks in the others. Its progress stays the whole round's.
-- On By day and Patterns, a reader chooses one or more areas, or "Whole library". They're offered the areas of the rounds on show and any that they've chosen, and the choice is hidden while that's only "No area". Like the switches, it carries between both screens until the page is reloaded.
+- On By day and Patterns, a reader chooses one or more areas, or "Whole library". They're offered the areas of the rounds on show and any that they've chosen, and the choice is hidden while that's only "No area". Like the switches, it carries between both screens until the page is reloaded. A choice of "No area" stays in force while it's hidden, and the screen says so.
 - Every figure, mark, sentence and picture goes by the tables that were in the chosen areas in each round. The room's picture groups them by area, in alphabetical order with "No area" last.
-- The CSV file follows the choice. "Areas" has "Whole library", or the chosen names in alphabetical order, joined by "; ". "Seats out of use" counts those in the chosen areas.
+- The CSV file follows the choice. "Areas" has "Whole library", or the chosen names in alphabetical order, joined by "; ". "Seats out of use" counts those in the chosen areas. If a name has a character outside ASCII, the file begins with a byte-order mark, which Excel needs. A name that could run as a formula gets a ' before it.
