@@ -60,3 +60,6 @@ fieldset[name=code] { display: contents }
 }
 
 .key li { --seat: 1.15rem; display: flex; align-items: center; gap: 0.4rem; margin: 0 }
+
+/* An area's name may be wider than a phone. */
+[role=option] { white-space: normal; overflow-wrap: anywhere }

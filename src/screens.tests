@@ -66,6 +66,7 @@ test "every screen fits a small phone, with 200 tables in 20 areas that have the
       tab.click(screen)
       tab.click("Areas")
       expect fits_phone(tab, ".chip, [role=listbox], .showing")
+      expect not tab.overflows_horizontally(css("[role=listbox]"))
       tab.press("escape")
     }
 
@@ -81,6 +82,13 @@ test "every screen fits a small phone, with 200 tables in 20 areas that have the
     tab.visit("/tables")
     tab.type("Area", "w")
     expect fits_phone(tab, "[role=listbox], .areas button")
+    expect not tab.overflows_horizontally(css("[role=listbox]"))
+    tab.press("escape")
+    tab.click("Rename {names[0]}")
+    tab.type("Its name", names[1])
+    tab.click("Save")
+    expect tab.is_visible("There's already an area called {names[1]}.")
+    expect not tab.overflows_horizontally(css("dialog"))
   })
 }
 

@@ -1,1 +1,2 @@
-.name { min-width: 0; overflow-wrap: anywhere }
+.name { min-width: 0 }
+.name, form { overflow-wrap: anywhere }
