@@ -1,8 +1,7 @@
 # Notes
 
 ## Open questions
-- **Does an unfinished round count as "on show"?** On By day it does, since its hour is on the chart, so its areas are offered there. Patterns offers only the areas of finished rounds.
-- **Should a day open on a "No seats" hour?** It doesn't while another finished round has seats in the chosen areas, even an earlier one. The reader can still pick that hour, and see which tables were out of use.
+None.
 
 ## Rules that must always hold
 Who may do what:
@@ -17,6 +16,7 @@ Counting:
 - Nobody replaces a table's count without having seen it first.
 - A count never has more people and belongings than its table has seats.
 - "Out of use" is a count like any other, in place of numbers, and lasts for that round alone.
+- A press of "Whole area out of use" puts the whole area out of use or saves nothing, even if the server stops partway. It never changes a table in another area, or another round.
 - A count is saved with the account that made it, and only goes when its round is deleted.
 - An hour has at most one round, even the one that repeats in autumn, and an hour that hasn't come has none.
 - A round keeps the hour and the tables that were listed when it began, so changing the furniture never rewrites the past. Moving a table to another area changes no figure of a round that has begun.
@@ -46,9 +46,9 @@ The charts:
 - A family is four, unless the reader picks two or three.
 - Parties of two, three and four are alternatives. Each figure supposes that only parties of that size came.
 - An hour is marked "No table" when there were enough empty seats for the family but no table for it, and "Half empty" as well when at least half of the seats in use were empty. With too few empty seats, it's "Full".
-- A finished round with no table in use in the chosen areas is marked "No seats" and has no bars. It's left out of averages, "no table" counts and the CSV file.
+- A finished round with no table in use in the chosen areas is marked "No seats" and has no bars. It's left out of averages, "no table" counts and the CSV file. Its headline is "At 5 PM, every table was out of use.", or "At 5 PM, there were no tables in the chosen areas." if that round had none there.
 - A headline is in the warning color when it says that a family had no table, even if that's because the room was full or had no seats.
-- A day opens on its emptiest "No table" hour, as staff found it, or else on its latest finished round that had seats, or else on its latest finished round. All of that goes by the chosen areas.
+- A day opens on its emptiest "No table" hour, as staff found it, or else on its latest finished round that had seats, or else on its latest finished round. All of that goes by the chosen areas. So it doesn't open on a "No seats" hour while another finished round has seats, though the reader can still pick that hour.
 - Patterns go back one, four or twelve weeks from today, and are worked out when they're opened. Their "no table" counts include the rounds that were full. An average of ten or more is shown as a whole number.
 - An average above zero that would round to "0.0" is shown as "<0.1". A share that would wrongly round to "0%" or "100%" is shown as "<1%" or ">99%", and sorts between its neighbors.
 - In Patterns, a table that was renamed or resized has one row, with its name and seats from the latest finished round that had it in the chosen areas.
@@ -58,6 +58,9 @@ The charts:
 - A table may have an area, whose name has up to 40 characters once extra spaces are dropped. A name that an area has, whatever the capitals or extra spaces, means that area, even if it has no tables now. Blank means "No area", and the names "No area" and "Whole library" are refused.
 - Renaming an area shows in past rounds too. It can't take another area's name, and areas are never merged or deleted.
 - Staff can narrow a round's screen to one area, and keep their unsaved picks in the others. Its progress stays the whole round's.
-- On By day and Patterns, a reader chooses one or more areas, or "Whole library". They're offered the areas of the rounds on show and any that they've chosen, and the choice is hidden while that's only "No area". Like the switches, it carries between both screens until the page is reloaded. A choice of "No area" stays in force while it's hidden, and the screen says so.
+- On a screen that's narrowed to an area, or to "No area", whoever may count has "Whole area out of use", until all of its tables are saved so. It asks first. A yes saves every table that the round has there as out of use, in their name, even one that has numbers. One that's already out of use keeps its counter's name and time.
+- That question lists the numbers that it would replace, since counted tables may be hidden. If a table in the area has been given other numbers since it was asked, nothing is saved. One that has been put out of use meanwhile stops nothing.
+- Once an area is saved as out of use, that person's unsaved picks in it are dropped, and the others stay. If it can't be saved, the screen says why and they all stay.
+- On By day and Patterns, a reader chooses one or more areas, or "Whole library". They're offered the areas of the rounds on show and any that they've chosen, and the choice is hidden while that's only "No area". On By day an unfinished round is on show, since its hour is on the chart. In Patterns only finished rounds are. Like the switches, the choice carries between both screens until the page is reloaded. A choice of "No area" stays in force while it's hidden, and the screen says so.
 - Every figure, mark, sentence and picture goes by the tables that were in the chosen areas in each round. The room's picture groups them by area, in alphabetical order with "No area" last.
 - The CSV file follows the choice. "Areas" has "Whole library", or the chosen names in alphabetical order, joined by "; ". "Seats out of use" counts those in the chosen areas. If a name has a character outside ASCII, the file begins with a byte-order mark, which Excel needs. A name that could run as a formula gets a ' before it.
