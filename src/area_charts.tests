@@ -267,7 +267,9 @@ test "a reader can go back from an area that never had a table in use" {
     expect captions(tab)
       == "10 AM, No seats, 11 AM, No seats, 12 PM, No seats, 1 PM, Unfinished, 2 PM, Unfinished, 3 PM, No seats"
     expect tab.count(css(".bar, .half")) == 0
-    expect tab.texts(css(".finding > *")) == ["At 3 PM, there were no seats in use."]
+    expect tab.texts(css(".finding > *")) == ["At 3 PM, every table was out of use."]
+    tab.click("10 AM")
+    expect tab.texts(css(".finding > *")) == ["At 10 AM, there were no tables in the chosen areas."]
     tab.click(each("By day", "Patterns"))
     if tab.address() == "/patterns" {
       expect tab.is_visible("No seats in this time") and download(tab).is_empty()

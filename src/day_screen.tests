@@ -208,7 +208,7 @@ test "a table that's out of use is marked, and an hour with none in use has no s
     tab.click("Family of 2")  // No hour shuts them out, so it's the latest that had seats.
     expect tab.is_visible("The room at 11 AM")
     tab.click("12 PM")
-    expect tab.is_visible("At 12 PM, there were no seats in use.")
+    expect tab.is_visible("At 12 PM, every table was out of use.")
     expect tab.count(css(".plan .out-of-use")) == 3
   })
 }
@@ -219,7 +219,7 @@ test "a day that never had a table in use doesn't say that a family always had o
     add_round(manager, "2027-03-01", 8, [out_of_use, out_of_use, out_of_use])
     add_round(manager, "2027-03-01", 9, [out_of_use])
     tab = manager.open_tab("/")
-    expect tab.texts(css(".finding > *")) == ["At 8 AM, there were no seats in use."]
+    expect tab.texts(css(".finding > *")) == ["At 8 AM, every table was out of use."]
     expect captions(tab) == "8 AM, No seats, 9 AM, Unfinished" and bars(tab, "empty") == ""
   })
 }

@@ -96,7 +96,9 @@ fn headline(hour: time.Hour, room: Room, family: PartySize, switches: WhatIf) ->
 
   match room.outcome(family, switches) {
     :seated => "{opening}, with room for a {family_name(family)}."
-    :no_seats => "At {hour_name(hour)}, there were no seats in use."
+    :no_seats if room.tables.is_empty() =>
+      "At {hour_name(hour)}, there were no tables in the chosen areas."
+    :no_seats => "At {hour_name(hour)}, every table was out of use."
     :full => "{opening}, too few for a {family_name(family)}."
     :scattered | :half_empty => "{opening}, with nowhere for a {family_name(family)} to sit."
   }
