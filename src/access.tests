@@ -5,7 +5,7 @@ import server/two_worlds
 import ../share/seating { Tally }
 import ./account { signed_in }
 import ./areas { renaming }
-import ./counting { count, saving }
+import ./counting { count, saving, shutting }
 import ./main { play }
 import ./people { invited }
 import ./tables { Details, table_named }
@@ -54,6 +54,7 @@ fn set_up_users(name: Str) -> Customer {
   manager.send(Server.tables.remove(Seen.of(table_named(manager, "Desk"))))
   _ = manager.send(renaming(manager, "Attic", "Loft {name}"))
   spare = manager.send(Server.rounds.add_earlier(on_date("2027-02-01"), 9))
+  manager.send(shutting(manager, spare, "No area"))
   lines = manager.send(Server.counting.sheet(spare)).lines
   manager.send(Server.rounds.delete(spare, Seen.of(lines.map(line => line.count?.id))))
   Customer {

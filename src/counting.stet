@@ -1,4 +1,4 @@
-// Filling in a round, one table at a time.
+// Filling in a round, by the table or by putting a whole area out of use.
 import calls { Seen }
 import server/backend { Now, Tx, User }
 import server/private_rows { Private }
@@ -105,10 +105,43 @@ export mutation save(
     "Someone has just counted this table. Look at their count before you replace it.",
   )
 
+  db.counts.put((round_id, table_id), new_count(edit tx, seen.value, tally))
+}
+
+// `area_id` is none for "No area". `seen_ids` are those of the counts that the person was shown. A
+// table that's already out of use isn't replaced, so it needn't have been seen.
+export mutation put_area_out_of_use(
+  edit db: State,
+  edit tx: Tx,
+  round_id: Text,
+  area_id: Text?,
+  seen_ids: Set<Text>,
+) {
+  round = access.round_to_count(db, tx.role, tx.now, round_id)
+  tables = round.tables.filter(it => it.area_id == area_id)
+  if tables.is_empty() { fail calls.not_found("That area isn't in this round.") }
+
+  for it in tables {
+    count = db.counts.get((round_id, it.id)) else continue
+    if not count.tally.is_out_of_use and not seen_ids.has(count.id) {
+      fail calls.invalid(
+        "Nothing was saved, because someone has just counted {it.name}. Look at their count before you replace it."
+      )
+    }
+  }
+
+  for it in tables {
+    saved = db.counts.get((round_id, it.id))
+    if saved?.tally.is_out_of_use == true { continue }
+    db.counts.put((round_id, it.id), new_count(edit tx, saved?.id, Tally { is_out_of_use: true }))
+  }
+}
+
+fn new_count(edit tx: Tx, replaces: Text?, tally: Tally) -> Count {
   // The store promises this, but not in a claim that a proof can use.
   id = tx.new_id()
-  if seen.value is some(replaced) and id <= replaced { panic("a new id sorts after earlier ones") }
+  if replaces is some(replaced) and id <= replaced { panic("a new id sorts after earlier ones") }
 
   signature = Private("staff", Signature { counter_id: tx.user_id, at: tx.now })
-  db.counts.put((round_id, table_id), Count { id, replaces: seen.value, tally, signature })
+  Count { id, replaces, tally, signature }
 }

@@ -33,6 +33,14 @@ pub fn put_out_of_use(client: TestClient, round_id: Str, name: Str) {
   client.send(Server.counting.save(round_id, line.table.id, Seen.of(line.count?.id), tally))
 }
 
+// The call that puts an area out of use, from a screen that shows the round as it is now.
+pub fn shutting(client: TestClient, round_id: Str, area_name: Str) -> ExportCall<()> {
+  shown = client.send(Server.counting.sheet(round_id))
+  area = shown.areas.first_where(it => it.name == area_name) else panic("not in the round")
+  seen_ids = Set.of(shown.lines.filter_map(line => line.count?.id))
+  Server.counting.put_area_out_of_use(round_id, area.id, seen_ids)
+}
+
 test "of three people who count a table at once, one is saved and the others are told" {
   play(() => {
     staff = [small_library(), invited("ann", :staff).0, invited("bo", :staff).0]

@@ -8,7 +8,7 @@ import ../share/choices { Choice }
 import ../share/furniture { Seats }
 import ../share/seating { PartySize }
 import ./areas { area_id, move_to_area, renaming }
-import ./counting { count, put_out_of_use }
+import ./counting { count, put_out_of_use, shutting }
 import ./day
 import ./main { play }
 import ./patterns
@@ -31,6 +31,7 @@ type Step =
   | count_one(slot: SlotIndex, which: u8, people: u8, belongings: u8)
   | count_all(slot: SlotIndex, people: u8, belongings: u8)
   | rope_off(slot: SlotIndex, which: u8)
+  | shut_area(slot: SlotIndex, which: u8)
   | delete_round(slot: SlotIndex)
   | add_table(seats: Seats)
   | change_table(which: u8, seats: Seats)
@@ -59,6 +60,12 @@ data Model {
   rounds: Map<Int, ModelRound> = Map(),
 }
 
+fn Model.add_if_missing(edit self, manager: TestClient, slot: Int) {
+  if @rounds.has(slot) { return }
+  id = manager.send(Server.rounds.add_earlier(on_date(slots[slot].0), slots[slot].1))
+  @rounds[slot] = ModelRound { id, tables: @listed }
+}
+
 // Adds the round first, if it isn't there. The numbers are cut down to fit the table.
 fn Model.count_table(
   edit self,
@@ -69,11 +76,7 @@ fn Model.count_table(
   belongings: Int,
   is_out_of_use: Bool = false,
 ) {
-  if not @rounds.has(slot) {
-    id = manager.send(Server.rounds.add_earlier(on_date(slots[slot].0), slots[slot].1))
-    @rounds[slot] = ModelRound { id, tables: @listed }
-  }
-
+  @add_if_missing(manager, slot)
   edit round = @rounds[slot]
   edit counted = round.tables[which % round.tables.size]
   counted.people = people % (counted.seats + 1)
@@ -107,6 +110,22 @@ fn Model.apply(edit self, manager: TestClient, step: Step, new_name: Text) {
       }
 
       @count_table(manager, slot, which, 0, 0, is_out_of_use: true)
+    }
+    :shut_area(slot, which) => {
+      @add_if_missing(manager, slot)
+      size = @rounds[slot].tables.size
+      area = copy @rounds[slot].tables[Int(which) % size].area
+      for at in 0..size {  // The other areas are counted first, so that this finishes the round.
+        if @rounds[slot].tables[at].area != area and not @rounds[slot].tables[at].is_counted {
+          @count_table(manager, slot, at, 1, 0)
+        }
+      }
+
+      manager.send(shutting(manager, @rounds[slot].id, @area_names[area]))
+      for edit it in @rounds[slot].tables {
+        if it.area != area { continue }
+        (it.people, it.belongings, it.is_counted, it.is_out_of_use) = (0, 0, true, true)
+      }
     }
     :delete_round(slot) => if @rounds.swap_remove(slot) is some(round) {
       lines = manager.send(Server.counting.sheet(round.id)).lines
