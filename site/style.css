@@ -63,3 +63,8 @@ fieldset[name=code] { display: contents }
 
 /* An area's name may be wider than a phone. */
 [role=option] { white-space: normal; overflow-wrap: anywhere }
+dialog.confirm, [role=alert] { overflow-wrap: anywhere }
+[role=alert] button { overflow-wrap: normal }
+
+/* A question may list 200 counts, and its buttons have to stay in sight. */
+dialog.confirm p { max-height: 40dvh; overflow-y: auto; white-space: pre-line }

@@ -57,7 +57,7 @@ fn offered(tab: BrowserTab) -> List<Text> {
 }
 
 // The open hour's empty seats and parties, and then its name and marks.
-fn open_hour(tab: BrowserTab) -> Text {
+pub fn open_hour(tab: BrowserTab) -> Text {
   tab.texts(css(".chosen .bar, .chosen .caption > *")).join(", ")
 }
 
@@ -66,7 +66,7 @@ fn table_uses(tab: BrowserTab) -> List<Text> {
 }
 
 // The rows of the file, without its titles or any quotes that are put around its cells.
-fn download(tab: BrowserTab) -> List<Text> {
+pub fn download(tab: BrowserTab) -> List<Text> {
   tab.click("Download CSV")
   file = tab.downloads().last() else panic("no file")
   csv.rows(file.text().replace("\u{feff}", ""), ',')[1..].map(row => row.join(","))

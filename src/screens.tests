@@ -93,7 +93,7 @@ test "every screen fits a small phone, with 200 tables in 20 areas that have the
 }
 
 // Whether the page needs no scrolling sideways, and these parts of it aren't cut off.
-fn fits_phone(tab: BrowserTab, parts: Str) -> Bool {
+pub fn fits_phone(tab: BrowserTab, parts: Str) -> Bool {
   boxes = tab.bounding_boxes(css(parts))
   not tab.overflows_horizontally(css("html"))
     and not boxes.is_empty()

@@ -18,12 +18,12 @@ pub fn shared_round() -> (Text, BrowserTab, TestClient) {
   (copy round, invited("Ann", :staff).0.open_tab("/rounds/{round}"), invited("Bo", :staff).0)
 }
 
-fn pick(tab: BrowserTab, name: Str, people: Int, belongings: Int) {
+pub fn pick(tab: BrowserTab, name: Str, people: Int, belongings: Int) {
   tab.click(in_row(name, "People: {people}"))
   tab.click(in_row(name, "Only belongings: {belongings}"))
 }
 
-fn saved_counts(tab: BrowserTab) -> List<Text> { tab.texts(css(".saved p")) }
+pub fn saved_counts(tab: BrowserTab) -> List<Text> { tab.texts(css(".saved p")) }
 
 test "two people fill in one round, and each sees the other's tables" {
   play(() => {

@@ -11,15 +11,32 @@ import ../../src/rounds
 import ./count_card { CountCard }
 import ./layout { Shell }
 import ./table_picture { SeatKey }
-import ./words { day_name }
+import ./words { day_name, tally_words }
 
 view SheetScreen(id: Text) at "/rounds/{id}" in Shell {
   live sheet = await Server.counting.sheet(id)
   var only: Area? = none
+  live narrowed_to = @sheet.areas.first_where(area => @only is some(it) and it.id == area.id)
+  live has_in_use = @sheet.lines.any(line => is_shown(line, @only) and not is_out_of_use(line))
   live has_uncounted = @sheet.lines.any(line => line.count is none and is_shown(line, @only))
   var hides_counted = false
 
+  // How often this screen has put each area out of use. Its cards then start over, with no picks.
+  var times_shut = Map<Text?, Int>()
+
   task live { await Server.follow_changes() }
+
+  // The question lists the numbers that would go, since their cards may be hidden. Only those are
+  // sent as seen, whatever a refresh brings while it's open.
+  fn put_out_of_use(area: Area) {
+    lines = @sheet.lines.filter(line => is_shown(line, area) and not is_out_of_use(line))
+    seen_ids = Set.of(lines.filter_map(line => line.count?.id))
+    question = "Save every table in {area.name} as out of use?"
+    if await dialog.confirm(question, replaced_words(lines), accept: "Save as out of use") {
+      await Server.counting.put_area_out_of_use(id, area.id, seen_ids)
+      @times_shut.get_or_insert(area.id, 0) += 1
+    }
+  }
 
   <title>"{hour_name(@sheet.slot.hour)} round"</title>
   <header>
@@ -40,12 +57,20 @@ view SheetScreen(id: Text) at "/rounds/{id}" in Shell {
       </label>
     }
   </div>
+  if @narrowed_to is some(area) and @sheet.may_count and @has_in_use {
+    <div>
+      <button on.click={await put_out_of_use(area)}>
+        <Icon name={icons.ban}/>"Whole area out of use"
+      </button>
+    </div>
+  }
 
   // A style does the hiding, so that a table stays if someone else counts it during an entry, and
   // one in another area keeps its picks.
   <ul class="sheet" class.hides-counted={@hides_counted and @has_uncounted}>
     for line in @sheet.lines key line.table.id {
       <CountCard
+        key={@times_shut.get(line.table.area_id) else 0}
         round_id={id}
         line={line}
         areas={@sheet.areas}
@@ -58,6 +83,19 @@ view SheetScreen(id: Text) at "/rounds/{id}" in Shell {
 }
 
 fn is_shown(line: Line, only: Area?) -> Bool { line.table.area_id == (only else return true).id }
+
+fn is_out_of_use(line: Line) -> Bool { line.count?.tally.is_out_of_use == true }
+
+// It's blank if none of these tables has been counted.
+fn replaced_words(lines: [Line]) -> Text {
+  counts = lines.filter_map(line => {
+    count = try line.count
+    "{line.table.name}: {tally_words(line.table.seats, count.tally)} ({count.counter})"
+  })
+
+  if counts.is_empty() { return "" }
+  "This replaces {counts.size.with_noun("count", "counts")}.\n{counts.join("\n")}"
+}
 
 // An option's value is its area's id, which a rename leaves alone.
 view AreaSelect(areas: List<Area>, edit only: Area?) {
