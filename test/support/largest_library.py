@@ -70,6 +70,7 @@ def count_round(manager, date, hour):
     for line in client.call("counting/sheet", round_id=round_id)["lines"]:
         table_id = line["table"]["id"]
         client.call("counting/save", round_id=round_id, table_id=table_id, seen=None, tally=tally)
+    return round_id
 
 
 def fill(manager, dates):
@@ -108,6 +109,25 @@ def check_areas(manager, dates):
     assert [(row["Seats"], row["Areas"]) for row in rows] == [expected] * days * 24
 
 
+def shut_largest_area(manager, date):
+    """Counts a round with all 200 tables in one area, puts that out of use, and returns its id."""
+    names = {area["id"]: area["name"] for area in manager.call("areas/list")}
+    for table in manager.call("tables/list"):
+        was = {"name": table["name"], "seats": 20, "area": names[table["area_id"]]}
+        change = {"was": was, "now": {**was, "area": AREAS[0]}}
+        manager.call("tables/update", id=table["id"], change=change)
+    round_id = count_round(manager, date, 9)
+    sheet, started = manager.call("counting/sheet", round_id=round_id), time.monotonic()
+    manager.call(
+        "counting/put_area_out_of_use",
+        round_id=round_id,
+        area_id=sheet["areas"][0]["id"],
+        seen_ids=[line["count"]["id"] for line in sheet["lines"]],
+    )
+    print(f"putting 200 tables out of use took {time.monotonic() - started:.2f} s")
+    return round_id
+
+
 def main(program, days):
     today = datetime.datetime.now(datetime.timezone.utc).date()
     dates = [str(today - datetime.timedelta(ago + 1)) for ago in range(days)]
@@ -117,6 +137,10 @@ def main(program, days):
         with running(program, folder) as manager:
             check(manager, dates)
             check_areas(manager, dates)
+            round_id = shut_largest_area(manager, str(today - datetime.timedelta(days + 1)))
+        with running(program, folder) as manager:
+            lines = manager.call("counting/sheet", round_id=round_id)["lines"]
+            assert [line["count"]["tally"]["is_out_of_use"] for line in lines] == [True] * 200
 
 
 main(sys.argv[1], int(sys.argv[2]))
