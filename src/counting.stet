@@ -117,6 +117,45 @@ export mutation put_area_out_of_use(
   area_id: Text?,
   seen_ids: Set<Text>,
 ) {
+  spec began_with = (old db).rounds.row(round_id)?.tables else []
+  spec in_area = began_with.filter(it => it.area_id == area_id)
+
+  // The whole area is put out of use, or no count changes.
+  claim if succeeds {
+    every it in in_area {
+      db.counts.row((round_id, it.id))?.tally.is_out_of_use == true
+    }
+  } else {
+    identical(db.counts, old db.counts)
+  }
+
+  // No table in another area or another round is touched.
+  claim every key: (Text, Text) {
+    identical(db.counts.row(key), (old db).counts.row(key))
+      or (key.0 == round_id and any it in in_area { it.id == key.1 })
+  }
+
+  // Nobody loses a count that the person hadn't seen, or their name on a table that's out of use.
+  claim every key: (Text, Text) {
+    if (old db).counts.row(key) is some(had)
+        and (had.tally.is_out_of_use or not seen_ids.has(had.id)) {
+      identical(db.counts.row(key), some(had))
+    }
+  }
+
+  // It's open to the same people as `save`, and only unseen numbers stop them.
+  spec may_count = (old db).rounds.row(round_id) is some(begun)
+    and old tx.role >= Role.staff.rank()
+    and ((old tx.now < begun.started_at + 60m and not begun.is_from_paper)
+      or old tx.role >= Role.manager.rank())
+  spec has_seen_numbers = every it in in_area {
+    if (old db).counts.row((round_id, it.id)) is some(had) {
+      had.tally.is_out_of_use or seen_ids.has(had.id)
+    }
+  }
+
+  claim succeeds == (may_count and in_area.size > 0 and has_seen_numbers)
+
   round = access.round_to_count(db, tx.role, tx.now, round_id)
   tables = round.tables.filter(it => it.area_id == area_id)
   if tables.is_empty() { fail calls.not_found("That area isn't in this round.") }
@@ -130,7 +169,22 @@ export mutation put_area_out_of_use(
     }
   }
 
+  // Each count is as it was, or is this person's "Out of use" in place of none or of seen numbers.
   for it in tables {
+    invariant (tx.user_id, tx.now) == (old tx.user_id, old tx.now)
+    invariant every key: (Text, Text) {
+      identical(db.counts.row(key), (old db).counts.row(key))
+        or (db.counts.row(key) is some(made)
+          and made.tally.is_out_of_use
+          and identical(made.signature, Private("staff", Signature {
+            counter_id: tx.user_id,
+            at: tx.now,
+          }))
+          and (if (old db).counts.row(key) is some(had) {
+            not had.tally.is_out_of_use and seen_ids.has(had.id)
+          }))
+    }
+
     saved = db.counts.get((round_id, it.id))
     if saved?.tally.is_out_of_use == true { continue }
     db.counts.put((round_id, it.id), new_count(edit tx, saved?.id, Tally { is_out_of_use: true }))
