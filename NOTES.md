@@ -59,7 +59,7 @@ The charts:
 - Renaming an area shows in past rounds too. It can't take another area's name, and areas are never merged or deleted.
 - Staff can narrow a round's screen to one area, and keep their unsaved picks in the others. Its progress stays the whole round's.
 - On a screen that's narrowed to an area, or to "No area", whoever may count has "Whole area out of use", until all of its tables are saved so. It asks first. A yes saves every table that the round has there as out of use, in their name, even one that has numbers. One that's already out of use keeps its counter's name and time.
-- That question lists the numbers that it would replace, since counted tables may be hidden. If a table in the area has been given other numbers since it was asked, nothing is saved. One that has been put out of use meanwhile stops nothing.
+- That question lists the numbers that it would replace, since counted tables may be hidden. If a table in the area has been given other numbers since it was asked, nothing is saved. One that has been put out of use meanwhile stops nothing. If the button goes before they answer, as when the round closes, so does the question, and the screen says so.
 - Once an area is saved as out of use, that person's unsaved picks in it are dropped, and the others stay. If it can't be saved, the screen says why and they all stay.
 - On By day and Patterns, a reader chooses one or more areas, or "Whole library". They're offered the areas of the rounds on show and any that they've chosen, and the choice is hidden while that's only "No area". On By day an unfinished round is on show, since its hour is on the chart. In Patterns only finished rounds are. Like the switches, the choice carries between both screens until the page is reloaded. A choice of "No area" stays in force while it's hidden, and the screen says so.
 - Every figure, mark, sentence and picture goes by the tables that were in the chosen areas in each round. The room's picture groups them by area, in alphabetical order with "No area" last.

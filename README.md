@@ -4,7 +4,7 @@ Library staff count who is sitting at each table, and this web app shows when a 
 
 - **By day** charts each hour's empty seats beside the parties of two, three and four that could have sat together, and draws the room seat by seat. A switch clears unattended belongings away. It can go by the whole library or by some of its areas, and so can Patterns.
 - **Patterns** has the average day, the worst hours of the week and each table's use, for up to twelve weeks, and a CSV file of those rounds.
-- **Rounds** is where staff count, on a phone, alone or together, or say that a table is out of use.
+- **Rounds** is where staff count, on a phone, alone or together, or say that a table or a whole area is out of use.
 - **Tables**, with their areas, and **People** are the manager's.
 
 [NOTES.md](NOTES.md) has the rules, and the questions that are still open.
@@ -33,6 +33,11 @@ Open http://127.0.0.1:8081 and sign in with those, as the first manager. List th
 - A round's screen is sent all of its tables, and any count that it's sent is that table's saved one. That it's sent every count, shows it and sends back the id of the one that it showed is only tested.
 - It stores what they reported, whether that's numbers or "Out of use", and touches no other count.
 
+**For putting a whole area out of use** (src/counting.stet):
+- It's saved exactly when the caller may count in that round, the round has tables in that area, and the caller names each count there that has numbers. That the question lists those counts, and that the page names no others, is only tested.
+- Every table that the round has in that area is then out of use. If it's refused, no count changes. That a crash partway saves all or nothing rests on Stet's store, and is only tested.
+- It changes no count in another area or another round, and none that was already out of use.
+
 **For the charts,** from the saved counts to what the server sends:
 - Each party fits in the empty seats of one table, and no more would fit. Clearing belongings never leaves room for fewer. "No seats", "Full", "No table" and "Half empty" mean what NOTES.md says (share/seating.stet).
 - Narrowing a room keeps just the tables of the chosen areas. One that's out of use, or outside them, adds no seat, empty seat or party, whatever the switches. However a room is split into areas, their seats, empty seats and parties add up to the whole room's (share/choices.stet).
@@ -56,12 +61,12 @@ A change that breaks one of these saves nothing:
 - Only a manager sets someone else's name.
 
 ## What's only tested
-Everything else, which includes all that the page shows, accounts, who may call each query, the limit of 200 tables, which rounds staff are asked to join, which areas a reader is offered, that a skipped hour has no round, and that no reply gives away an email address or tells a viewer who counted.
+Everything else, which includes all that the page shows, accounts, who may call each query, the limit of 200 tables, which rounds staff are asked to join, which areas a reader is offered, which unsaved picks are dropped, that a skipped hour has no round, and that no reply gives away an email address or tells a viewer who counted.
 
     stet test --scripts                   # needs Chromium and Python 3
-    stet build && slow/twelve_weeks.sh    # about 400,000 counts, in two or three minutes
+    stet build && slow/twelve_weeks.sh    # about 400,000 counts, in a few minutes
 
-The tests have people race for one table, lose replies and crash the server. They compare the charts with figures that were worked out by hand, and the server's figures, the screen for counting, invitations and names with plain models. They open accounts that were saved before senders were, or that share a name, and rounds from before there were areas. They also keep the library's clock on another date than UTC's, half an hour off, and across both changes for summer time. No test can see that the half line breaks off behind a figure, so look at a picture after changing site/src/hour_chart.css.
+The tests have people race for one table or a whole area, lose replies and crash the server. They compare the charts with figures that were worked out by hand, and the server's figures, the screen for counting, invitations and names with plain models. They open accounts that were saved before senders were, or that share a name, and rounds from before there were areas. They also keep the library's clock on another date than UTC's, half an hour off, and across both changes for summer time. No test can see that the half line breaks off behind a figure, so look at a picture after changing site/src/hour_chart.css.
 
 ## Reading the code
 Begin with share/seating.stet, which is the arithmetic. src/state.stet has the saved data and its rules, and src/access.stet says who may do what. The rest of src/ is what the screens in site/src/ call.
