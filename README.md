@@ -7,7 +7,7 @@ Library staff count who is sitting at each table, and this web app shows when a 
 - **Rounds** is where staff count, on a phone, alone or together, or say that a table or a whole area is out of use.
 - **Tables**, with their areas, and **People** are the manager's.
 
-[NOTES.md](NOTES.md) has the rules, and the questions that are still open.
+[NOTES.md](NOTES.md) has the rules, and the questions that are still open. [REVIEWS.md](REVIEWS.md) has what reviews have found.
 
 ## Starting it
 It's written in Stet, and needs Node 22.15 or later to run this way.
@@ -17,39 +17,40 @@ It's written in Stet, and needs Node 22.15 or later to run this way.
 Open http://127.0.0.1:8081 and sign in with those, as the first manager. List the tables, set the time zone, and invite your staff. With no mail settings, the server prints each invitation's link.
 
 ## What's proved
-`stet prove` shows the following. It takes Stet's store on trust, and says nothing of a call that panics. Reading the library's clock is only tested.
+`stet prove` shows the rules below. They share these gaps:
+- They cover the server and the arithmetic. What the page shows is only tested, and so is that it sends the round, table, area and numbers that a person picked.
+- They take Stet's store on trust. That a crash saves all of a change or none of it is only tested, and they say nothing of a call that panics.
+- Reading the library's clock is only tested, and so is which spellings count as the same name.
 
-**For every mutation** (src/state.stet):
-- A count is only replaced by one that names it, and only goes when its round does. It fits its table, and is saved with the account that made it.
-- No account is given a name that another has, though accounts that already shared one may keep it. Which spellings count as one name is only tested, and so is that a free name is accepted.
-- Whoever is saved as an invitation's sender is the manager who made that change. That every invitation has its sender saved, and is withdrawn when they're disabled or demoted, is only tested.
+**Every change to saved data** (src/state.stet):
+- A count fits its table, and is saved with the account that made it. It stays until its round is deleted, or until a save names it as the count to replace.
 - Only staff and managers count or start a round. Only a manager changes the tables, the areas or the time zone, adds an earlier round, counts in a closed one or deletes one. A round for an earlier hour is closed from the start.
-- A round begins with exactly the tables that are listed, each in its area, and its hour, its tables and their areas never change. Editing a table also leaves every count alone (src/tables.stet).
-- A table is only put in an area that's there. No area is removed, or called "No area" or "Whole library". Which spellings count as those, and finding an area by the name that was typed, are only tested.
-- No round is added for an hour that hasn't come, and no change of time zone puts one there. None is added for a day more than 364 days ago.
+- A round begins with exactly the tables that are listed, each in its area. Its hour, its tables and their areas never change. Editing a table changes no count (src/tables.stet).
+- No round is added for an hour that hasn't come, or for a day more than 364 days ago. No change of time zone puts a round in the future.
+- A table is only put in an area that exists. No area is removed, or called "No area" or "Whole library". Finding the area whose name was typed is only tested.
+- No account is given a name that another has, though accounts that already shared one may keep it. That a free name is accepted is only tested.
+- When an invitation's sender is saved, it's the manager who made that change. That the sender is always saved, and that disabling or demoting them withdraws the invitation, is only tested.
 
-**For saving a count** (src/counting.stet):
-- It's saved exactly when the table's count is the one that the caller says they saw, the new one fits a table in the round, and the caller is a manager, or is staff and within the 60 minutes of a round that isn't from paper.
-- A round's screen is sent all of its tables, and any count that it's sent is that table's saved one. That it's sent every count, shows it and sends back the id of the one that it showed is only tested.
-- It stores what they reported, whether that's numbers or "Out of use", and touches no other count.
+**Counting** (src/counting.stet):
+- A manager may count in any round. Staff may for its first 60 minutes, unless it's from paper.
+- A count is saved exactly when the person may count, it fits a table in the round, and their screen names the count that's saved there now, if there is one. It's stored as they sent it, and no other count changes.
+- "Whole area out of use" is saved exactly when the person may count, the round has tables in that area, and their screen names every count there that has numbers. All of those tables are then out of use. If it's refused, no count changes.
+- That button never changes a count in another area or another round, or one that was already out of use.
+- A round's screen is sent all of its tables. Any numbers or "Out of use" that it's sent are that table's saved ones. That it's sent every count, with the right counter's name and time, is only tested.
+- So "nobody replaces a count without having seen it" is proved for the server alone. That a screen only names counts that it has shown is only tested.
 
-**For putting a whole area out of use** (src/counting.stet):
-- It's saved exactly when the caller may count in that round, the round has tables in that area, and the caller names each count there that has numbers. That the question lists those counts, and that the page names no others, is only tested.
-- Every table that the round has in that area is then out of use. If it's refused, no count changes. That a crash partway saves all or nothing rests on Stet's store, and is only tested.
-- It changes no count in another area or another round, and none that was already out of use.
+**The charts:**
+- Each party fits in the empty seats of one table, and no more parties would fit. If they won't share, each takes one wholly free table. Clearing belongings never leaves room for fewer. The choice between "No seats", "Full", "No table" and "Half empty" follows NOTES.md (share/seating.stet).
+- A table that's out of use, or outside the chosen areas, adds no seat, empty seat or party, whatever the switches. The areas' seats, empty seats and parties add up to the whole library's (share/choices.stet).
+- A round has figures exactly when each of its tables has been counted. They come from those counts, and from the areas that the round began with (src/rooms.stet).
+- By day is sent every round of its day and no other, and its "today" is the library's (src/day.stet). The functions that total each hour and count the rounds with no table are right for the rounds that they're given (share/figures.stet). That By day gives them just the chosen areas, and no round without seats, is only tested.
+- Patterns goes by the chosen areas of every finished round in its period, including today's, and by nothing else. That covers each hour's totals, the "no table" counts and each table's use. A round with no seats there is in no total or "no table" count (src/patterns.stet).
+- In Patterns, the rounds that found a table out of use are counted apart from its others. Its name and seats are from the latest finished round that had it in the chosen areas.
+- A percentage is worked out as 0 only for never, and as 100 only for every round (site/src/pattern_tables.stet).
 
-**For the charts,** from the saved counts to what the server sends:
-- Each party fits in the empty seats of one table, and no more would fit. Clearing belongings never leaves room for fewer. "No seats", "Full", "No table" and "Half empty" mean what NOTES.md says (share/seating.stet).
-- Narrowing a room keeps just the tables of the chosen areas. One that's out of use, or outside them, adds no seat, empty seat or party, whatever the switches. However a room is split into areas, their seats, empty seats and parties add up to the whole room's (share/choices.stet).
-- A round has a room exactly when each of its tables has a count, and that room has those counts and the round's own areas (src/rooms.stet).
-- By day is sent every round of its day and no other, with a room for just the finished ones. Its "today" is the library's (src/day.stet). The two functions that the page then calls give each hour the totals of its own rooms, and count the rooms where no one table had space for the family (share/figures.stet). That the page first narrows those rooms, and leaves out any with no seats, is only tested.
-- Patterns and the CSV file get their rounds from one function, which gives every finished round of the period, today's included, and no other. The totals for each hour, the "no table" counts and each table's use are from just the chosen areas of those rounds. A round with no seats there is in no total or "no table" count. One that found a table out of use is counted apart from that table's other rounds, and a table has the name and seats of its latest one (src/patterns.stet).
+The CSV file, the averages, all other rounding and "Seats out of use" are only tested. So is that no round, table or hour of the week is counted or listed twice.
 
-On the page, the function that works out a percentage gives 0 only for never, and 100 only for every round (site/src/pattern_tables.stet).
-
-These stop short of the screen. What the page passes to its functions, its averages, the rest of its rounding, all that it draws and the CSV file's rows are only tested. So is that no round, table or hour of the week is listed twice.
-
-**For privacy:** the one function through which a query can read who made a count tells only staff and managers (src/access.stet).
+**Privacy:** the one function that looks up who made a count for a screen tells only staff and managers (src/access.stet). That no other reply lets a viewer work it out is only tested.
 
 ## What's checked as it runs
 A change that breaks one of these saves nothing:
@@ -61,7 +62,7 @@ A change that breaks one of these saves nothing:
 - Only a manager sets someone else's name.
 
 ## What's only tested
-Everything else, which includes all that the page shows, accounts, who may call each query, the limit of 200 tables, which rounds staff are asked to join, which areas a reader is offered, which unsaved picks are dropped, that a skipped hour has no round, and that no reply gives away an email address or tells a viewer who counted.
+Everything else, which includes accounts and their roles, who may see each screen's data, the limit of 200 tables, which rounds staff are asked to join, which areas a reader is offered, which unsaved picks are dropped, that a skipped hour has no round, and that no reply gives away an email address.
 
     stet test --scripts                   # needs Chromium and Python 3
     stet build && slow/twelve_weeks.sh    # about 400,000 counts, in a few minutes
