@@ -14,6 +14,7 @@ Who may do what:
 
 Counting:
 - Nobody replaces a table's count without having seen it first.
+- A repeated tap never saves or picks anything for another table, within a second of the first one's result.
 - A count never has more people and belongings than its table has seats.
 - "Out of use" is a count like any other, in place of numbers, and lasts for that round alone.
 - A press of "Whole area out of use" puts the whole area out of use or saves nothing, even if the server stops partway. It never changes a table in another area, or another round.
@@ -53,6 +54,7 @@ The charts:
 - An average above zero that would round to "0.0" is shown as "<0.1". A share that would wrongly round to "0%" or "100%" is shown as "<1%" or ">99%", and sorts between its neighbors.
 - In Patterns, a table that was renamed or resized has one row, with its name and seats from the latest finished round that had it in the chosen areas.
 - A table's "Out of use" is the number of finished rounds that found it so. Those aren't among its "Rounds" or in its shares. With no rounds left, its shares show "–" and sort as less than "0%".
+- The second in which the tables take no taps also follows a Save or a Replace that's refused, or made by key. It doesn't follow someone else's save, Change or "Whole area out of use". A tap that begins in it does nothing, however long it's held.
 - A table's count isn't kept until its Save is pressed, so the page asks before one is left. If the round closes first, it's shown as "Not saved".
 - A library has up to 200 tables, each with 1 to 20 seats and a name of its own, whatever the capitals or extra spaces.
 - A table may have an area, whose name has up to 40 characters once extra spaces are dropped. A name that an area has, whatever the capitals or extra spaces, means that area, even if it has no tables now. Blank means "No area", and the names "No area" and "Whole library" are refused.

@@ -7,6 +7,8 @@ Library staff count who is sitting at each table, and this web app shows when a 
 - **Rounds** is where staff count, on a phone, alone or together, or say that a table or a whole area is out of use.
 - **Tables**, with their areas, and **People** are the manager's.
 
+Saving a table can move the next one under your finger. So for one second after your own Save, "Replace with mine", "Keep theirs" or Cancel shows its result, the tables are dimmed and a tap or a click on any of them does nothing. Keys still work. A tap that comes any later counts, even if it was meant as a repeat.
+
 [NOTES.md](NOTES.md) has the rules, and the questions that are still open. [REVIEWS.md](REVIEWS.md) has what reviews have found.
 
 ## Starting it

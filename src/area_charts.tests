@@ -10,6 +10,7 @@ import ./day_screen { bars, captions }
 import ./main { play }
 import ./people { invited }
 import ./rounds
+import ./sheet_screen { finish }
 import ./tables
 
 with scenarios, test_tabs
@@ -136,7 +137,7 @@ test "an area waits for the whole round, and has no seats if all its tables are 
     expect line_for(ann, round, "Ash").count is none
     sheet = ann.open_tab("/rounds/{round}")
     sheet.type("Area", "Silent")
-    for name in ["Ash", "Yew"] { sheet.click(in_row(name, "Save as empty")) }
+    for name in ["Ash", "Yew"] { finish(sheet, in_row(name, "Save as empty")) }
     expect sheet.is_visible("2 of 5 tables counted")
     tab = ann.open_tab("/")
     choose(tab, "Silent")

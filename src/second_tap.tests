@@ -94,7 +94,7 @@ test "a second tap on a long table's Save leaves the next table alone" {
 type Press = save | save_as_empty | overtaken_save | offline_save | replace | keep_theirs | cancel
 
 // Has Ann make this press at the Oak, and returns just as its result shows.
-fn make_press(ann: BrowserTab, bo: TestClient, round: Str, press: Press) {
+fn make_press(ann: BrowserTab, bo: TestClient, round: Str, press: Press, hides: Bool = false) {
   if press is :cancel {
     count(bo, round, "Oak", 1)
     wait(2s)
@@ -108,6 +108,7 @@ fn make_press(ann: BrowserTab, bo: TestClient, round: Str, press: Press) {
     wait(3s)
   }
 
+  if hides { ann.tap("Hide counted tables") }
   match press {
     :keep_theirs => return ann.tap("Keep theirs")
     :cancel => return ann.tap("Cancel")
@@ -124,16 +125,16 @@ test "after any press that ends a count, no tap on a table does anything for a s
   set_time_limit(5m)
   press = each(Press.all)
   play(() => {
-    bo = library_of([("Yew", 1), ("Oak", 2), ("Elm", 2), ("Ash", 1)])
+    bo = library_of([("Yew", 1), ("Oak", 2), ("Elm", 1), ("Ash", 1)])
     round = bo.send(Server.rounds.start())
     count(bo, round, "Ash", 1)
     ann = anns_phone(round)
     ann.resize(360, 2000)  // Every button is in reach, wherever a real phone would have put it.
-    if each(false, true) { ann.tap("Hide counted tables") }
     ann.tap(in_row("Yew", "People: 1"))
-    make_press(ann, bo, round, press)
+    make_press(ann, bo, round, press, hides: each(false, true))
     (shown, saved) = (ann.texts(css(".sheet, .sheet [aria-pressed=true]")), counts_in(bo, round))
     wait(950ms)
+    expect ann.is_visible(css(".sheet.unready"))
     for box in ann.bounding_boxes(css(".sheet button")) {
       tap_at(ann, middle_of(box))
       expect ann.texts(css(".sheet, .sheet [aria-pressed=true]")) == shown
@@ -141,6 +142,7 @@ test "after any press that ends a count, no tap on a table does anything for a s
 
     expect counts_in(bo, round) == saved
     wait(100ms)
+    expect not ann.is_visible(css(".sheet.unready"))
     tap_at(ann, spot_of(ann, in_row("Elm", "People: 1")))
     expect waiting(ann).has("Elm")
   })

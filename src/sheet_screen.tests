@@ -23,6 +23,12 @@ pub fn pick(tab: BrowserTab, name: Str, people: Int, belongings: Int) {
   tab.click(in_row(name, "Only belongings: {belongings}"))
 }
 
+// Presses a button that ends a count, and waits until the tables take taps again.
+pub fn finish(tab: BrowserTab, button: Str) {
+  tab.click(button)
+  wait(1s)
+}
+
 pub fn saved_counts(tab: BrowserTab) -> List<Text> { tab.texts(css(".saved p")) }
 
 test "two people fill in one round, and each sees the other's tables" {
@@ -78,7 +84,7 @@ test "a table is saved as out of use in place of numbers, for that round alone" 
     pick(ann, "Oak", 2, 1)
     ann.click(in_row("Oak", "Out of use"))
     expect ann.texts(css("li[aria-label=Oak] [aria-pressed=true]")) == ["Out of use"]
-    ann.click("Save as out of use")
+    finish(ann, "Save as out of use")
     expect saved_counts(ann) == ["Out of use"] and ann.texts(css(".saved small")) == ["Ann, now"]
     expect ann.is_visible("1 of 3 tables counted") and ann.count(css(".sheet .out-of-use")) == 1
 
@@ -131,7 +137,7 @@ test "Ann narrows her screen to an area, and keeps her picks and the whole round
     _ = manager.send(renaming(manager, "Silent", "Quiet"))
     wait(2s)
     expect ann.texts(css(".heading small")) == ["4 seats · Quiet", "2 seats · Quiet"]
-    for name in ["Ash", "Yew"] { ann.click(in_row(name, "Save as empty")) }
+    for name in ["Ash", "Yew"] { finish(ann, in_row(name, "Save as empty")) }
     expect ann.is_visible("2 of 5 tables counted") and ann.texts(css(".sheet h2")) == ["Ash", "Yew"]
 
     ann.type("Area", "No area")
@@ -203,7 +209,7 @@ test "Replace is stopped once if the other count has changed again" {
       wait(3s)
     }
 
-    ann.click("Replace with mine")
+    finish(ann, "Replace with mine")
     expect line_for(bo, round, "Oak").count?.tally.people == 4
     ann.click("Replace with mine")
     expect line_for(bo, round, "Oak").count?.tally.people == 2

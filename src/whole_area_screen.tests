@@ -11,7 +11,7 @@ import ./main { play }
 import ./rounds
 import ./rounds { on_date }
 import ./screens { fits_phone }
-import ./sheet_screen { pick, saved_counts }
+import ./sheet_screen { finish, pick, saved_counts }
 import ./tables
 import ./time_zone { set_zone }
 import ./whole_area { counts_in, staffed_round }
@@ -74,7 +74,7 @@ test "Ann's picks in the area are dropped, and those in the others wait" {
     (round, tab) = next_round(ann)
     expect counts_in(ann, round).is_empty()
     pick(tab, "Ash", 2, 0)
-    tab.click(in_row("Ash", "Save"))
+    finish(tab, in_row("Ash", "Save"))
     for (name, people) in [("Yew", 1), ("Fir", 3)] { pick(tab, name, people, 0) }
     shut(tab, "Silent")
     tab.type("Area", "Whole library")
@@ -106,7 +106,7 @@ test "Bo's table keeps his name and time, and the button is back once a table is
       tab.click(in_row("Elm", "Change"))
       pick(tab, "Elm", people, 0)
       expect not tab.is_visible(button)
-      tab.click(in_row("Elm", "Save"))
+      finish(tab, in_row("Elm", "Save"))
       expect tab.is_visible(button)
     }
   })

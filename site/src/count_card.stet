@@ -12,6 +12,14 @@ import ./words { table_words, tally_words }
 // A count that hasn't been saved. `seen` is the id of the one that was showing when it was begun.
 data Entry { tally: Tally, seen: Text? }
 
+// The result of a press can move another table under the finger, so the tables take no taps while
+// this runs.
+pub action pause_taps() {
+  restart if running
+
+  await sleep(1s)
+}
+
 pub view CountCard(
   round_id: Text,
   line: Line,
@@ -32,8 +40,14 @@ pub view CountCard(
 
   fn save(seen: Seen<Text?>) {
     @begun = @entry  // An empty table takes no picks, but it too has to outlast a refusal.
+    on_exit(() => pause_taps())  // A refusal moves the tables too.
     await Server.counting.save(round_id, line.table.id, seen, @entry.tally)
     @begun = none
+  }
+
+  fn give_up() {
+    @begun = none
+    pause_taps()
   }
 
   <li
@@ -67,7 +81,7 @@ pub view CountCard(
         seats={line.table.seats}
         theirs={theirs}
         mine={@entry.tally}
-        on.keep={@begun = none}
+        on.keep={give_up()}
         on.replace={await save(value)}
       />
     } else {
@@ -80,7 +94,7 @@ pub view CountCard(
         />
         <div class="buttons">
           if line.count is not none {
-            <button type="button" on.click={@begun = none}>"Cancel"</button>
+            <button type="button" on.click={give_up()}>"Cancel"</button>
           }
           <button class.primary={@begun is not none}>
             if @entry.tally.is_out_of_use {

@@ -25,3 +25,6 @@ progress { width: 100% }
 .tools select { min-width: 0; text-overflow: ellipsis }
 .hides-counted :global(.settled), .sheet :global(.elsewhere) { display: none }
 .progress p { margin: 0 }
+
+/* Unlike `disabled` or `inert`, this leaves the keys and the focus alone. */
+.unready > :global(li) { pointer-events: none; opacity: 0.5 }

@@ -67,7 +67,13 @@ view SheetScreen(id: Text) at "/rounds/{id}" in Shell {
 
   // A style does the hiding, so that a table stays if someone else counts it during an entry, and
   // one in another area keeps its picks.
-  <ul class="sheet" class.hides-counted={@hides_counted and @has_uncounted}>
+  <ul
+    class="sheet"
+    class.hides-counted={@hides_counted and @has_uncounted}
+    class.unready={count_card.pause_taps.running}
+    // A touch that fell through an unready table mustn't count if the finger is lifted later.
+    on.touchend={if event.target_is_self { event.prevent_default() }}
+  >
     for line in @sheet.lines key line.table.id {
       <CountCard
         key={@times_shut.get(line.table.area_id) else 0}
