@@ -15,6 +15,7 @@ Who may do what:
 Counting:
 - Nobody replaces a table's count without having seen it first.
 - A repeated tap never saves or picks anything for another table, within a second of the first one's result.
+- Picks that the round's closing cut off are never hidden. Their table shows with its "Not saved" line, whatever the switch and the area.
 - A count never has more people and belongings than its table has seats.
 - "Out of use" is a count like any other, in place of numbers, and lasts for that round alone.
 - A press of "Whole area out of use" puts the whole area out of use or saves nothing, even if the server stops partway. It never changes a table in another area, or another round.

@@ -30,6 +30,7 @@ pub view CountCard(
   var begun: Entry? = none
   live entry = @begun else Entry { tally: line.count?.tally else Tally {}, seen: line.count?.id }
   live is_counting = may_count and (@begun is not none or line.count is none)
+  live is_cut_off = @begun is not none and not may_count
   live shown = if @is_counting { some(@entry.tally) } else { line.count?.tally }
 
   task ask_before_leaving {
@@ -52,8 +53,8 @@ pub view CountCard(
 
   <li
     class="card"
-    class.settled={line.count is not none and not @is_counting}
-    class.elsewhere={is_elsewhere}
+    class.settled={line.count is not none and @begun is none}
+    class.elsewhere={is_elsewhere and not @is_cut_off}
     aria-label={line.table.name}
     tabindex="-1"
   >
