@@ -45,8 +45,8 @@ Open http://127.0.0.1:8081 and sign in with those, as the first manager. List th
 - Each party fits in the empty seats of one table, and no more parties would fit. If they won't share, each takes one wholly free table. Clearing belongings never leaves room for fewer. The choice between "No seats", "Full", "No table" and "Half empty" follows NOTES.md (share/seating.stet).
 - A table that's out of use, or outside the chosen areas, adds no seat, empty seat or party, whatever the switches. The areas' seats, empty seats and parties add up to the whole library's (share/choices.stet).
 - A round has figures exactly when each of its tables has been counted. They come from those counts, and from the areas that the round began with (src/rooms.stet).
-- By day is sent every round of its day and no other, and its "today" is the library's (src/day.stet). The functions that total each hour and count the rounds with no table are right for the rounds that they're given (share/figures.stet). That By day gives them just the chosen areas, and no round without seats, is only tested.
-- Patterns goes by the chosen areas of every finished round in its period, including today's, and by nothing else. That covers each hour's totals, the "no table" counts and each table's use. A round with no seats there is in no total or "no table" count (src/patterns.stet).
+- By day is sent every round of its day and no other, and its "today" is the library's (src/day.stet). The functions that total each hour and count the rounds with no table are right for the rounds that they're given (share/figures.stet). That By day gives them just the chosen areas, and no round without seats, is only tested, as is its number of rounds left out.
+- Patterns goes by the chosen areas of every finished round in its period, including today's, and by nothing else. That covers each hour's totals, the "no table" counts and each table's use. A round with no seats there is in no total or "no table" count, and the number that's left out is just those rounds (src/patterns.stet).
 - In Patterns, the rounds that found a table out of use are counted apart from its others. Its name and seats are from the latest finished round that had it in the chosen areas.
 - A percentage is worked out as 0 only for never, and as 100 only for every round (site/src/pattern_tables.stet).
 

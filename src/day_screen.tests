@@ -199,7 +199,7 @@ test "a table that's out of use is marked, and an hour with none in use has no s
     expect captions(tab) == "10 AM, No table, Half empty, 11 AM, 12 PM, No seats"
     expect tab.texts(css(".finding > *")) == [
       "At 10 AM, 4 of 6 seats were empty, with nowhere for a family of four to sit.",
-      "A family of four had no table in 1 of 2 rounds. Clearing belongings wouldn't have changed that.",
+      "A family of four had no table in 1 of 2 rounds. Clearing belongings wouldn't have changed that. 1 round with no seats is left out.",
     ]
     expect tab.texts(css(".stats dd")) == ["2", "0", "4", "0", "6"]
     expect tab.texts(css(".plan .name, .plan small")) == ["Window", "Oak", "Out of use", "Nook"]

@@ -193,7 +193,7 @@ fn Model.compare(
   chosen: Set<AreaIndex>,
 ) {
   var rows = List<Text>(), shut_out = (0, 0), today = List<(Int, Bool)>(), uses = (0, 0)
-  var names = List<Text>(), choice = Choice {}
+  var names = List<Text>(), choice = Choice {}, left_out = 0
   for area in chosen {
     names.push(@area_names[area])
     choice.ids.add(if area == 0 { none } else { some(area_id(client, @area_names[area])) })
@@ -210,7 +210,10 @@ fn Model.compare(
     roped_off = inside.filter(it => it.is_out_of_use)
     round = ModelRound { id: whole.id, tables: inside.filter(it => not it.is_out_of_use) }
     uses = (uses.0 + round.tables.size, uses.1 + roped_off.size)
-    if round.tables.is_empty() { continue }
+    if round.tables.is_empty() {
+      left_out += 1
+      continue
+    }
 
     totals = [
       round.tables.sum(it => it.seats),
@@ -231,6 +234,7 @@ fn Model.compare(
   shown = client.send(Server.patterns.over(1, family, needs_own_table, choice))
   expect shown.shut_out.rounds == rows.size
     and (shown.shut_out.found, shown.shut_out.cleared) == shut_out
+  expect shown.left_out == left_out
   expect (shown.tables.sum(it => it.rounds), shown.tables.sum(it => it.out_of_use)) == uses
   charted = client.send(Server.day.on(none)) else panic("no time zone")
   expect charted.rounds.map(it => (Int(it.hour), it.room is not none)) == today

@@ -36,6 +36,7 @@ pub data Patterns {
   choice: Choice,
   areas: AreaMenu,
   shut_out: ShutOut,
+  left_out: Int,  // the finished rounds that had no seats
   hours: List<HourFigures>,
   week: List<WeekHour>,
   tables: List<TableUse>,
@@ -61,10 +62,14 @@ export query over(
     and is_week_of(result.week, charted, family, needs_own_table)
     and are_uses_of(result.tables, all_counts(finished))
 
+  // No finished round goes unmentioned.
+  claim if succeeds { result.shut_out.rounds + result.left_out == finished.size }
+
   var rounds = finished_rounds(db, user, now, weeks)
   areas = AreaMenu { all: access.all_areas(db, user), on_show: area_ids(rounds) }
   rounds = narrowed(rounds, choice)
   tables = table_uses(rounds)
+  left_out = rounds.count(round => not round.1.has_seats())
   rounds.retain(round => round.1.has_seats())
   var shut_out = ShutOut {}
   for round in rounds { shut_out.add(round.1, family, needs_own_table) }
@@ -75,6 +80,7 @@ export query over(
     choice,
     areas,
     shut_out,
+    left_out,
     hours: average_day(rounds, needs_own_table),
     week: week_hours(rounds, family, needs_own_table),
     tables,

@@ -107,5 +107,6 @@ fn headline(hour: time.Hour, room: Room, family: PartySize, switches: WhatIf) ->
 fn summary(rounds: [HourRound], family: PartySize, needs_own_table: Bool) -> Text? {
   rooms = rounds.filter_map(round => charted_room(round))
   if rooms.is_empty() { return none }
-  shut_out_words(figures.shut_out_of(rooms, family, needs_own_table), family)
+  left_out = rounds.count(round => round.room is not none) - rooms.size
+  shut_out_words(figures.shut_out_of(rooms, family, needs_own_table), left_out, family)
 }

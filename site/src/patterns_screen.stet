@@ -72,7 +72,9 @@ view PatternsScreen(edit weeks: Weeks = 4) at "/patterns" in Shell {
 
 view Findings(found: Patterns, is_stale: Bool) {
   <div class="finding" class.stale={is_stale}>
-    <h2 class.warning={found.shut_out.found > 0}>{shut_out_words(found.shut_out, found.family)}</h2>
+    <h2 class.warning={found.shut_out.found > 0}>
+      {shut_out_words(found.shut_out, found.left_out, found.family)}
+    </h2>
   </div>
   <what_if.Controls/>
   <section class.stale={is_stale}>

@@ -31,9 +31,19 @@ pub table family_name(size: PartySize) -> Str {
   else => "family of four"
 }
 
-pub fn shut_out_words(shut_out: ShutOut, family: PartySize) -> Text {
+// `left_out` is the number of finished rounds that had no seats, which `shut_out` doesn't count.
+pub fn shut_out_words(shut_out: ShutOut, left_out: Int, family: PartySize) -> Text {
   ShutOut { rounds, found, cleared } = shut_out
-  if found == 0 { return "A {family_name(family)} had a table in every round." }
+  ending: Text = match left_out {
+    0 => ""
+    1 => " 1 round with no seats is left out."
+    else => " {left_out.with_commas()} rounds with no seats are left out."
+  }
+
+  if found == 0 {
+    which = if left_out == 0 { "every round" } else { "every round that had seats" }
+    return "A {family_name(family)} had a table in {which}.{ending}"
+  }
 
   with_clearing = if cleared == found {
     Text("Clearing belongings wouldn't have changed that.")
@@ -41,5 +51,5 @@ pub fn shut_out_words(shut_out: ShutOut, family: PartySize) -> Text {
     "With belongings cleared, that would be {cleared}."
   }
 
-  "A {family_name(family)} had no table in {found} of {rounds.with_noun("round", "rounds")}. {with_clearing}"
+  "A {family_name(family)} had no table in {found} of {rounds.with_noun("round", "rounds")}. {with_clearing}{ending}"
 }
