@@ -26,6 +26,7 @@ Counting:
 The charts:
 - A round joins the charts only when every one of its tables has been counted, in every area.
 - A table that's out of use, or outside the chosen areas, never adds a seat or a party, whatever the switches.
+- No screen shows a table that's out of use as empty. A tab that's left open across an upgrade shows the right figures, or else takes in no new ones and asks to be reloaded.
 - In every round, the areas' seats, empty seats and parties add up to the whole library's.
 - A party is never split across tables, and never takes a seat that holds a person.
 - A seat that holds only belongings isn't empty, until the switch clears them away. Clearing never leaves less room, and changes nothing that's saved.
@@ -58,6 +59,7 @@ The charts:
 - A table's "Out of use" is the number of finished rounds that found it so. Those aren't among its "Rounds" or in its shares. With no rounds left, its shares show "–" and sort as less than "0%".
 - The second in which the tables take no taps also follows a Save or a Replace that's refused, or made by key. It doesn't follow someone else's save, Change or "Whole area out of use". A tap that begins in it does nothing, however long it's held.
 - A table's count isn't kept until its Save is pressed, so the page asks before one is left. If the round closes first, it's shown as "Not saved".
+- A tab that's told "This page is out of date." on a round's screen can't save a count until it's reloaded, and the reload drops its unsaved picks.
 - A library has up to 200 tables, each with 1 to 20 seats and a name of its own, whatever the capitals or extra spaces.
 - A table may have an area, whose name has up to 40 characters once extra spaces are dropped. A name that an area has, whatever the capitals or extra spaces, means that area, even if it has no tables now. Blank means "No area", and the names "No area" and "Whole library" are refused.
 - Renaming an area shows in past rounds too. It can't take another area's name, and areas are never merged or deleted.

@@ -68,6 +68,7 @@ Everything else, which includes accounts and their roles, who may see each scree
 
     stet test --scripts                   # needs Chromium and Python 3
     stet build && slow/twelve_weeks.sh    # about 400,000 counts, in a few minutes
+    stet build && slow/old_tab.sh         # tabs left open in an old release, which it builds from git
 
 The tests have people race for one table or a whole area, lose replies and crash the server. They compare the charts with figures that were worked out by hand, and the server's figures, the screen for counting, invitations and names with plain models. They open accounts that were saved before senders were, or that share a name, and rounds from before there were areas. They also keep the library's clock on another date than UTC's, half an hour off, and across both changes for summer time. No test can see that the half line breaks off behind a figure, so look at a picture after changing site/src/hour_chart.css.
 

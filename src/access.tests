@@ -24,8 +24,8 @@ test "each role is refused every route that isn't listed for it" {
 // These list what a role may use, so that a route that's added later starts out refused.
 const for_visitors = "/_calls/account/sign_in /_calls/reset/* /_calls/session /_calls/sign_out"
 
-const for_viewers =
-  "{for_visitors} /_calls/account/* /_calls/day/on /_calls/patterns/over /_calls/spreadsheet/*"
+const for_charts = "/_calls/day/rounds_on /_calls/patterns/over_weeks /_calls/spreadsheet/*"
+const for_viewers = "{for_visitors} /_calls/account/* {for_charts}"
 
 const for_staff = """
   {for_viewers} /_calls/counting/* /_calls/rounds/desk /_calls/rounds/history /_calls/rounds/start
@@ -47,7 +47,7 @@ fn set_up_users(name: Str) -> Customer {
   expect signed_out.post("/_calls/sign_out", "").status() == 204
   (viewer, clerk) = (invited(name).0, invited("clerk-{name}", :staff).0)
   round = clerk.send(Server.rounds.start())
-  clerk.send(saving(round, clerk.send(Server.counting.sheet(round)).lines[0], 1))
+  clerk.send(saving(round, clerk.send(Server.counting.sheet_for(round)).lines[0], 1))
   oak = Details { name: "Oak", seats: 6 }
   _ = manager.send(Server.tables.update(table_named(manager, "Oak").id, Edit.of(oak, oak)))
   manager.send(Server.tables.add("Desk", 2, 1, "Attic"))
@@ -55,7 +55,7 @@ fn set_up_users(name: Str) -> Customer {
   _ = manager.send(renaming(manager, "Attic", "Loft {name}"))
   spare = manager.send(Server.rounds.add_earlier(on_date("2027-02-01"), 9))
   manager.send(shutting(manager, spare, "No area"))
-  lines = manager.send(Server.counting.sheet(spare)).lines
+  lines = manager.send(Server.counting.sheet_for(spare)).lines
   manager.send(Server.rounds.delete(spare, Seen.of(lines.map(line => line.count?.id))))
   Customer {
     people: [manager, copy clerk, copy viewer],
@@ -91,7 +91,7 @@ test "a viewer can't tell who counted a table, or who said that it was out of us
     (manager, (ann, _), (viewer, _)) = (small_library(), invited("ann", :staff), invited("vi"))
     round = manager.send(Server.rounds.start())
     for name in ["Window", "Nook"] { count(manager, round, name, 1) }
-    call = Server.counting.save(round, table_named(manager, "Oak").id, Seen.of(none), tally)
+    call = Server.counting.save_count(round, table_named(manager, "Oak").id, Seen.of(none), tally)
     _ = worlds.secretly_either(
       owner: manager,
       outsiders: [copy viewer, anonymous()],
@@ -106,7 +106,7 @@ test "a viewer can't tell who counted a table, or who said that it was out of us
 fn try_awkward_calls(outsider: TestClient) {
   details = Details { name: "Bay", seats: 4 }
   _ = outsider.post_call(Server.tables.update("bay", Edit.of(details, details)))
-  _ = outsider.post_call(Server.counting.save("round", "bay", Seen.of(none), Tally {}))
+  _ = outsider.post_call(Server.counting.save_count("round", "bay", Seen.of(none), Tally {}))
   _ = outsider.post_call(Server.areas.rename("kids", Edit.of(Text("Kids"), Text("Teens"))))
   _ = outsider.post_call(Server.time_zone.choose(Edit.of(none, some(Text("UTC")))))
 }

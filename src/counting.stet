@@ -27,7 +27,7 @@ pub data Sheet {
   may_delete: Bool,
 }
 
-export query sheet(user: User, db: State, now: Now, round_id: Text) -> Sheet {
+export query sheet_for(user: User, db: State, now: Now, round_id: Text) -> Sheet {
   // An id stands for having seen a count, so it only goes out with that count, under its own table.
   claim if succeeds {
     every line in result.lines {
@@ -69,7 +69,7 @@ fn shown_count(db: State, user: User, round_id: Str, table_id: Str) -> ShownCoun
 
 // `seen` is the id of the count that the person was shown for this table, or none if they saw it
 // uncounted.
-export mutation save(
+export mutation save_count(
   edit db: State,
   edit tx: Tx,
   round_id: Text,
@@ -110,7 +110,7 @@ export mutation save(
 
 // `area_id` is none for "No area". `seen_ids` are those of the counts that the person was shown. A
 // table that's already out of use isn't replaced, so it needn't have been seen.
-export mutation put_area_out_of_use(
+export mutation save_area_out_of_use(
   edit db: State,
   edit tx: Tx,
   round_id: Text,
@@ -143,7 +143,7 @@ export mutation put_area_out_of_use(
     }
   }
 
-  // It's open to the same people as `save`, and only unseen numbers stop them.
+  // It's open to the same people as `save_count`, and only unseen numbers stop them.
   spec may_count = (old db).rounds.row(round_id) is some(begun)
     and old tx.role >= Role.staff.rank()
     and ((old tx.now < begun.started_at + 60m and not begun.is_from_paper)

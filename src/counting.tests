@@ -10,13 +10,13 @@ import ./tables { table_named }
 with scenarios
 
 pub fn line_for(client: TestClient, round_id: Str, name: Str) -> Line {
-  lines = client.send(Server.counting.sheet(round_id)).lines
+  lines = client.send(Server.counting.sheet_for(round_id)).lines
   lines.first_where(line => line.table.name == name) else panic("not in the round")
 }
 
 // The call that a screen showing this line would make.
 pub fn saving(round_id: Str, line: Line, people: Int, belongings: Int = 0) -> ExportCall<()> {
-  Server.counting.save(round_id, line.table.id, Seen.of(line.count?.id), Tally {
+  Server.counting.save_count(round_id, line.table.id, Seen.of(line.count?.id), Tally {
     people,
     belongings,
   })
@@ -30,15 +30,15 @@ pub fn count(client: TestClient, round_id: Str, name: Str, people: Int, belongin
 pub fn put_out_of_use(client: TestClient, round_id: Str, name: Str) {
   line = line_for(client, round_id, name)
   tally = Tally { is_out_of_use: true }
-  client.send(Server.counting.save(round_id, line.table.id, Seen.of(line.count?.id), tally))
+  client.send(Server.counting.save_count(round_id, line.table.id, Seen.of(line.count?.id), tally))
 }
 
 // The call that puts an area out of use, from a screen that shows the round as it is now.
 pub fn shutting(client: TestClient, round_id: Str, area_name: Str) -> ExportCall<()> {
-  shown = client.send(Server.counting.sheet(round_id))
+  shown = client.send(Server.counting.sheet_for(round_id))
   area = shown.areas.first_where(it => it.name == area_name) else panic("not in the round")
   seen_ids = Set.of(shown.lines.filter_map(line => line.count?.id))
-  Server.counting.put_area_out_of_use(round_id, area.id, seen_ids)
+  Server.counting.save_area_out_of_use(round_id, area.id, seen_ids)
 }
 
 test "of three people who count a table at once, one is saved and the others are told" {
@@ -114,7 +114,7 @@ test "a round keeps the tables that it began with" {
     round = manager.send(Server.rounds.start())
     manager.send(Server.tables.remove(Seen.of(table_named(manager, "Oak"))))
     manager.send(Server.tables.add("Sofa", 3, 1))
-    expect manager.send(Server.counting.sheet(round)).lines.map(it => it.table.name)
+    expect manager.send(Server.counting.sheet_for(round)).lines.map(it => it.table.name)
       == ["Window", "Oak", "Nook"]
     count(manager, round, "Oak", 6)
     sofa = Line { table: table_named(manager, "Sofa"), count: none }
@@ -142,7 +142,7 @@ test "a viewer or a visitor can't open a round or count in it" {
     round = manager.send(Server.rounds.start())
     call = saving(round, line_for(manager, round, "Oak"), 1)
     expect viewer.send(Server.rounds.start()) fails e and e.kind is :forbidden
-    expect viewer.send(Server.counting.sheet(round)) fails e and e.kind is :forbidden
+    expect viewer.send(Server.counting.sheet_for(round)) fails e and e.kind is :forbidden
     expect viewer.send(call) fails e and e.kind is :forbidden
     expect anonymous().send(call) fails e and e.kind is :signed_out
   })

@@ -22,7 +22,7 @@ pub data Day {
 }
 
 // With no date, this gives today's. It's none until the library has a time zone.
-export query on(user: User, db: State, now: Now, wanted: time.Date?) -> Day? {
+export query rounds_on(user: User, db: State, now: Now, wanted: time.Date?) -> Day? {
   claim succeeds and result?.today == db.slot_at(now)?.date
   claim if succeeds and result is some(day) {
     day.date == (wanted else day.today)

@@ -27,7 +27,7 @@ pub fn add_round(manager: TestClient, date: Str, hour: Int, counts: [(Int, Int)]
 }
 
 fn day_of(client: TestClient, date: Str) -> Day {
-  client.send(Server.day.on(on_date(date))) else panic("no time zone")
+  client.send(Server.day.rounds_on(on_date(date))) else panic("no time zone")
 }
 
 test "a round is charted when its last table is counted, and new furniture doesn't change it" {

@@ -61,12 +61,12 @@ test "the hour, the day and the week turn at midnight on a clock that's off UTC'
     first = walk_round(manager)
     wait(58m)
     expect manager.send(Server.rounds.start()) == first
-    expect manager.send(Server.day.on(none))?.date == on_date("2027-03-01")
+    expect manager.send(Server.day.rounds_on(none))?.date == on_date("2027-03-01")
     expect week_of_rounds(manager) == ["2027-02-23 12", "2027-03-01 23"]
 
     wait(1m)
     _ = walk_round(manager)
-    expect manager.send(Server.day.on(none))?.date == on_date("2027-03-02")
+    expect manager.send(Server.day.rounds_on(none))?.date == on_date("2027-03-02")
     expect week_of_rounds(manager) == ["2027-03-01 23", "2027-03-02 0"]
   })
 }
@@ -151,7 +151,7 @@ test "a round that's over a year old can still be seen, corrected and deleted" w
     count(manager, round, "Oak", 6)
     expect manager.open_tab("/?date=2027-03-01").texts(css(".bar")) == ["4", "1", "1", "0"]
 
-    lines = manager.send(Server.counting.sheet(round)).lines
+    lines = manager.send(Server.counting.sheet_for(round)).lines
     manager.send(Server.rounds.delete(round, Seen.of(lines.map(line => line.count?.id))))
     expect manager.open_tab("/rounds").is_visible("No rounds yet.")
   })
@@ -231,7 +231,7 @@ test "staff are asked to join just the rounds that were begun for their own hour
     tab = ann.open_tab("/rounds")
     for id, left in minutes_left {
       expect tab.is_visible(css("a[href='/rounds/{id}']", text: "Join in")) == (left > 0)
-      expect ann.send(Server.counting.sheet(id)).may_count == (left > 0)
+      expect ann.send(Server.counting.sheet_for(id)).may_count == (left > 0)
     }
   })
 }

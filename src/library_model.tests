@@ -128,7 +128,7 @@ fn Model.apply(edit self, manager: TestClient, step: Step, new_name: Text) {
       }
     }
     :delete_round(slot) => if @rounds.swap_remove(slot) is some(round) {
-      lines = manager.send(Server.counting.sheet(round.id)).lines
+      lines = manager.send(Server.counting.sheet_for(round.id)).lines
       manager.send(Server.rounds.delete(round.id, Seen.of(lines.map(line => line.count?.id))))
     }
     :add_table(seats) => {
@@ -231,12 +231,12 @@ fn Model.compare(
 
   sheet = client.send(Server.spreadsheet.of_rounds(1, needs_own_table, choice))
   expect csv.rows(sheet, ',')[1..].map(row => row.join(",")) == rows
-  shown = client.send(Server.patterns.over(1, family, needs_own_table, choice))
+  shown = client.send(Server.patterns.over_weeks(1, family, needs_own_table, choice))
   expect shown.shut_out.rounds == rows.size
     and (shown.shut_out.found, shown.shut_out.cleared) == shut_out
   expect shown.left_out == left_out
   expect (shown.tables.sum(it => it.rounds), shown.tables.sum(it => it.out_of_use)) == uses
-  charted = client.send(Server.day.on(none)) else panic("no time zone")
+  charted = client.send(Server.day.rounds_on(none)) else panic("no time zone")
   expect charted.rounds.map(it => (Int(it.hour), it.room is not none)) == today
 }
 

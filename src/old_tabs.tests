@@ -2,7 +2,7 @@
 // make the calls that old pages make. slow/old_tab.sh tries a real one.
 import server/scenarios
 import ./areas { move_to_area }
-import ./counting { count, put_out_of_use }
+import ./counting { put_out_of_use }
 import ./day { add_round, out_of_use }
 import ./main { play }
 import ./rounds
@@ -10,40 +10,41 @@ import ./rounds { small_library }
 
 with scenarios
 
-test "a tab from before areas, which would read out of use as empty, is told to reload" {
+// A page from before areas would read out of use as empty, so these names are never used again. The
+// saves went too, since a screen that can't be refreshed would show a saved table as uncounted.
+const retired: List<Text> = [
+  "day/on", "patterns/over", "counting/sheet", "counting/save", "counting/put_area_out_of_use",
+]
+
+test "a tab that calls a retired export is told to reload" {
   play(() => {
     manager = small_library()
-    round = manager.send(Server.rounds.start())
-    for name in ["Window", "Oak"] { put_out_of_use(manager, round, name) }
-    count(manager, round, "Nook", 1)
-    (query, arguments) = each(
-      (Text("day/on?stet-names=3a3779.6a2707.7b3c11.919033.b7ac7a.cb0b6a"), Text(`{}`)),
-      ("counting/sheet?stet-names=456239.7b3c11.b7ac7a.cb0b6a", "\{\"round_id\":\"{round}\"}"),
-    )
-    expect manager.post("/_calls/{query}", arguments).contains("Please reload it.")
+    for name in retired {
+      expect manager.post("/_calls/{name}", `{}`).text_at("kind") == "out_of_date"
+    }
   })
 }
 
-// Every query about tables or rounds that a release has had, with the fields that its first page
-// knew. List a later field only if that page is still right when it ignores it. Otherwise give the
-// export a new name, and a new row.
+// Every query about tables or rounds, with the fields that its first page knew. List a later field
+// only if that page is still right when it ignores it. Otherwise retire the export's name.
 const queries: List<(Text, Text, Text)> = [
   (
-    "day/on",
+    "day/rounds_on",
     `{"wanted":"2027-02-27"}`,
-    "date today earlier later rounds hour room tables id name seats tally people belongings",
+    "date today earlier later rounds hour room tables id name seats tally people belongings is_out_of_use area_id areas all on_show",
   ),
   (
-    "counting/sheet",
+    "counting/sheet_for",
     `{"round_id":"ROUND"}`,
-    "id slot date hour lines table name seats count tally people belongings counter at closes_at is_open is_from_paper may_count may_delete",
+    "id slot date hour lines table name seats area_id count tally people belongings is_out_of_use counter at areas closes_at is_open is_from_paper may_count may_delete",
   ),
   (
-    "patterns/over",
+    "patterns/over_weeks",
     `{"weeks":1,"family":4,"needs_own_table":false}`,
-    "weeks family shut_out rounds found cleared hours hour seats empty_seats twos threes fours week weekday tables id name with_one_person with_belongings wholly_free",
+    "weeks family choice ids areas all on_show shut_out rounds found cleared left_out hours hour seats empty_seats twos threes fours week weekday tables id name with_one_person with_belongings wholly_free out_of_use",
   ),
   ("tables/list", `{}`, "id name seats area_id"),  // A page without areas just doesn't show them.
+  ("areas/list", `{}`, "id name"),
   ("rounds/desk", `{}`, "slot date hour rounds id tables counted counters is_open"),
   (
     "rounds/history",
@@ -57,7 +58,7 @@ fn field_names(json: Str) -> List<Text> {
   pieces[..pieces.size - 1].filter_map(piece => piece.cut_last('"').1.map(name => Text(name)))
 }
 
-test "no page is sent a field that it would misread, unless it's told to reload instead" {
+test "no page is sent a field that it would misread" {
   play(() => {
     manager = small_library()
     move_to_area(manager, "Oak", "Attic")
@@ -69,7 +70,6 @@ test "no page is sent a field that it would misread, unless it's told to reload 
     put_out_of_use(manager, round, "Oak")
     (query, arguments, known) = each(queries)
     reply = manager.post("/_calls/{query}", arguments.replace("ROUND", round))
-    if reply.contains("Please reload it.") { return }
     expect reply.status() == 200 and field_names(reply.body).has("id")
     expect field_names(reply.body).filter(name => not known.words().list().has(name)) == []
   })

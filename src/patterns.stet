@@ -42,7 +42,7 @@ pub data Patterns {
   tables: List<TableUse>,
 }
 
-export query over(
+export query over_weeks(
   user: User,
   db: State,
   now: Now,

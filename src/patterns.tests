@@ -108,7 +108,7 @@ test "a week is today and the six days before it, from the first hour to the lat
       add_round(manager, date, hour, [(0, 0), (0, 0), (0, 0)])
     }
 
-    week = manager.send(Server.patterns.over(1, 4, false)).week
+    week = manager.send(Server.patterns.over_weeks(1, 4, false)).week
     expect week.map(it => (it.weekday, Int(it.hour))) == [(2, 0), (1, 9)]
     rows = manager.send(Server.spreadsheet.of_rounds(1, false))
     expect rows.lines()[1..] == [

@@ -29,7 +29,7 @@ fn add_round(manager: TestClient, days_ago: Int, hour: time.Hour, is_free: fn(St
   round = manager.send(Server.rounds.add_earlier(date, hour))
   for listed in manager.send(Server.tables.list()) {
     tally = Tally { people: if is_free(listed.name) { 0 } else { 4 } }
-    manager.send(Server.counting.save(round, listed.id, Seen.of(none), tally))
+    manager.send(Server.counting.save_count(round, listed.id, Seen.of(none), tally))
   }
 }
 

@@ -54,7 +54,7 @@ test "every screen fits a small phone, with 200 tables in 20 areas that have the
     names = List.filled_by(20, at => "{"W".repeat(38)}{at.zero_pad(2)}")
     for name in names { manager.send(Server.tables.add("T", 20, 10, name)) }
     round = manager.send(Server.rounds.start())
-    for line in manager.send(Server.counting.sheet(round)).lines {
+    for line in manager.send(Server.counting.sheet_for(round)).lines {
       manager.send(saving(round, line, 1))
     }
 
@@ -107,7 +107,7 @@ test "53 of 118 empty seats with no table is a warning" {
     manager.send(Server.tables.add("T", 4, 29))
     manager.send(Server.tables.add("Nook", 2, 1))
     round = manager.send(Server.rounds.start())
-    for at, line in manager.send(Server.counting.sheet(round)).lines {
+    for at, line in manager.send(Server.counting.sheet_for(round)).lines {
       manager.send(saving(round, line, if at < 5 { 3 } else { 2 }))
     }
 
@@ -169,7 +169,7 @@ test "no figure on either chart covers another, however long the day or wide the
     manager.send(Server.tables.add("Long", 20, 100))  // These give figures of up to four digits.
     for hour in [0, each(11, 23)] {
       round = manager.send(Server.rounds.add_earlier(on_date("2027-02-27"), hour))
-      for line in manager.send(Server.counting.sheet(round)).lines {
+      for line in manager.send(Server.counting.sheet_for(round)).lines {
         manager.send(saving(round, line, 0))
       }
     }

@@ -13,7 +13,7 @@ with scenarios
 
 // Each table that has a count, with its people and its counter.
 pub fn counts_in(client: TestClient, round_id: Str) -> List<Text> {
-  client.send(Server.counting.sheet(round_id)).lines.filter_map(line => {
+  client.send(Server.counting.sheet_for(round_id)).lines.filter_map(line => {
     saved = try line.count
     people: Text = if saved.tally.is_out_of_use { "out" } else { "{saved.tally.people}" }
     "{line.table.name} {people} {saved.counter}"
@@ -76,7 +76,7 @@ test "an area is the tables that the round began with in it" {
     (manager, ann, _, round) = staffed_round()
     move_to_area(manager, "Fir", "Café")
     move_to_area(manager, "Oak", "")
-    cafe = Server.counting.put_area_out_of_use(round, area_id(manager, "Café"), Set())
+    cafe = Server.counting.save_area_out_of_use(round, area_id(manager, "Café"), Set())
     expect ann.send(cafe) fails e and e.message == "That area isn't in this round."
     ann.send(shutting(ann, round, "No area"))
     expect counts_in(ann, round) == ["Fir out Ann"]

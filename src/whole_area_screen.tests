@@ -261,7 +261,7 @@ test "one press finishes a round of 200 tables, and the button and its question 
     manager.send(Server.tables.add("W".repeat(36), 20, 200, name))
     round = manager.send(Server.rounds.start())
     counted = each(0, 199)
-    for line in manager.send(Server.counting.sheet(round)).lines[..counted] {
+    for line in manager.send(Server.counting.sheet_for(round)).lines[..counted] {
       manager.send(saving(round, line, 11, 6))
     }
 

@@ -42,7 +42,7 @@ pub view CountCard(
   fn save(seen: Seen<Text?>) {
     @begun = @entry  // An empty table takes no picks, but it too has to outlast a refusal.
     on_exit(() => pause_taps())  // A refusal moves the tables too.
-    await Server.counting.save(round_id, line.table.id, seen, @entry.tally)
+    await Server.counting.save_count(round_id, line.table.id, seen, @entry.tally)
     @begun = none
   }
 

@@ -13,7 +13,7 @@ import ./words { day_name }
 
 view DayScreen(edit date: time.Date? = none, edit hour: Int? = none) at "/" in Shell {
   live me = await Server.account.me()
-  live shown = await Server.day.on(@date)
+  live shown = await Server.day.rounds_on(@date)
 
   task live { await Server.follow_changes() }
 

@@ -16,8 +16,9 @@ const periods: List<Weeks> = [1, 4, 12]
 
 // This screen doesn't follow changes, since its query reads weeks of counts.
 view PatternsScreen(edit weeks: Weeks = 4) at "/patterns" in Shell {
-  live asked =
-    Server.patterns.over(@weeks, what_if.family, what_if.switches.needs_own_table, what_if.choice)
+  live asked = Server.patterns.over_weeks(
+    @weeks, what_if.family, what_if.switches.needs_own_table, what_if.choice,
+  )
   live shown = calls.keep_previous(@asked)
   live days = 7 * (@shown.value?.weeks else @weeks)
 

@@ -14,7 +14,7 @@ import ./table_picture { SeatKey }
 import ./words { day_name, tally_words }
 
 view SheetScreen(id: Text) at "/rounds/{id}" in Shell {
-  live sheet = await Server.counting.sheet(id)
+  live sheet = await Server.counting.sheet_for(id)
   var only: Area? = none
   live narrowed_to = @sheet.areas.first_where(area => @only is some(it) and it.id == area.id)
   live has_in_use = @sheet.lines.any(line => is_shown(line, @only) and not is_out_of_use(line))
@@ -33,7 +33,7 @@ view SheetScreen(id: Text) at "/rounds/{id}" in Shell {
     seen_ids = Set.of(lines.filter_map(line => line.count?.id))
     question = "Save every table in {area.name} as out of use?"
     if await dialog.confirm(question, replaced_words(lines), accept: "Save as out of use") {
-      await Server.counting.put_area_out_of_use(id, area.id, seen_ids)
+      await Server.counting.save_area_out_of_use(id, area.id, seen_ids)
       @times_shut.get_or_insert(area.id, 0) += 1
     }
   }

@@ -19,9 +19,9 @@ def count_round(manager, date, hour):
     client = Client(manager.port, manager.cookie)
     round_id = client.call("rounds/add_earlier", date=date, hour=hour)
     tally = {"people": 11, "belongings": 6}
-    for line in client.call("counting/sheet", round_id=round_id)["lines"]:
-        table_id = line["table"]["id"]
-        client.call("counting/save", round_id=round_id, table_id=table_id, seen=None, tally=tally)
+    for line in client.call("counting/sheet_for", round_id=round_id)["lines"]:
+        asked = {"round_id": round_id, "table_id": line["table"]["id"], "seen": None}
+        client.call("counting/save_count", tally=tally, **asked)
     return round_id
 
 
@@ -36,12 +36,12 @@ def fill(manager, dates):
 
 def check(manager, dates):
     days, started = len(dates), time.monotonic()
-    patterns = manager.call("patterns/over", weeks=12, family=4, needs_own_table=False)
+    patterns = manager.call("patterns/over_weeks", weeks=12, family=4, needs_own_table=False)
     print(f"patterns of {days * 24} rounds took {time.monotonic() - started:.2f} s")
     assert patterns["shut_out"] == {"rounds": days * 24, "found": days * 24, "cleared": 0}
     assert [hour["found"]["empty_seats"] for hour in patterns["hours"]] == [days * 600] * 24
     assert [hour["cleared"]["fours"] for hour in patterns["hours"]] == [days * 400] * 24
-    rounds = manager.call("day/on", wanted=dates[0])["rounds"]
+    rounds = manager.call("day/rounds_on", wanted=dates[0])["rounds"]
     assert [len(it["room"]["tables"]) for it in rounds] == [200] * 24
     sheet = manager.call("spreadsheet/of_rounds", weeks=12, needs_own_table=False)
     assert len(sheet.splitlines()) == days * 24 + 1
@@ -52,7 +52,7 @@ def check_areas(manager, dates):
     days, started = len(dates), time.monotonic()
     choice = {"ids": [area["id"] for area in manager.call("areas/list")[1:]]}
     asked = {"weeks": 12, "needs_own_table": False, "choice": choice}
-    patterns = manager.call("patterns/over", family=4, **asked)
+    patterns = manager.call("patterns/over_weeks", family=4, **asked)
     print(f"patterns of 19 areas took {time.monotonic() - started:.2f} s")
     assert [hour["found"]["empty_seats"] for hour in patterns["hours"]] == [days * 570] * 24
     assert len(patterns["tables"]) == 190
@@ -69,9 +69,9 @@ def shut_largest_area(manager, date):
         change = {"was": was, "now": {**was, "area": AREAS[0]}}
         manager.call("tables/update", id=table["id"], change=change)
     round_id = count_round(manager, date, 9)
-    sheet, started = manager.call("counting/sheet", round_id=round_id), time.monotonic()
+    sheet, started = manager.call("counting/sheet_for", round_id=round_id), time.monotonic()
     manager.call(
-        "counting/put_area_out_of_use",
+        "counting/save_area_out_of_use",
         round_id=round_id,
         area_id=sheet["areas"][0]["id"],
         seen_ids=[line["count"]["id"] for line in sheet["lines"]],
@@ -91,7 +91,7 @@ def main(program, days):
             check_areas(manager, dates)
             round_id = shut_largest_area(manager, str(today - datetime.timedelta(days + 1)))
         with running(program, folder) as manager:
-            lines = manager.call("counting/sheet", round_id=round_id)["lines"]
+            lines = manager.call("counting/sheet_for", round_id=round_id)["lines"]
             assert [line["count"]["tally"]["is_out_of_use"] for line in lines] == [True] * 200
 
 

@@ -31,7 +31,7 @@ def main(old_program, program):
             tallies = [{"is_out_of_use": True}, {"is_out_of_use": True}, {"people": 2}]
             for table, tally in zip(manager.call("tables/list"), tallies):
                 asked = {"round_id": round_id, "table_id": table["id"], "seen": None}
-                manager.call("counting/save", tally=tally, **asked)
+                manager.call("counting/save_count", tally=tally, **asked)
             patterns.click(".segmented button")  # It doesn't follow changes by itself.
             for tab in tabs:
                 tab.wait_for(RELOAD, "seats were empty", "3 of 3 tables", "had no table")
