@@ -10,6 +10,7 @@ import os
 import pathlib
 import sys
 import tempfile
+import time
 
 import chromium
 from built_server import running
@@ -24,6 +25,24 @@ SERIES = ["empty", "twos", "threes", "fours"]
 YESTERDAY = str(datetime.datetime.now(datetime.timezone.utc).date() - datetime.timedelta(1))
 
 
+# Lists the texts on a screen, and the marks, which are drawn as a background and hold no words.
+LIST_THINGS = """(() => {
+  const all = [...document.querySelectorAll("main *")].filter(element => {
+    const box = element.getBoundingClientRect()
+    return box.width >= 2 && box.height >= 2 && !element.closest(":disabled, time")
+      && document.elementFromPoint(box.x + box.width / 2, box.y + box.height / 2)
+  })
+  window.marks = all.filter(element => {
+    const style = getComputedStyle(element)
+    return (style.backgroundColor != "rgba(0, 0, 0, 0)" || style.backgroundImage != "none")
+      && (!element.innerText || element.role == "img") && !element.matches("input")
+  })
+  window.texts = all.flatMap(element => [...element.childNodes])
+    .filter(node => node.nodeType == Node.TEXT_NODE && /\\w/.test(node.data))
+  return [marks.map(it => it.className || it.localName), texts.map(it => it.data)]
+})()"""
+
+
 def count(manager, round_id, tallies):
     for table, tally in zip(manager.call("tables/list"), tallies):
         asked = {"round_id": round_id, "table_id": table["id"], "seen": None}
@@ -31,11 +50,16 @@ def count(manager, round_id, tallies):
 
 
 def fill(manager):
+    """Finishes three rounds yesterday, and returns the id of one that's being counted."""
     manager.call("time_zone/choose", change={"was": None, "now": "UTC"})
     for name, seats, area in TABLES:
         manager.call("tables/add", name=name, seats=seats, how_many=1, area=area)
-    for hour, tallies in [(9, [EMPTY] * 5), (10, [SHUT, SHUT, EMPTY, EMPTY, EMPTY])]:
+    mixed = [{"people": 1, "belongings": 2}, {"belongings": 5}, SHUT, {"people": 2}, EMPTY]
+    for hour, tallies in [(9, [EMPTY] * 5), (10, [SHUT, SHUT, EMPTY, EMPTY, EMPTY]), (11, mixed)]:
         count(manager, manager.call("rounds/add_earlier", date=YESTERDAY, hour=hour), tallies)
+    round_id = manager.call("rounds/start")
+    count(manager, round_id, mixed[:3])
+    return round_id
 
 
 class Picture:
@@ -74,7 +98,8 @@ class Picture:
     def shows(self, thing):
         return any(contrast(it, self.background) >= 3 for it in set(self.pixels(thing)))
 
-    def is_readable(self, text):
+    def is_readable(self, node):
+        text = f"(range => (range.selectNodeContents({node}), range))(new Range())"
         colors = sorted(set(self.pixels(text)), key=luminance)
         return contrast(colors[0], colors[-1]) >= 4.5
 
@@ -98,14 +123,18 @@ def first(selector):
     return f"document.querySelector({json.dumps(selector)})"
 
 
-def text_of(element):
-    return f"(range => (range.selectNodeContents({element}), range))(new Range())"
-
-
 def pictures(tab):
-    for width, scheme in itertools.product([1200, 360], ["light", "dark"]):
-        print(f"{tab.evaluate('location.pathname')} at {width} pixels, {scheme}", flush=True)
-        yield Picture(tab, width, scheme)
+    """Gives each picture with forced colors, once it has found that nothing has vanished."""
+    for width in [1200, 360]:
+        Picture(tab, width, "light", forced="none")
+        marks, texts = tab.evaluate(LIST_THINGS)
+        for scheme in ["light", "dark"]:
+            print(f"{tab.evaluate('location.pathname')} at {width} pixels, {scheme}", flush=True)
+            picture = Picture(tab, width, scheme)
+            gone = [it for at, it in enumerate(marks) if not picture.shows(f"marks[{at}]")]
+            gone += [it for at, it in enumerate(texts) if not picture.is_readable(f"texts[{at}]")]
+            assert texts and not gone, sorted(set(gone))
+            yield picture
 
 
 def are_apart(shades):
@@ -124,24 +153,61 @@ def check_chart(picture):
     assert [min(key, key=lambda it: math.dist(it, shade)) for shade in shades] == key, (shades, key)
 
 
-def open_tab(browser, manager, address, text):
-    tab = Tab(browser, manager, address)
+def check_apart(picture, *selectors):
+    shades = [picture.shade(first(it)) for it in selectors]
+    assert are_apart(shades), (selectors, shades)
+
+
+def check_seats(picture, within):
+    kinds = [".holds-person", ".holds-belongings", ".holds-nothing"]
+    check_apart(picture, *[f"{within} {kind}" for kind in kinds])
+    check_apart(picture, *[f".key {kind}" for kind in kinds])
+    check_apart(picture, f"{within} .out-of-use .top", f"{within} :not(.out-of-use) > .top")
+
+
+def go_to(tab, address, text):
+    """Follows a link, so that the screen is drawn just once, by the script."""
+    tab.evaluate(f'{first(".brand")}.href = "{address}"')
+    tab.click(".brand")
     tab.wait_for(text)
-    return tab
+
+
+def check_screens(tab, round_id):
+    tab.wait_for("An average day")
+    while "Gained by clearing" not in tab.text():  # A click may be lost until the script has come.
+        tab.click("[role=switch]")
+        time.sleep(0.5)
+    for picture in pictures(tab):
+        check_chart(picture)
+
+    tab.click("[role=switch]")
+    go_to(tab, f"/?date={YESTERDAY}&hour=9", "The room at 9 AM")
+    for picture in pictures(tab):
+        check_chart(picture)
+        assert picture.is_readable(first(".chosen button")), "the chosen hour can't be read"
+        check_apart(picture, ".chart [aria-pressed=true]", ".chart [aria-pressed=false]")
+
+    go_to(tab, f"/?date={YESTERDAY}&hour=11", "The room at 11 AM")
+    for picture in pictures(tab):
+        check_seats(picture, ".plan")
+
+    go_to(tab, f"/rounds/{round_id}", "3 of 5 tables counted")
+    for picture in pictures(tab):
+        check_seats(picture, ".sheet")
+        check_apart(picture, ".numbers [aria-pressed=true]", ".numbers [aria-pressed=false]")
+
+    for address, text in [("/rounds", "On the charts"), ("/tables", "Oak"), ("/people", "@")]:
+        go_to(tab, address, text)
+        list(pictures(tab))
 
 
 def main(program):
     if not chromium.PROGRAM:
         return pathlib.Path(os.environ["SKIP_FILE"]).write_text("It needs Chromium.")
     with tempfile.TemporaryDirectory() as folder, running(program, folder) as manager:
-        fill(manager)
+        round_id = fill(manager)
         with chromium.opened() as browser:
-            by_day = open_tab(browser, manager, f"/?date={YESTERDAY}&hour=9", "The room at 9 AM")
-            for picture in pictures(by_day):
-                check_chart(picture)
-                assert picture.is_readable(text_of(first(".chosen button"))), "the chosen hour"
-            for picture in pictures(open_tab(browser, manager, "/patterns", "An average day")):
-                check_chart(picture)
+            check_screens(Tab(browser, manager, "/patterns"), round_id)
 
 
 main(sys.argv[1])
