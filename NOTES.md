@@ -52,6 +52,7 @@ The charts:
 - A finished round with no table in use in the chosen areas is marked "No seats" and has no bars. It's left out of averages, "no table" counts and the CSV file. Its headline is "At 5 PM, every table was out of use.", or "At 5 PM, there were no tables in the chosen areas." if that round had none there.
 - If some finished rounds had seats in the chosen areas and others had none, By day and Patterns say "in every round that had seats." for "in every round." That, or the "had no table in" wording, then ends with "1 round with no seats is left out.", "2 rounds with no seats are left out." and so on. The number includes rounds that had no tables there, but not unfinished ones.
 - A headline is in the warning color when it says that a family had no table, even if that's because the room was full or had no seats.
+- With forced colors, as in high contrast mode, the bars and their key are hollow for empty seats, dotted for parties of two, striped for three and solid for four. The chosen hour and a picked number have the system's highlight. A seat that holds a person is solid, one with belongings has a bag, and an empty one is hollow.
 - A day opens on its emptiest "No table" hour, as staff found it, or else on its latest finished round that had seats, or else on its latest finished round. All of that goes by the chosen areas. So it doesn't open on a "No seats" hour while another finished round has seats, though the reader can still pick that hour.
 - Patterns go back one, four or twelve weeks from today, and are worked out when they're opened. Their "no table" counts include the rounds that were full. An average of ten or more is shown as a whole number.
 - An average above zero that would round to "0.0" is shown as "<0.1". A share that would wrongly round to "0%" or "100%" is shown as "<1%" or ">99%", and sorts between its neighbors.

@@ -37,3 +37,7 @@ form > * { width: 100% }
   border-radius: var(--radius);
   background: var(--warning-soft);
 }
+
+@media (forced-colors: active) {
+  [aria-pressed=true] { background: Highlight; color: HighlightText; box-shadow: none }
+}

@@ -99,3 +99,27 @@ figure { display: grid; gap: 1rem; margin-inline: 0; container-type: inline-size
   .gain { inset: 0 0 0 auto; width: var(--share) }
   .half { inset: 0 auto 0 var(--share); border-left: 1px dashed var(--input) }
 }
+
+/* Forced colors leave two to draw with, so each series has a pattern. */
+@media (forced-colors: active) {
+  .bar, .swatch:not(.dashed) { forced-color-adjust: none; box-shadow: inset 0 0 0 1px CanvasText }
+  .bar b { forced-color-adjust: auto }
+  .series-empty { background: Canvas }
+  .series-twos { background: radial-gradient(CanvasText 1.2px, Canvas 1.4px) center / 4px 4px }
+
+  .series-threes {
+    background: repeating-linear-gradient(45deg, CanvasText 0 2.5px, Canvas 2.5px 4px);
+  }
+
+  .series-fours { background: CanvasText }
+
+  /* The series shows between these stripes, whose edges keep them apart from it. */
+  .gain, .gained {
+    background: repeating-linear-gradient(
+      135deg, transparent 0 8px, Canvas 8px 9px, Highlight 9px 11px, Canvas 11px 12px
+    );
+    box-shadow: inset 0 0 0 1px CanvasText;
+  }
+
+  .chart > .chosen { outline: 2px solid Highlight; outline-offset: -2px }
+}

@@ -16,3 +16,11 @@
   border-radius: 1rem;
   background: linear-gradient(to right, currentColor var(--share), var(--accent) 0);
 }
+
+@media (forced-colors: active) {
+  .share span {
+    forced-color-adjust: none;
+    border: 1px solid CanvasText;
+    background: linear-gradient(to right, CanvasText var(--share), Canvas 0);
+  }
+}

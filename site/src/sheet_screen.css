@@ -28,3 +28,9 @@ progress { width: 100% }
 
 /* Unlike `disabled` or `inert`, this leaves the keys and the focus alone. */
 .unready > :global(li) { pointer-events: none; opacity: 0.5 }
+
+@media (forced-colors: active) {
+  progress { border: 1px solid }
+  progress::-webkit-progress-value { background: Highlight }
+  progress::-moz-progress-bar { background: Highlight }
+}

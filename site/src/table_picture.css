@@ -37,3 +37,14 @@
 .out-of-use .top {
   background: repeating-linear-gradient(135deg, var(--input) 0 2px, transparent 2px 6px);
 }
+
+@media (forced-colors: active) {
+  .top, .seat { forced-color-adjust: none; color: CanvasText }
+  .top { background: CanvasText }
+  .holds-nothing, .holds-belongings { border: 1.5px solid CanvasText; background: Canvas }
+  .holds-person { background: CanvasText; color: Canvas }
+
+  .out-of-use .top {
+    background: repeating-linear-gradient(135deg, CanvasText 0 2px, transparent 2px 6px);
+  }
+}
