@@ -11,6 +11,7 @@ import ./sheet_screen { saved_counts }
 import ./tables
 import ./time_zone { set_zone }
 import ./whole_area { counts_in }
+import ./whole_area_screen { waiting }
 
 with scenarios, test_tabs
 
@@ -51,9 +52,6 @@ fn tap_save_twice(tab: BrowserTab, name: Str) {
   tap_at(tab, spot)
   wait(2s)
 }
-
-// The tables on show that have picks which aren't saved.
-fn waiting(tab: BrowserTab) -> List<Text> { tab.texts(css("li:has(button.primary, .clash) h2")) }
 
 test "with counted tables hidden, a second tap on Save leaves the next table alone" {
   set_time_limit(2m)

@@ -40,7 +40,9 @@ fn next_round(client: TestClient) -> (Text, BrowserTab) {
 }
 
 // The tables on show that have picks which aren't saved.
-fn waiting(tab: BrowserTab) -> List<Text> { tab.texts(css("li:has(button.primary, .clash) h2")) }
+pub fn waiting(tab: BrowserTab) -> List<Text> {
+  tab.texts(css("li:has(button.primary, .clash) h2"))
+}
 
 test "Ann narrows her screen, cancels, and then puts Children out of use" {
   play(() => {

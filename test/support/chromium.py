@@ -51,7 +51,8 @@ class Tab:
         return self.browser.send(method, params, sessionId=self.session)
 
     def evaluate(self, script):
-        reply = self.send("Runtime.evaluate", expression=script, returnByValue=True, awaitPromise=True)
+        options = {"returnByValue": True, "awaitPromise": True}
+        reply = self.send("Runtime.evaluate", expression=script, **options)
         assert "exceptionDetails" not in reply, reply
         return reply["result"].get("value")
 
@@ -77,7 +78,8 @@ def opened():
             flags.append("--no-sandbox")
 
         # Chromium reads commands from descriptor 3, and answers on 4.
-        command = ["sh", "-c", 'exec "$@" 3<&0 4>&1 </dev/null >/dev/null 2>&1', "sh", PROGRAM, *flags]
+        redirected = 'exec "$@" 3<&0 4>&1 </dev/null >/dev/null 2>&1'
+        command = ["sh", "-c", redirected, "sh", PROGRAM, *flags]
         with subprocess.Popen(command, stdin=subprocess.PIPE, stdout=subprocess.PIPE) as process:
             try:
                 yield Browser(process)
