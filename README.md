@@ -64,13 +64,13 @@ A change that breaks one of these saves nothing:
 - Only a manager sets someone else's name.
 
 ## What's only tested
-Everything else, which includes accounts and their roles, who may see each screen's data, the limit of 200 tables, which rounds staff are asked to join, which areas a reader is offered, which unsaved picks are dropped, that a skipped hour has no round, and that no reply gives away an email address.
+Everything else, which includes accounts and their roles, who may see each screen's data, the limit of 200 tables, which rounds staff are asked to join, which areas a reader is offered, which unsaved picks are dropped or stay in sight, the second in which tables take no taps, what a tab from an earlier release is sent, high contrast mode, that a skipped hour has no round, and that no reply gives away an email address.
 
     stet test --scripts                   # needs Chromium and Python 3
     stet build && slow/twelve_weeks.sh    # about 400,000 counts, in a few minutes
-    stet build && slow/old_tab.sh         # tabs left open in an old release, which it builds from git
+    stet build && slow/old_tab.sh         # tabs that are left open across an upgrade
 
-The tests have people race for one table or a whole area, lose replies and crash the server. They compare the charts with figures that were worked out by hand, and the server's figures, the screen for counting, invitations and names with plain models. They open accounts that were saved before senders were, or that share a name, and rounds from before there were areas. They also keep the library's clock on another date than UTC's, half an hour off, and across both changes for summer time. No test can see that the half line breaks off behind a figure, so look at a picture after changing site/src/hour_chart.css.
+The tests have people race for one table or a whole area, lose replies and crash the server. They compare the charts with figures that were worked out by hand, and the server's figures, the screen for counting, invitations and names with plain models. They open accounts that were saved before senders were, or that share a name, and rounds from before there were areas. They also keep the library's clock on another date than UTC's, half an hour off, and across both changes for summer time. They tap every button of every table just after a save, and read each main screen's pixels with forced colors, in Chromium alone. No test can see that the half line breaks off behind a figure, so look at a picture after changing site/src/hour_chart.css.
 
 ## Reading the code
 Begin with share/seating.stet, which is the arithmetic. src/state.stet has the saved data and its rules, and src/access.stet says who may do what. The rest of src/ is what the screens in site/src/ call.
