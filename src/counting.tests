@@ -102,7 +102,7 @@ test "a table that's out of use can't have numbers too" {
     for (people, is_saved) in [(1, false), (0, true)] {
       tally = "\{\"people\":{people},\"belongings\":0,\"is_out_of_use\":true}"
       body = "\{\"round_id\":\"{round}\",\"table_id\":\"{oak}\",\"seen\":null,\"tally\":{tally}}"
-      _ = manager.post("/_calls/counting/save", body)
+      _ = manager.post("/_calls/counting/save_count", body)
       expect (line_for(manager, round, "Oak").count is not none) == is_saved
     }
   })
