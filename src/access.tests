@@ -3,14 +3,14 @@ import server/access_test { Customer }
 import server/scenarios { TestClient, anonymous }
 import server/two_worlds
 import ../share/seating { Tally }
-import ./account { signed_in }
 import ./areas { renaming }
 import ./counting { count, saving, shutting }
 import ./main { play }
-import ./people { invited }
+import ./people
+import ./rounds { on_date, small_library }
 import ./tables { Details, table_named }
 import ./time_zone
-import ./rounds { on_date, small_library }
+import ./helpers/accounts { invited, signed_in }
 
 with scenarios
 

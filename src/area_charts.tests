@@ -8,10 +8,10 @@ import ./counting { count, line_for, put_out_of_use }
 import ./day { out_of_use }
 import ./day_screen { bars, captions }
 import ./main { play }
-import ./people { invited }
 import ./rounds
 import ./sheet_screen { finish }
 import ./tables
+import ./helpers/accounts { invited }
 
 with scenarios, test_tabs
 

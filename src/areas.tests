@@ -2,11 +2,10 @@ import calls { ExportCall, Seen }
 import tasks
 import test_tabs { BrowserTab, css, role }
 import server/scenarios { TestClient }
-import ./account { signed_in }
 import ./main { play }
-import ./people { invited }
 import ./tables { Details, table_named }
 import ./time_zone { set_zone }
+import ./helpers/accounts { invited, signed_in }
 
 with scenarios, test_tabs
 

@@ -6,16 +6,15 @@ import server/saved_state
 import server/scenarios
 import server/store
 import ../share/hours { Slot }
-import ./account { signed_in }
 import ./area_charts { choose }
 import ./areas { move_to_area }
 import ./counting { count }
 import ./day_screen { bars }
 import ./main { play_after }
-import ./rounds
 import ./rounds { on_date }
 import ./spreadsheet
 import ./state { Signature, store_options }
+import ./helpers/accounts { signed_in }
 
 with scenarios, test_tabs
 

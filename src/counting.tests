@@ -2,10 +2,9 @@ import calls { ExportCall }
 import tasks
 import server/scenarios { TestClient, anonymous, kill, move_clock, start, wait }
 import ./main { play }
-import ./people { invited }
-import ./rounds
 import ./rounds { small_library }
 import ./tables { table_named }
+import ./helpers/accounts { invited }
 
 with scenarios
 

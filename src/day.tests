@@ -2,10 +2,9 @@ import calls { Edit }
 import server/scenarios { TestClient }
 import ./counting { count, put_out_of_use }
 import ./main { play }
-import ./people { invited }
-import ./rounds
 import ./rounds { on_date, small_library }
 import ./tables { Details, table_named }
+import ./helpers/accounts { invited }
 
 with scenarios
 

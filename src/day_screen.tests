@@ -1,13 +1,11 @@
 // These read the day's chart back, and compare it with figures that were worked out by hand.
 import test_tabs { BrowserTab, css }
 import server/scenarios { becomes_true }
-import ./account { signed_in }
 import ./counting { count }
 import ./day { add_round, out_of_use }
 import ./main { play }
-import ./people { invited }
-import ./rounds
 import ./rounds { small_library }
+import ./helpers/accounts { invited, signed_in }
 
 with scenarios, test_tabs
 

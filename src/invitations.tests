@@ -1,37 +1,14 @@
 // An invitation lasts only while its sender is a manager.
 import tasks
-import test_tabs { css }
-import server/scenarios { TestClient, anonymous, checkpoint, kill, start, wait }
-import ./account { mailed_code, signed_in }
+import test_tabs
+import server/scenarios { anonymous, checkpoint, kill, start, wait }
+import ./account
 import ./main { play }
 import ./people
-import ./people { id_of, invited }
 import ./reset
-import ./roles { Role }
+import ./helpers/accounts { invite, invited, inviters, link_works, listed_names, signed_in }
 
 with scenarios
-
-// Returns the code in their link.
-pub fn invite(sender: TestClient, name: Str, role: Role = :staff) -> Text {
-  since = checkpoint()
-  sender.send(Server.people.invite(name, "{name}@example.com", role))
-  mailed_code(name, since)
-}
-
-pub fn link_works(code: Str) -> Bool {
-  anonymous().post_call(Server.reset.set_password(code, "a-password")).status() == 200
-}
-
-pub fn names(manager: TestClient) -> List<Text> {
-  manager.send(Server.people.list()).map(it => it.name)
-}
-
-// Each name in People, with who invited them.
-pub fn inviters(manager: TestClient) -> List<Text> {
-  tab = manager.open_tab("/people")
-  expect tab.texts(css("thead th"))[3] == "Invited by"
-  tab.texts(css("tbody tr > *")).chunks(5).map(row => "{row[0]}: {row[3]}")
-}
 
 test "disabling a manager withdraws their invitations for good, and nobody else's" {
   play(() => {
@@ -49,7 +26,7 @@ test "disabling a manager withdraws their invitations for good, and nobody else'
 
     wait(1m)
     expect since.outgoing_calls("MAIL").is_empty()
-    expect names(manager) == ["Manager", "dee", "tom"] and link_works(for_tom)
+    expect listed_names(manager) == ["Manager", "dee", "tom"] and link_works(for_tom)
 
     manager.send(Server.people.set_disabled(dee_id, false))
     expect not link_works(for_max)
@@ -84,7 +61,7 @@ test "an invitation that's accepted just as its sender is disabled is either use
       })
 
       expect worked[1] and not link_works(code)
-      expect names(manager).has("max") == worked[0]
+      expect listed_names(manager).has("max") == worked[0]
     })
   })
 }
@@ -101,7 +78,7 @@ test "an invitation that's sent just as its sender is removed doesn't outlast he
         manager.post_call(removing)
       })
 
-      expect names(manager) == ["Manager", "dee"]
+      expect listed_names(manager) == ["Manager", "dee"]
     })
   })
 }

@@ -1,12 +1,10 @@
 // Managers invite people and remove each other, on both the server and a plain model. The first
 // manager is left alone, so that someone can always read People.
 import server/scenarios { TestClient, kill, start }
-import ./account { signed_in }
-import ./invitations { invite, link_works }
 import ./main { play }
 import ./people
-import ./people { id_of, invited }
 import ./roles { Role }
+import ./helpers/accounts { id_of, invite, invited, link_works, signed_in }
 
 with scenarios
 

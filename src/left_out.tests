@@ -6,7 +6,6 @@ import ./area_charts { choose }
 import ./areas { library_with_areas, move_to_area }
 import ./counting { count, put_out_of_use }
 import ./main { play }
-import ./rounds
 import ./rounds { on_date }
 
 with scenarios, test_tabs

@@ -4,15 +4,13 @@ import test_tabs { css }
 import time
 import tzdata
 import server/scenarios { TestClient, move_clock, wait }
-import ./account { signed_in }
 import ./counting { count }
 import ./day { add_round }
 import ./main { play }
-import ./people { invited }
-import ./rounds
 import ./rounds { on_date, small_library }
 import ./spreadsheet
 import ./time_zone { set_zone }
+import ./helpers/accounts { invited, signed_in }
 
 with scenarios
 

@@ -12,7 +12,6 @@ import ./counting { count, put_out_of_use, shutting }
 import ./day
 import ./main { play }
 import ./patterns
-import ./rounds
 import ./rounds { on_date, small_library }
 import ./spreadsheet
 import ./tables { Details, table_named }

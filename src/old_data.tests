@@ -7,17 +7,17 @@ import server/rules
 import server/saved_state
 import server/scenarios { Checkpoint }
 import server/store
-import ./account { mailed_code, signed_in }
-import ./invitations { invite, inviters, link_works, names }
+import ./account
 import ./counting { count }
 import ./main { play_after }
 import ./people
-import ./people { id_of }
 import ./roles { Role }
-import ./rounds
 import ./rounds { small_library }
-import ./state { store_options, UserName }
-import ./unique_names { added_at_start, name, rename }
+import ./state { UserName, store_options }
+import ./helpers/accounts {
+  added_at_start, id_of, invite, inviters, link_works, listed_names, mailed_code, own_name, rename,
+  signed_in,
+}
 
 with scenarios
 
@@ -96,12 +96,12 @@ test "an invitation with no known sender goes when any manager is disabled or de
     manager.send(Server.people.set_role(dee_id, :manager))
     manager.send(Server.people.set_disabled(dee_id, false))
     manager.send(Server.people.set_role(id_of(manager, "tom"), :staff))
-    expect names(manager).has("Pat")
+    expect listed_names(manager).has("Pat")
 
     manager.send(
       each(Server.people.set_disabled(dee_id, true), Server.people.set_role(dee_id, :staff))
     )
-    expect names(manager).sorted() == ["Ann", "Dee", "Kim", "Manager", "tom"]
+    expect listed_names(manager).sorted() == ["Ann", "Dee", "Kim", "Manager", "tom"]
     expect link_works(for_tom) and not link_works(for_pat)
   })
 }
@@ -128,8 +128,8 @@ test "accounts that already share a name work as before, and nobody else can tak
 
     manager.send(Server.people.invite("Bo", "boris@example.com", :viewer))
     rename(signed_in("bob"), "BO")
-    expect names(manager).sorted() == ["BO", "Bo", "Bo", "Manager"]
-    expect name(added_at_start("second")) == "Manager 2"
+    expect listed_names(manager).sorted() == ["BO", "Bo", "Bo", "Manager"]
+    expect own_name(added_at_start("second")) == "Manager 2"
 
     rename(signed_in("bob"), "Bob")
     expect rename(signed_in("bob"), "Bo") fails e and e.message == "Someone already has that name."

@@ -5,7 +5,6 @@ import ./areas { move_to_area }
 import ./counting { put_out_of_use }
 import ./day { add_round, out_of_use }
 import ./main { play }
-import ./rounds
 import ./rounds { small_library }
 
 with scenarios

@@ -1,14 +1,13 @@
 import calls { Edit }
 import test_tabs { BrowserTab, css }
 import server/scenarios { TestClient, wait }
-import ./account { signed_in }
 import ./counting { count }
 import ./day { add_round, out_of_use }
 import ./main { play }
-import ./people { invited }
 import ./rounds { small_library }
-import ./tables { Details, table_named }
 import ./spreadsheet
+import ./tables { Details, table_named }
+import ./helpers/accounts { invited, signed_in }
 
 with scenarios, test_tabs
 

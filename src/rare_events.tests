@@ -4,14 +4,13 @@ import test_tabs { css }
 import time
 import server/scenarios { TestClient }
 import ../share/seating { Tally }
-import ./account { signed_in }
 import ./counting
 import ./main { play }
-import ./rounds
 import ./rounds { on_date }
 import ./screens { has_overlapping_figures }
 import ./tables
 import ./time_zone { set_zone }
+import ./helpers/accounts { signed_in }
 
 with scenarios, test_tabs
 

@@ -1,12 +1,11 @@
 import tasks
 import test_tabs { css }
 import server/scenarios { TestClient, wait }
-import ./account { signed_in }
 import ./counting { count, line_for, saving }
 import ./main { play }
-import ./people { invited }
 import ./tables
 import ./time_zone { set_zone }
+import ./helpers/accounts { invited, signed_in }
 
 with scenarios
 

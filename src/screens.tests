@@ -1,17 +1,15 @@
 // What has to be true of every screen.
 import test_tabs { BrowserTab, css, in_row }
 import server/scenarios
-import ./account { signed_in }
 import ./area_charts { choose }
 import ./counting { count, put_out_of_use, saving }
 import ./day { add_round }
 import ./main { play }
 import ./people
-import ./people { invited }
-import ./rounds
 import ./rounds { on_date, small_library }
 import ./tables
 import ./time_zone { set_zone }
+import ./helpers/accounts { invited, signed_in }
 
 with scenarios, test_tabs
 

@@ -1,17 +1,16 @@
 // A second tap on the same spot of a phone, once the first has moved the tables about.
 import test_tabs { BoundingBox, BrowserTab, css, in_row }
 import server/scenarios { TestClient, becomes_true, wait }
-import ./account { signed_in }
 import ./areas { library_with_areas }
 import ./counting { count }
 import ./main { play }
-import ./people { invited }
 import ./rounds
 import ./sheet_screen { saved_counts }
 import ./tables
 import ./time_zone { set_zone }
 import ./whole_area { counts_in }
 import ./whole_area_screen { waiting }
+import ./helpers/accounts { invited, signed_in }
 
 with scenarios, test_tabs
 

@@ -4,7 +4,7 @@ import test_tabs { BrowserTab, css, in_row }
 import server/scenarios { TestClient, wait }
 import ./counting { count, line_for }
 import ./main { play }
-import ./sheet_screen { shared_round }
+import ./sheet_screen { pick, shared_round }
 
 with scenarios, test_tabs
 

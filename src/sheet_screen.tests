@@ -6,9 +6,8 @@ import ./areas { library_with_areas, move_to_area, renaming }
 import ./counting { count, line_for, put_out_of_use }
 import ./day { add_round }
 import ./main { play }
-import ./people { invited }
-import ./rounds
 import ./rounds { on_date, small_library }
+import ./helpers/accounts { invited }
 
 with scenarios, test_tabs
 

@@ -1,9 +1,8 @@
 import test_tabs { BrowserTab, css }
 import server/scenarios { TestClient, anonymous }
-import ./account { signed_in }
 import ./main { play }
-import ./people { invited }
 import ./rounds { small_library }
+import ./helpers/accounts { invited, signed_in }
 
 with scenarios
 

@@ -1,7 +1,7 @@
 import test_tabs { open_blank_tab, role }
 import server/scenarios { TestClient }
-import ./account { sign_in_by_form, signed_in }
 import ./main { play }
+import ./helpers/accounts { sign_in_by_form, signed_in }
 
 with scenarios
 

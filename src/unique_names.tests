@@ -2,28 +2,17 @@
 import calls { Edit }
 import tasks
 import test_tabs
-import server/scenarios { TestClient, checkpoint, start, wait }
-import ./account { signed_in, UserName }
-import ./invitations { invite, names }
+import server/scenarios { checkpoint, wait }
+import ./account
 import ./main { play }
 import ./people
-import ./people { id_of, invited }
+import ./helpers/accounts {
+  added_at_start, id_of, invite, invited, listed_names, own_name, rename, signed_in,
+}
 
 with scenarios
 
 const taken = "Someone already has that name."
-
-pub fn name(client: TestClient) -> Text { client.send(Server.account.me()).name }
-
-pub fn rename(client: TestClient, wanted: UserName) {
-  _ = client.send(Server.account.rename(Edit.of(client.send(Server.account.me()).name, wanted)))
-}
-
-// Restarts the server with a new ADMIN_EMAIL, and returns that manager.
-pub fn added_at_start(user: Str) -> TestClient {
-  start(["ADMIN_EMAIL={user}@example.com"])
-  signed_in(user)
-}
 
 test "a name is refused while any other account has it, even one that's disabled or invited" {
   play(() => {
@@ -34,7 +23,7 @@ test "a name is refused while any other account has it, even one that's disabled
     _ = invite(manager, "cy")
     for wanted in ["manager", " bo   li ", "CY"] {
       expect rename(ann, wanted) fails e and e.message == taken
-      expect name(ann) == "Ann"
+      expect own_name(ann) == "Ann"
     }
 
     rename(ann, "ANN")
@@ -47,7 +36,7 @@ test "a name is refused while any other account has it, even one that's disabled
 
     manager.send(Server.people.withdraw(id_of(manager, "cy")))
     rename(ann, "Cy")
-    expect names(manager) == ["Manager", "Cy", "Bo Li"]
+    expect listed_names(manager) == ["Manager", "Cy", "Bo Li"]
   })
 }
 
@@ -77,7 +66,7 @@ test "of three people who ask for one free name at once, just one gets it" {
       })
 
       expect replies.count(reply => reply.contains(taken)) == 2
-      expect names(clients[2]).count(it => it == "Cy") == 1
+      expect listed_names(clients[2]).count(it => it == "Cy") == 1
     })
   })
 }
@@ -85,10 +74,10 @@ test "of three people who ask for one free name at once, just one gets it" {
 test "a manager who's added at start-up gets the first name that's free" {
   play(() => {
     rename(invited("ann").0, "manager  3")
-    expect name(added_at_start("second")) == "Manager 2"
-    expect name(added_at_start("third")) == "Manager 4"
+    expect own_name(added_at_start("second")) == "Manager 2"
+    expect own_name(added_at_start("third")) == "Manager 4"
     rename(signed_in("manager"), "Meg")
-    expect name(added_at_start("fourth")) == "Manager"
+    expect own_name(added_at_start("fourth")) == "Manager"
   })
 }
 
@@ -132,7 +121,7 @@ test "a name is refused exactly when another account has it, however it's asked 
       is_taken = held.any((other, it) => other != asker and it.person == wanted.person)
       expect refusal == if is_taken { taken } else { "" }
       if not is_taken { held[asker] = wanted }
-      expect names(manager).sorted() == held.map((_, it) => Text(it.text)).sorted()
+      expect listed_names(manager).sorted() == held.map((_, it) => Text(it.text)).sorted()
     }
   })
 }

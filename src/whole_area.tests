@@ -5,9 +5,8 @@ import server/scenarios { TestClient, anonymous, kill, start, wait }
 import ./areas { area_id, library_with_areas, move_to_area }
 import ./counting { count, line_for, put_out_of_use, saving, shutting }
 import ./main { play }
-import ./people { invited }
-import ./rounds
 import ./rounds { on_date }
+import ./helpers/accounts { invited }
 
 with scenarios
 

@@ -3,18 +3,17 @@
 import sim { always }
 import test_tabs { BrowserTab, css, in_row }
 import server/scenarios { TestClient, becomes_true, wait }
-import ./account { signed_in }
 import ./area_charts { choose, download, open_hour }
 import ./areas { move_to_area, renaming }
 import ./counting { count, put_out_of_use, saving, shutting }
 import ./main { play }
-import ./rounds
 import ./rounds { on_date }
 import ./screens { fits_phone }
 import ./sheet_screen { finish, pick, saved_counts }
 import ./tables
 import ./time_zone { set_zone }
 import ./whole_area { counts_in, staffed_round }
+import ./helpers/accounts { signed_in }
 
 with scenarios, test_tabs
 
