@@ -3,14 +3,15 @@ import server/access_test { Customer }
 import server/scenarios { TestClient, anonymous }
 import server/two_worlds
 import ../share/seating { Tally }
-import ./areas { renaming }
+import ./areas
 import ./counting { count, saving, shutting }
 import ./main { play }
 import ./people
-import ./rounds { on_date, small_library }
-import ./tables { Details, table_named }
+import ./rounds { on_date }
+import ./tables { Details }
 import ./time_zone
 import ./helpers/accounts { invited, signed_in }
+import ./helpers/library { renaming, small_library, table_named }
 
 with scenarios
 

@@ -3,7 +3,6 @@
 import csv
 import test_tabs { BrowserTab, css, in_row, role }
 import server/scenarios { TestClient, kill, start, wait }
-import ./areas { library_with_areas, move_to_area, renaming }
 import ./counting { count, line_for, put_out_of_use }
 import ./day { out_of_use }
 import ./day_screen { bars, captions }
@@ -12,6 +11,7 @@ import ./rounds
 import ./sheet_screen { finish }
 import ./tables
 import ./helpers/accounts { invited }
+import ./helpers/library { library_with_areas, move_to_area, renaming }
 
 with scenarios, test_tabs
 

@@ -1,45 +1,13 @@
-import calls { ExportCall, Seen }
+import calls { Seen }
 import tasks
 import test_tabs { BrowserTab, css, role }
 import server/scenarios { TestClient }
 import ./main { play }
-import ./tables { Details, table_named }
-import ./time_zone { set_zone }
+import ./tables { Details }
 import ./helpers/accounts { invited, signed_in }
+import ./helpers/library { area_id, library_with_areas, move_to_area, renaming, table_named }
 
 with scenarios, test_tabs
-
-// Sets up a library of 20 seats, and returns its manager. It's 9 AM there on Monday, March 1.
-pub fn library_with_areas() -> TestClient {
-  manager = signed_in("manager")
-  set_zone(manager, "UTC")
-  for (name, seats, area) in [
-    ("Oak", 4, "Children"),
-    ("Elm", 6, "Children"),
-    ("Ash", 4, "Silent"),
-    ("Yew", 2, "Silent"),
-    ("Fir", 4, ""),
-  ] {
-    manager.send(Server.tables.add(name, seats, 1, area))
-  }
-
-  manager
-}
-
-pub fn move_to_area(manager: TestClient, name: Str, area: Str) {
-  (listed, areas) = (table_named(manager, name), manager.send(Server.areas.list()))
-  was = Details { name, seats: listed.seats, area: listed.area_name(areas) }
-  _ = manager.send(Server.tables.update(listed.id, Edit.of(was, Details { ..was, area })))
-}
-
-pub fn area_id(manager: TestClient, name: Str) -> Text {
-  manager.send(Server.areas.list()).first_where(it => it.name == name)?.id
-    else panic("no such area")
-}
-
-pub fn renaming(manager: TestClient, name: Str, new_name: Str) -> ExportCall<Text> {
-  Server.areas.rename(area_id(manager, name), Edit.of(Text(name), Text(new_name)))
-}
 
 fn area_names(manager: TestClient) -> List<Text> {
   manager.send(Server.areas.list()).map(it => it.name)

@@ -7,7 +7,6 @@ import server/scenarios
 import server/store
 import ../share/hours { Slot }
 import ./area_charts { choose }
-import ./areas { move_to_area }
 import ./counting { count }
 import ./day_screen { bars }
 import ./main { play_after }
@@ -15,6 +14,7 @@ import ./rounds { on_date }
 import ./spreadsheet
 import ./state { Signature, store_options }
 import ./helpers/accounts { signed_in }
+import ./helpers/library { move_to_area }
 
 with scenarios, test_tabs
 

@@ -2,9 +2,10 @@ import calls { ExportCall }
 import tasks
 import server/scenarios { TestClient, anonymous, kill, move_clock, start, wait }
 import ./main { play }
-import ./rounds { small_library }
-import ./tables { table_named }
+import ./rounds
+import ./tables
 import ./helpers/accounts { invited }
+import ./helpers/library { small_library, table_named }
 
 with scenarios
 

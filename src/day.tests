@@ -2,9 +2,10 @@ import calls { Edit }
 import server/scenarios { TestClient }
 import ./counting { count, put_out_of_use }
 import ./main { play }
-import ./rounds { on_date, small_library }
-import ./tables { Details, table_named }
+import ./rounds { on_date }
+import ./tables { Details }
 import ./helpers/accounts { invited }
+import ./helpers/library { small_library, table_named }
 
 with scenarios
 

@@ -4,8 +4,9 @@ import server/scenarios { becomes_true }
 import ./counting { count }
 import ./day { add_round, out_of_use }
 import ./main { play }
-import ./rounds { small_library }
+import ./rounds
 import ./helpers/accounts { invited, signed_in }
+import ./helpers/library { small_library }
 
 with scenarios, test_tabs
 

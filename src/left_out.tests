@@ -3,10 +3,10 @@
 import test_tabs { css }
 import server/scenarios { TestClient }
 import ./area_charts { choose }
-import ./areas { library_with_areas, move_to_area }
 import ./counting { count, put_out_of_use }
 import ./main { play }
 import ./rounds { on_date }
+import ./helpers/library { library_with_areas, move_to_area }
 
 with scenarios, test_tabs
 

@@ -7,10 +7,11 @@ import server/scenarios { TestClient, move_clock, wait }
 import ./counting { count }
 import ./day { add_round }
 import ./main { play }
-import ./rounds { on_date, small_library }
+import ./rounds { on_date }
 import ./spreadsheet
-import ./time_zone { set_zone }
+import ./time_zone
 import ./helpers/accounts { invited, signed_in }
+import ./helpers/library { set_zone, small_library }
 
 with scenarios
 

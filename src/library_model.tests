@@ -7,14 +7,14 @@ import server/scenarios { TestClient, kill, start }
 import ../share/choices { Choice }
 import ../share/furniture { Seats }
 import ../share/seating { PartySize }
-import ./areas { area_id, move_to_area, renaming }
 import ./counting { count, put_out_of_use, shutting }
 import ./day
 import ./main { play }
 import ./patterns
-import ./rounds { on_date, small_library }
+import ./rounds { on_date }
 import ./spreadsheet
-import ./tables { Details, table_named }
+import ./tables { Details }
+import ./helpers/library { area_id, move_to_area, renaming, small_library, table_named }
 
 with scenarios
 

@@ -12,12 +12,13 @@ import ./counting { count }
 import ./main { play_after }
 import ./people
 import ./roles { Role }
-import ./rounds { small_library }
+import ./rounds
 import ./state { UserName, store_options }
 import ./helpers/accounts {
   added_at_start, id_of, invite, inviters, link_works, listed_names, mailed_code, own_name, rename,
   signed_in,
 }
+import ./helpers/library { small_library }
 
 with scenarios
 

@@ -1,11 +1,11 @@
 // A tab stays on its release across an upgrade, and ignores any field that it doesn't know. These
 // make the calls that old pages make. slow/old_tab.sh tries a real one.
 import server/scenarios
-import ./areas { move_to_area }
 import ./counting { put_out_of_use }
 import ./day { add_round, out_of_use }
 import ./main { play }
-import ./rounds { small_library }
+import ./rounds
+import ./helpers/library { move_to_area, small_library }
 
 with scenarios
 

@@ -4,10 +4,11 @@ import server/scenarios { TestClient, wait }
 import ./counting { count }
 import ./day { add_round, out_of_use }
 import ./main { play }
-import ./rounds { small_library }
+import ./rounds
 import ./spreadsheet
-import ./tables { Details, table_named }
+import ./tables { Details }
 import ./helpers/accounts { invited, signed_in }
+import ./helpers/library { small_library, table_named }
 
 with scenarios, test_tabs
 

@@ -9,18 +9,9 @@ import ./main { play }
 import ./rounds { on_date }
 import ./screens { has_overlapping_figures }
 import ./tables
-import ./time_zone { set_zone }
-import ./helpers/accounts { signed_in }
+import ./helpers/library { library_of }
 
 with scenarios, test_tabs
-
-// Returns the manager of a library that has these tables, each of four seats.
-fn library_with(names: [Str]) -> TestClient {
-  manager = signed_in("manager")
-  set_zone(manager, "UTC")
-  for name in names { manager.send(Server.tables.add(name, 4, 1)) }
-  manager
-}
 
 // Each table is either wholly free or full.
 fn add_round(manager: TestClient, days_ago: Int, hour: time.Hour, is_free: fn(Str) -> Bool) {
@@ -35,7 +26,7 @@ fn add_round(manager: TestClient, days_ago: Int, hour: time.Hour, is_free: fn(St
 test "an average that's rare is told from none, and no figure covers another" {
   set_time_limit(5m)
   play(() => {
-    manager = library_with(["Oak"])
+    manager = library_of([("Oak", 4)])
 
     // These are an hour, its number of rounds, and how many of them found the table free.
     for (hour, rounds, free) in [(0, 84, 0), (1, 84, 1), (2, 21, 1), (3, 19, 1)] {
@@ -57,7 +48,7 @@ test "a share that's rare or nearly whole says so, and sorts between its neighbo
   set_time_limit(5m)
   play(() => {
     // A table's name is how many of the 300 rounds find it free. No tie would sort these rightly.
-    manager = library_with(["300", "299", "3", "1", "0"])
+    manager = library_of([("300", 4), ("299", 4), ("3", 4), ("1", 4), ("0", 4)])
     for number in 0..300 {
       add_round(
         manager,

@@ -1,23 +1,12 @@
 import tasks
 import test_tabs { css }
-import server/scenarios { TestClient, wait }
+import server/scenarios { wait }
 import ./counting { count, line_for, saving }
 import ./main { play }
-import ./tables
-import ./time_zone { set_zone }
 import ./helpers/accounts { invited, signed_in }
+import ./helpers/library { set_zone, small_library }
 
 with scenarios
-
-// Sets up a library of 12 seats, and returns its manager. It's 9 AM there on Monday, March 1.
-pub fn small_library() -> TestClient {
-  manager = signed_in("manager")
-  set_zone(manager, "UTC")
-  manager.send(Server.tables.add("Window", 4, 1))
-  manager.send(Server.tables.add("Oak", 6, 1))
-  manager.send(Server.tables.add("Nook", 2, 1))
-  manager
-}
 
 pub fn on_date(text: Str) -> time.Date { time.Date.parse(text) else panic("not a date") }
 

@@ -6,10 +6,10 @@ import ./counting { count, put_out_of_use, saving }
 import ./day { add_round }
 import ./main { play }
 import ./people
-import ./rounds { on_date, small_library }
+import ./rounds { on_date }
 import ./tables
-import ./time_zone { set_zone }
 import ./helpers/accounts { invited, signed_in }
+import ./helpers/library { library_of, small_library }
 
 with scenarios, test_tabs
 
@@ -47,8 +47,7 @@ test "every screen fits a small phone, even with the longest name on the largest
 test "every screen fits a small phone, with 200 tables in 20 areas that have the longest names" {
   set_time_limit(5m)
   play(() => {
-    manager = signed_in("manager")
-    set_zone(manager, "UTC")
+    manager = library_of([])
     names = List.filled_by(20, at => "{"W".repeat(38)}{at.zero_pad(2)}")
     for name in names { manager.send(Server.tables.add("T", 20, 10, name)) }
     round = manager.send(Server.rounds.start())
@@ -100,8 +99,7 @@ pub fn fits_phone(tab: BrowserTab, parts: Str) -> Bool {
 
 test "53 of 118 empty seats with no table is a warning" {
   play(() => {
-    manager = signed_in("manager")
-    set_zone(manager, "UTC")
+    manager = library_of([])
     manager.send(Server.tables.add("T", 4, 29))
     manager.send(Server.tables.add("Nook", 2, 1))
     round = manager.send(Server.rounds.start())

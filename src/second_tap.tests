@@ -1,25 +1,16 @@
 // A second tap on the same spot of a phone, once the first has moved the tables about.
 import test_tabs { BoundingBox, BrowserTab, css, in_row }
 import server/scenarios { TestClient, becomes_true, wait }
-import ./areas { library_with_areas }
 import ./counting { count }
 import ./main { play }
 import ./rounds
 import ./sheet_screen { saved_counts }
-import ./tables
-import ./time_zone { set_zone }
 import ./whole_area { counts_in }
 import ./whole_area_screen { waiting }
-import ./helpers/accounts { invited, signed_in }
+import ./helpers/accounts { invited }
+import ./helpers/library { library_of, library_with_areas }
 
 with scenarios, test_tabs
-
-fn library_of(listed: [(Str, Int)]) -> TestClient {
-  manager = signed_in("manager")
-  set_zone(manager, "UTC")
-  for (name, seats) in listed { manager.send(Server.tables.add(name, seats, 1)) }
-  manager
-}
 
 fn anns_phone(round: Str) -> BrowserTab {
   tab = invited("Ann", :staff).0.open_tab("/rounds/{round}")

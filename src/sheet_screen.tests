@@ -2,12 +2,12 @@
 import sim { always }
 import test_tabs { BrowserTab, css, in_row }
 import server/scenarios { TestClient, becomes_true, wait }
-import ./areas { library_with_areas, move_to_area, renaming }
 import ./counting { count, line_for, put_out_of_use }
 import ./day { add_round }
 import ./main { play }
-import ./rounds { on_date, small_library }
+import ./rounds { on_date }
 import ./helpers/accounts { invited }
+import ./helpers/library { library_with_areas, move_to_area, renaming, small_library }
 
 with scenarios, test_tabs
 

@@ -1,14 +1,10 @@
 import test_tabs { BrowserTab, css }
 import server/scenarios { TestClient, anonymous }
 import ./main { play }
-import ./rounds { small_library }
 import ./helpers/accounts { invited, signed_in }
+import ./helpers/library { small_library, table_named }
 
 with scenarios
-
-pub fn table_named(client: TestClient, name: Str) -> Table {
-  client.send(Server.tables.list()).first_where(it => it.name == name) else panic("not listed")
-}
 
 fn open_tables(manager: TestClient) -> BrowserTab { manager.open_tab("/tables") }
 

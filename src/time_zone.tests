@@ -1,14 +1,10 @@
 import test_tabs { open_blank_tab, role }
-import server/scenarios { TestClient }
+import server/scenarios
 import ./main { play }
 import ./helpers/accounts { sign_in_by_form, signed_in }
+import ./helpers/library { set_zone }
 
 with scenarios
-
-pub fn set_zone(manager: TestClient, name: Str) {
-  saved = manager.send(Server.time_zone.chosen())
-  _ = manager.send(Server.time_zone.choose(Edit.of(saved, some(Text(name)))))
-}
 
 test "a manager takes their device's time zone, or finds one by its city" with test_tabs {
   play(() => {

@@ -2,11 +2,11 @@
 // and Fir has no area.
 import tasks
 import server/scenarios { TestClient, anonymous, kill, start, wait }
-import ./areas { area_id, library_with_areas, move_to_area }
 import ./counting { count, line_for, put_out_of_use, saving, shutting }
 import ./main { play }
 import ./rounds { on_date }
 import ./helpers/accounts { invited }
+import ./helpers/library { area_id, library_with_areas, move_to_area }
 
 with scenarios
 

@@ -4,16 +4,14 @@ import sim { always }
 import test_tabs { BrowserTab, css, in_row }
 import server/scenarios { TestClient, becomes_true, wait }
 import ./area_charts { choose, download, open_hour }
-import ./areas { move_to_area, renaming }
 import ./counting { count, put_out_of_use, saving, shutting }
 import ./main { play }
 import ./rounds { on_date }
 import ./screens { fits_phone }
 import ./sheet_screen { finish, pick, saved_counts }
 import ./tables
-import ./time_zone { set_zone }
 import ./whole_area { counts_in, staffed_round }
-import ./helpers/accounts { signed_in }
+import ./helpers/library { library_of, move_to_area, renaming }
 
 with scenarios, test_tabs
 
@@ -257,8 +255,7 @@ test "on a bad network, the area that was asked about is saved, and Ann doesn't 
 test "one press finishes a round of 200 tables, and the button and its question fit a phone" {
   set_time_limit(5m)
   play(() => {
-    (manager, name) = (signed_in("manager"), "W".repeat(40))
-    set_zone(manager, "UTC")
+    (manager, name) = (library_of([]), "W".repeat(40))
     manager.send(Server.tables.add("W".repeat(36), 20, 200, name))
     round = manager.send(Server.rounds.start())
     counted = each(0, 199)
