@@ -4,13 +4,14 @@ import server/scenarios { TestClient, anonymous }
 import server/two_worlds
 import ../share/seating { Tally }
 import ./areas
-import ./counting { count, saving, shutting }
+import ./counting
 import ./main { play }
 import ./people
-import ./rounds { on_date }
+import ./rounds
 import ./tables { Details }
 import ./time_zone
 import ./helpers/accounts { invited, signed_in }
+import ./helpers/counts { count, delete_round, on_date, saving, saving_area }
 import ./helpers/library { renaming, small_library, table_named }
 
 with scenarios
@@ -55,9 +56,8 @@ fn set_up_users(name: Str) -> Customer {
   manager.send(Server.tables.remove(Seen.of(table_named(manager, "Desk"))))
   _ = manager.send(renaming(manager, "Attic", "Loft {name}"))
   spare = manager.send(Server.rounds.add_earlier(on_date("2027-02-01"), 9))
-  manager.send(shutting(manager, spare, "No area"))
-  lines = manager.send(Server.counting.sheet_for(spare)).lines
-  manager.send(Server.rounds.delete(spare, Seen.of(lines.map(line => line.count?.id))))
+  manager.send(saving_area(manager, spare, "No area"))
+  delete_round(manager, spare)
   Customer {
     people: [manager, copy clerk, copy viewer],
     refused: [

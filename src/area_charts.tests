@@ -3,37 +3,25 @@
 import csv
 import test_tabs { BrowserTab, css, in_row, role }
 import server/scenarios { TestClient, kill, start, wait }
-import ./counting { count, line_for, put_out_of_use }
-import ./day { out_of_use }
 import ./day_screen { bars, captions }
 import ./main { play }
-import ./rounds
 import ./sheet_screen { finish }
 import ./tables
 import ./helpers/accounts { invited }
+import ./helpers/counts { Found, count, line_for, out_of_use, put_out_of_use, walk_round }
 import ./helpers/library { library_with_areas, move_to_area, renaming }
 
 with scenarios, test_tabs
 
 // Each is the people and belongings at Oak, Elm, Ash, Yew and Fir.
-const at_ten: List<(Int, Int)> = [(1, 0), (2, 2), (0, 0), (1, 0), (3, 0)]
-const at_eleven: List<(Int, Int)> = [(1, 0), (2, 2), out_of_use, (1, 0), (2, 0)]
-const at_noon: List<(Int, Int)> = [out_of_use, out_of_use, (0, 0), (0, 0), (0, 0)]
+const at_ten: List<Found> = [(1, 0), (2, 2), (0, 0), (1, 0), (3, 0)]
+const at_eleven: List<Found> = [(1, 0), (2, 2), out_of_use, (1, 0), (2, 0)]
+const at_noon: List<Found> = [out_of_use, out_of_use, (0, 0), (0, 0), (0, 0)]
 
 // Waits for the next hour, and returns the id of its round.
-fn next_round(counter: TestClient, counts: [(Int, Int)]) -> Text {
+fn next_round(counter: TestClient, counts: [Found]) -> Text {
   wait(1h)
-  round = counter.send(Server.rounds.start())
-  for at, tally in counts {
-    name = ["Oak", "Elm", "Ash", "Yew", "Fir", "Pine"][at]
-    if tally == out_of_use {
-      put_out_of_use(counter, round, name)
-    } else {
-      count(counter, round, name, tally.0, tally.1)
-    }
-  }
-
-  round
+  walk_round(counter, counts)
 }
 
 // Returns the manager, once the noon round is finished.

@@ -7,13 +7,13 @@ import server/scenarios
 import server/store
 import ../share/hours { Slot }
 import ./area_charts { choose }
-import ./counting { count }
 import ./day_screen { bars }
 import ./main { play_after }
-import ./rounds { on_date }
+import ./rounds
 import ./spreadsheet
 import ./state { Signature, store_options }
 import ./helpers/accounts { signed_in }
+import ./helpers/counts { count, on_date }
 import ./helpers/library { move_to_area }
 
 with scenarios, test_tabs

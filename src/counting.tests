@@ -1,45 +1,13 @@
-import calls { ExportCall }
 import tasks
-import server/scenarios { TestClient, anonymous, kill, move_clock, start, wait }
+import server/scenarios { anonymous, kill, move_clock, start, wait }
 import ./main { play }
 import ./rounds
 import ./tables
 import ./helpers/accounts { invited }
+import ./helpers/counts { count, line_for, put_out_of_use, saving }
 import ./helpers/library { small_library, table_named }
 
 with scenarios
-
-pub fn line_for(client: TestClient, round_id: Str, name: Str) -> Line {
-  lines = client.send(Server.counting.sheet_for(round_id)).lines
-  lines.first_where(line => line.table.name == name) else panic("not in the round")
-}
-
-// The call that a screen showing this line would make.
-pub fn saving(round_id: Str, line: Line, people: Int, belongings: Int = 0) -> ExportCall<()> {
-  Server.counting.save_count(round_id, line.table.id, Seen.of(line.count?.id), Tally {
-    people,
-    belongings,
-  })
-}
-
-// Looks at a table, and then counts it.
-pub fn count(client: TestClient, round_id: Str, name: Str, people: Int, belongings: Int = 0) {
-  client.send(saving(round_id, line_for(client, round_id, name), people, belongings))
-}
-
-pub fn put_out_of_use(client: TestClient, round_id: Str, name: Str) {
-  line = line_for(client, round_id, name)
-  tally = Tally { is_out_of_use: true }
-  client.send(Server.counting.save_count(round_id, line.table.id, Seen.of(line.count?.id), tally))
-}
-
-// The call that puts an area out of use, from a screen that shows the round as it is now.
-pub fn shutting(client: TestClient, round_id: Str, area_name: Str) -> ExportCall<()> {
-  shown = client.send(Server.counting.sheet_for(round_id))
-  area = shown.areas.first_where(it => it.name == area_name) else panic("not in the round")
-  seen_ids = Set.of(shown.lines.filter_map(line => line.count?.id))
-  Server.counting.save_area_out_of_use(round_id, area.id, seen_ids)
-}
 
 test "of three people who count a table at once, one is saved and the others are told" {
   play(() => {

@@ -2,9 +2,8 @@
 // and Yew (2), and Fir (4) has no area.
 import test_tabs { BrowserTab, css, in_row }
 import server/scenarios { TestClient, becomes_true, wait }
-import ./counting { count }
 import ./main { play }
-import ./whole_area { counts_in, staffed_round }
+import ./helpers/counts { count, counts_in, staffed_round }
 
 with scenarios, test_tabs
 

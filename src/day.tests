@@ -1,30 +1,13 @@
 import calls { Edit }
 import server/scenarios { TestClient }
-import ./counting { count, put_out_of_use }
 import ./main { play }
-import ./rounds { on_date }
+import ./rounds
 import ./tables { Details }
 import ./helpers/accounts { invited }
+import ./helpers/counts { add_round, count, on_date }
 import ./helpers/library { small_library, table_named }
 
 with scenarios
-
-// This stands in for a table's people and belongings.
-pub const out_of_use = (-1, -1)
-
-// Adds a round to the small library. Each count is its people and belongings, for the Window's four
-// seats, the Oak's six and the Nook's two.
-pub fn add_round(manager: TestClient, date: Str, hour: Int, counts: [(Int, Int)]) {
-  round = manager.send(Server.rounds.add_earlier(on_date(date), hour))
-  for at, tally in counts {
-    name = ["Window", "Oak", "Nook"][at]
-    if tally == out_of_use {
-      put_out_of_use(manager, round, name)
-    } else {
-      count(manager, round, name, tally.0, tally.1)
-    }
-  }
-}
 
 fn day_of(client: TestClient, date: Str) -> Day {
   client.send(Server.day.rounds_on(on_date(date))) else panic("no time zone")

@@ -1,11 +1,10 @@
 // These read the day's chart back, and compare it with figures that were worked out by hand.
 import test_tabs { BrowserTab, css }
 import server/scenarios { becomes_true }
-import ./counting { count }
-import ./day { add_round, out_of_use }
 import ./main { play }
 import ./rounds
 import ./helpers/accounts { invited, signed_in }
+import ./helpers/counts { add_round, count, out_of_use }
 import ./helpers/library { small_library }
 
 with scenarios, test_tabs

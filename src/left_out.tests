@@ -3,32 +3,22 @@
 import test_tabs { css }
 import server/scenarios { TestClient }
 import ./area_charts { choose }
-import ./counting { count, put_out_of_use }
 import ./main { play }
-import ./rounds { on_date }
+import ./helpers/counts { Found, add_round, out_of_use }
 import ./helpers/library { library_with_areas, move_to_area }
 
 with scenarios, test_tabs
 
-// This stands in for a table's people.
-const shut = -1
+const yesterday = "2027-02-28"
 
-// Adds a round to yesterday, with these people at Oak, Elm, Ash, Yew and Fir.
-fn add_round(manager: TestClient, hour: Int, people: [Int]) {
-  round = manager.send(Server.rounds.add_earlier(on_date("2027-02-28"), hour))
-  for at, number in people {
-    name = ["Oak", "Elm", "Ash", "Yew", "Fir"][at]
-    if number == shut {
-      put_out_of_use(manager, round, name)
-    } else {
-      count(manager, round, name, number)
-    }
-  }
-}
+// Each is the people and belongings at Oak, Elm, Ash, Yew and Fir.
+const all_empty: List<Found> = [(0, 0), (0, 0), (0, 0), (0, 0), (0, 0)]
+const children_taken: List<Found> = [(1, 0), (3, 0), (0, 0), (0, 0), (0, 0)]
+const children_out_of_use: List<Found> = [out_of_use, out_of_use, (0, 0), (0, 0), (0, 0)]
 
 // What By day says of yesterday's rounds together, and then what Patterns says.
 fn summaries(manager: TestClient, area: Str) -> List<Text> {
-  tab = manager.open_tab("/?date=2027-02-28")
+  tab = manager.open_tab("/?date={yesterday}")
   choose(tab, area)
   by_day = tab.texts(css(".finding p"))
   tab.click("Patterns")
@@ -38,8 +28,8 @@ fn summaries(manager: TestClient, area: Str) -> List<Text> {
 test "a shut room isn't among the rounds in which a family had a table" {
   play(() => {
     manager = library_with_areas()
-    add_round(manager, 9, [0, 0, 0, 0, 0])
-    add_round(manager, 10, [shut, shut, 0, 0, 0])
+    add_round(manager, yesterday, 9, all_empty)
+    add_round(manager, yesterday, 10, children_out_of_use)
     (area, words) = each(
       (
         "Children",
@@ -54,32 +44,33 @@ test "a shut room isn't among the rounds in which a family had a table" {
 test "the rounds that are left out are counted, but not one that's unfinished" {
   play(() => {
     manager = library_with_areas()
-    add_round(manager, 9, [1, 3, 0, 0, 0])
-    for hour in [10, 11] { add_round(manager, hour, [shut, shut, 0, 0, 0]) }
-    add_round(manager, 12, [shut, shut, 0, 0])
+    add_round(manager, yesterday, 9, children_taken)
+    for hour in [10, 11] { add_round(manager, yesterday, hour, children_out_of_use) }
+    add_round(manager, yesterday, 12, children_out_of_use[..4])
     words = "A family of four had no table in 1 of 1 round. Clearing belongings wouldn't have changed that. 2 rounds with no seats are left out."
     expect summaries(manager, "Children") == [words, words]
   })
 }
 
 // What a round found in Children.
-type Found = a_table | no_table | out_of_use | no_tables_there | unfinished
-type Rounds = List<Found> where it.size <= 6
+type InChildren = a_table | no_table | out_of_use | no_tables_there | unfinished
+type Rounds = List<InChildren> where it.size <= 6
 
 test "both screens account for every finished round, as counted or as left out" (day: Rounds) {
   set_time_limit(5m)
   play(() => {
     manager = library_with_areas()
-    add_round(manager, 23, [])  // This has Children offered, whatever is drawn.
+    add_round(manager, yesterday, 23, [])  // This has Children offered, whatever is drawn.
     for hour, found in day {
       match found {
-        :a_table => add_round(manager, hour, [shut, 2, 4, 2, 4])
-        :no_table => add_round(manager, hour, [1, 3, 0, 0, 0])
-        :out_of_use => add_round(manager, hour, [shut, shut, 0, 0, 0])
-        :unfinished => add_round(manager, hour, [shut, shut, 0, 0])
+        :a_table =>
+          add_round(manager, yesterday, hour, [out_of_use, (2, 0), (4, 0), (2, 0), (4, 0)])
+        :no_table => add_round(manager, yesterday, hour, children_taken)
+        :out_of_use => add_round(manager, yesterday, hour, children_out_of_use)
+        :unfinished => add_round(manager, yesterday, hour, children_out_of_use[..4])
         :no_tables_there => {
           for name in ["Oak", "Elm"] { move_to_area(manager, name, "Silent") }
-          add_round(manager, hour, [0, 0, 0, 0, 0])
+          add_round(manager, yesterday, hour, all_empty)
           for name in ["Oak", "Elm"] { move_to_area(manager, name, "Children") }
         }
       }

@@ -1,16 +1,16 @@
 // Hours and days go by the library's clock. Most other scenes keep UTC, where that doesn't show.
-import calls { Seen }
 import test_tabs { css }
 import time
 import tzdata
 import server/scenarios { TestClient, move_clock, wait }
-import ./counting { count }
-import ./day { add_round }
+import ./counting
+import ./day
 import ./main { play }
-import ./rounds { on_date }
+import ./rounds
 import ./spreadsheet
 import ./time_zone
 import ./helpers/accounts { invited, signed_in }
+import ./helpers/counts { Found, add_round, count, delete_round, on_date, walk_round }
 import ./helpers/library { set_zone, small_library }
 
 with scenarios
@@ -22,12 +22,7 @@ fn library_at(zone_name: Str, moment: Str) -> TestClient {
   signed_in("manager")
 }
 
-// Counts every table in this hour's round, and returns its id.
-fn walk_round(client: TestClient) -> Text {
-  round = client.send(Server.rounds.start())
-  for name in ["Window", "Oak", "Nook"] { count(client, round, name, 1) }
-  round
-}
+const one_at_each: List<Found> = [(1, 0), (1, 0), (1, 0)]
 
 // The date and hour of each row in the last week's CSV file.
 fn week_of_rounds(client: TestClient) -> List<Text> {
@@ -42,7 +37,7 @@ test "today is the library's, whether UTC is a day ahead of it or a day behind" 
       ("Pacific/Auckland", "2027-03-02T10:00:00+13:00", "Tuesday, March 2, 2027", "10 AM"),
     )
     manager = library_at(zone_name, moment)
-    _ = walk_round(manager)
+    _ = walk_round(manager, one_at_each)
     tab = manager.open_tab("/")
     expect tab.texts(css("hgroup > *")) == ["Today", day] and tab.is_disabled("Later day")
     expect tab.is_visible("The room at {hour}")
@@ -57,14 +52,14 @@ test "the hour, the day and the week turn at midnight on a clock that's off UTC'
       each(("Asia/Kolkata", "+05:30"), ("Asia/Kathmandu", "+05:45"), ("America/St_Johns", "-03:30"))
     manager = library_at(zone_name, "2027-03-01T23:01:00{offset}")
     add_round(manager, "2027-02-23", 12, [(0, 0), (0, 0), (0, 0)])
-    first = walk_round(manager)
+    first = walk_round(manager, one_at_each)
     wait(58m)
     expect manager.send(Server.rounds.start()) == first
     expect manager.send(Server.day.rounds_on(none))?.date == on_date("2027-03-01")
     expect week_of_rounds(manager) == ["2027-02-23 12", "2027-03-01 23"]
 
     wait(1m)
-    _ = walk_round(manager)
+    _ = walk_round(manager, one_at_each)
     expect manager.send(Server.day.rounds_on(none))?.date == on_date("2027-03-02")
     expect week_of_rounds(manager) == ["2027-03-01 23", "2027-03-02 0"]
   })
@@ -74,10 +69,10 @@ test "when summer time begins, an hour is skipped, and a round still has its 60 
   play(() => {
     manager = library_at("America/New_York", "2027-03-14T01:50:00-05:00")
     (ann, _) = invited("ann", :staff)
-    first = walk_round(ann)
+    first = walk_round(ann, one_at_each)
     wait(59m)  // It's 3:49 now.
     count(ann, first, "Oak", 2)
-    _ = walk_round(ann)
+    _ = walk_round(ann, one_at_each)
     wait(1m)
     expect count(ann, first, "Oak", 3) fails e and e.message.starts_with("This round has closed.")
     expect week_of_rounds(manager) == ["2027-03-14 1", "2027-03-14 3"]
@@ -143,15 +138,14 @@ test "a round from paper may be 364 of the library's days old, and no more" with
 
 test "a round that's over a year old can still be seen, corrected and deleted" with test_tabs {
   play(() => {
-    round = walk_round(small_library())
+    round = walk_round(small_library(), one_at_each)
     move_clock(24h * 400)
     manager = signed_in("manager")
     expect manager.open_tab("/rounds").texts(css(".row-link")) == ["Mar 1, 2027, 9 AM"]
     count(manager, round, "Oak", 6)
     expect manager.open_tab("/?date=2027-03-01").texts(css(".bar")) == ["4", "1", "1", "0"]
 
-    lines = manager.send(Server.counting.sheet_for(round)).lines
-    manager.send(Server.rounds.delete(round, Seen.of(lines.map(line => line.count?.id))))
+    delete_round(manager, round)
     expect manager.open_tab("/rounds").is_visible("No rounds yet.")
   })
 }
@@ -160,12 +154,12 @@ test "when summer time ends, the hour that comes twice has one round, which clos
   play(() => {
     manager = library_at("Australia/Adelaide", "2027-04-04T02:10:00+10:30")
     (ann, _) = invited("ann", :staff)
-    first = walk_round(ann)
+    first = walk_round(ann, one_at_each)
     wait(1h)  // It's 2:10 again.
     expect ann.send(Server.rounds.start()) == first
     expect count(ann, first, "Oak", 3) fails e and e.message.starts_with("This round has closed.")
     wait(50m)
-    _ = walk_round(ann)
+    _ = walk_round(ann, one_at_each)
     expect week_of_rounds(manager) == ["2027-04-04 2", "2027-04-04 3"]
   })
 }
@@ -185,14 +179,14 @@ test "a week is seven of the library's days, even if the clocks changed in it" {
 test "a new time zone moves no round, and is refused while it would put one in the future" {
   play(() => {
     manager = small_library()
-    _ = walk_round(manager)
+    _ = walk_round(manager, one_at_each)
     expect set_zone(manager, "Atlantic/Azores") fails e  // It's 8 AM there.
       and e.message.starts_with("The latest round's hour hasn't come yet in that time zone.")
     expect manager.send(Server.time_zone.chosen()) == "UTC"
 
     wait(1h)
     for zone_name in ["Atlantic/Azores", "Europe/Berlin"] { set_zone(manager, zone_name) }
-    _ = walk_round(manager)
+    _ = walk_round(manager, one_at_each)
     expect week_of_rounds(manager) == ["2027-03-01 9", "2027-03-01 11"]
   })
 }

@@ -7,13 +7,13 @@ import server/scenarios { TestClient, kill, start }
 import ../share/choices { Choice }
 import ../share/furniture { Seats }
 import ../share/seating { PartySize }
-import ./counting { count, put_out_of_use, shutting }
 import ./day
 import ./main { play }
 import ./patterns
-import ./rounds { on_date }
+import ./rounds
 import ./spreadsheet
 import ./tables { Details }
+import ./helpers/counts { count, delete_round, on_date, put_out_of_use, saving_area }
 import ./helpers/library { area_id, move_to_area, renaming, small_library, table_named }
 
 with scenarios
@@ -30,7 +30,7 @@ type Step =
   | count_one(slot: SlotIndex, which: u8, people: u8, belongings: u8)
   | count_all(slot: SlotIndex, people: u8, belongings: u8)
   | rope_off(slot: SlotIndex, which: u8)
-  | shut_area(slot: SlotIndex, which: u8)
+  | rope_off_area(slot: SlotIndex, which: u8)
   | delete_round(slot: SlotIndex)
   | add_table(seats: Seats)
   | change_table(which: u8, seats: Seats)
@@ -110,7 +110,7 @@ fn Model.apply(edit self, manager: TestClient, step: Step, new_name: Text) {
 
       @count_table(manager, slot, which, 0, 0, is_out_of_use: true)
     }
-    :shut_area(slot, which) => {
+    :rope_off_area(slot, which) => {
       @add_if_missing(manager, slot)
       size = @rounds[slot].tables.size
       area = copy @rounds[slot].tables[Int(which) % size].area
@@ -120,15 +120,14 @@ fn Model.apply(edit self, manager: TestClient, step: Step, new_name: Text) {
         }
       }
 
-      manager.send(shutting(manager, @rounds[slot].id, @area_names[area]))
+      manager.send(saving_area(manager, @rounds[slot].id, @area_names[area]))
       for edit it in @rounds[slot].tables {
         if it.area != area { continue }
         (it.people, it.belongings, it.is_counted, it.is_out_of_use) = (0, 0, true, true)
       }
     }
     :delete_round(slot) => if @rounds.swap_remove(slot) is some(round) {
-      lines = manager.send(Server.counting.sheet_for(round.id)).lines
-      manager.send(Server.rounds.delete(round.id, Seen.of(lines.map(line => line.count?.id))))
+      delete_round(manager, round.id)
     }
     :add_table(seats) => {
       manager.send(Server.tables.add(new_name, seats, 1))

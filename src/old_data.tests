@@ -8,7 +8,6 @@ import server/saved_state
 import server/scenarios { Checkpoint }
 import server/store
 import ./account
-import ./counting { count }
 import ./main { play_after }
 import ./people
 import ./roles { Role }
@@ -18,6 +17,7 @@ import ./helpers/accounts {
   added_at_start, id_of, invite, inviters, link_works, listed_names, mailed_code, own_name, rename,
   signed_in,
 }
+import ./helpers/counts { count }
 import ./helpers/library { small_library }
 
 with scenarios

@@ -1,10 +1,9 @@
 // A tab stays on its release across an upgrade, and ignores any field that it doesn't know. These
 // make the calls that old pages make. slow/old_tab.sh tries a real one.
 import server/scenarios
-import ./counting { put_out_of_use }
-import ./day { add_round, out_of_use }
 import ./main { play }
 import ./rounds
+import ./helpers/counts { add_round, out_of_use, put_out_of_use }
 import ./helpers/library { move_to_area, small_library }
 
 with scenarios

@@ -1,27 +1,15 @@
 import calls { Edit }
 import test_tabs { BrowserTab, css }
 import server/scenarios { TestClient, wait }
-import ./counting { count }
-import ./day { add_round, out_of_use }
 import ./main { play }
 import ./rounds
 import ./spreadsheet
 import ./tables { Details }
-import ./helpers/accounts { invited, signed_in }
+import ./helpers/accounts { signed_in }
+import ./helpers/counts { add_round, count, month_of_rounds, out_of_use }
 import ./helpers/library { small_library, table_named }
 
 with scenarios, test_tabs
-
-// Returns a viewer. The comments give each table's empty seats as found, and then cleared.
-pub fn month_of_rounds() -> TestClient {
-  manager = small_library()
-  add_round(manager, "2027-02-01", 14, [(4, 0), (6, 0), (2, 0)])  // a day too old for four weeks
-  add_round(manager, "2027-02-02", 15, [(0, 0), (0, 0), (0, 0)])  // Tuesday: 4 6 2, and the same
-  add_round(manager, "2027-02-20", 14, [(1, 0), (1, 2), (0, 1)])  // Saturday: 3 3 1, and 3 5 2
-  add_round(manager, "2027-02-27", 14, [(1, 1), (4, 0), (1, 1)])  // Saturday: 2 2 0, and 3 2 1
-  add_round(manager, "2027-02-27", 15, [(4, 0), (6, 0)])          // unfinished
-  invited("vi").0
-}
 
 fn bars(tab: BrowserTab) -> Text { tab.texts(css(".bar")).join(" ") }
 

@@ -1,26 +1,21 @@
 // In Patterns, a zero means never, and "100%" means every round.
-import calls { Seen }
 import test_tabs { css }
-import time
-import server/scenarios { TestClient }
-import ../share/seating { Tally }
-import ./counting
+import server/scenarios
 import ./main { play }
-import ./rounds { on_date }
 import ./screens { has_overlapping_figures }
-import ./tables
+import ./helpers/counts { Found, add_round, on_date }
 import ./helpers/library { library_of }
 
 with scenarios, test_tabs
 
-// Each table is either wholly free or full.
-fn add_round(manager: TestClient, days_ago: Int, hour: time.Hour, is_free: fn(Str) -> Bool) {
-  date = on_date("2027-03-01").plus_days(-days_ago) else panic("not a date")
-  round = manager.send(Server.rounds.add_earlier(date, hour))
-  for listed in manager.send(Server.tables.list()) {
-    tally = Tally { people: if is_free(listed.name) { 0 } else { 4 } }
-    manager.send(Server.counting.save_count(round, listed.id, Seen.of(none), tally))
-  }
+fn days_ago(days: Int) -> Text {
+  date = on_date("2027-03-01").plus_days(-days) else panic("not a date")
+  "{date}"
+}
+
+// A table of four seats is either wholly free or full.
+fn free_if(is_free: Bool) -> Found {
+  (if is_free { 0 } else { 4 }, 0)
 }
 
 test "an average that's rare is told from none, and no figure covers another" {
@@ -30,10 +25,13 @@ test "an average that's rare is told from none, and no figure covers another" {
 
     // These are an hour, its number of rounds, and how many of them found the table free.
     for (hour, rounds, free) in [(0, 84, 0), (1, 84, 1), (2, 21, 1), (3, 19, 1)] {
-      for days_ago in 0..rounds { add_round(manager, days_ago, hour, _ => days_ago < free) }
+      for day in 0..rounds {
+        add_round(manager, days_ago(day), hour, [free_if(day < free)])
+      }
     }
 
-    add_round(manager, 1, 23, _ => true)  // This crowds the chart with a whole day's hours.
+    // This crowds the chart with a whole day's hours.
+    add_round(manager, days_ago(1), 23, [(0, 0)])
     tab = manager.open_tab("/patterns?weeks=12")
     expect tab.texts(css(".bar")).chunks(4).map(hour => hour.join(" "))
       == ["0 0 0 0", "<0.1 <0.1 <0.1 <0.1", "0.2 0.1 <0.1 <0.1", "0.2 0.1 0.1 0.1", "4 2 1 1"]
@@ -50,12 +48,8 @@ test "a share that's rare or nearly whole says so, and sorts between its neighbo
     // A table's name is how many of the 300 rounds find it free. No tie would sort these rightly.
     manager = library_of([("300", 4), ("299", 4), ("3", 4), ("1", 4), ("0", 4)])
     for number in 0..300 {
-      add_round(
-        manager,
-        1 + number / 24,
-        number % 24,
-        name => name.to_int() is some(free) and number < free,
-      )
+      counts = [300, 299, 3, 1, 0].map(free => free_if(number < free))
+      add_round(manager, days_ago(1 + number / 24), number % 24, counts)
     }
 
     tab = manager.open_tab("/patterns")

@@ -1,14 +1,12 @@
 import tasks
 import test_tabs { css }
 import server/scenarios { wait }
-import ./counting { count, line_for, saving }
 import ./main { play }
 import ./helpers/accounts { invited, signed_in }
+import ./helpers/counts { count, line_for, on_date, saving }
 import ./helpers/library { set_zone, small_library }
 
 with scenarios
-
-pub fn on_date(text: Str) -> time.Date { time.Date.parse(text) else panic("not a date") }
 
 test "staff who start a round at the same time get the same one, until the hour turns" {
   play(() => {

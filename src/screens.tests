@@ -2,13 +2,13 @@
 import test_tabs { BrowserTab, css, in_row }
 import server/scenarios
 import ./area_charts { choose }
-import ./counting { count, put_out_of_use, saving }
-import ./day { add_round }
+import ./counting
 import ./main { play }
 import ./people
-import ./rounds { on_date }
+import ./rounds
 import ./tables
 import ./helpers/accounts { invited, signed_in }
+import ./helpers/counts { add_round, count, on_date, put_out_of_use, saving }
 import ./helpers/library { library_of, small_library }
 
 with scenarios, test_tabs

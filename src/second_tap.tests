@@ -1,13 +1,12 @@
 // A second tap on the same spot of a phone, once the first has moved the tables about.
 import test_tabs { BoundingBox, BrowserTab, css, in_row }
 import server/scenarios { TestClient, becomes_true, wait }
-import ./counting { count }
 import ./main { play }
 import ./rounds
 import ./sheet_screen { saved_counts }
-import ./whole_area { counts_in }
 import ./whole_area_screen { waiting }
 import ./helpers/accounts { invited }
+import ./helpers/counts { count, counts_in }
 import ./helpers/library { library_of, library_with_areas }
 
 with scenarios, test_tabs

@@ -2,9 +2,9 @@
 // what should still be on Ann's screen.
 import test_tabs { BrowserTab, css, in_row }
 import server/scenarios { TestClient, wait }
-import ./counting { count, line_for }
 import ./main { play }
 import ./sheet_screen { pick, shared_round }
+import ./helpers/counts { count, line_for }
 
 with scenarios, test_tabs
 

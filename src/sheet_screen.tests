@@ -2,11 +2,10 @@
 import sim { always }
 import test_tabs { BrowserTab, css, in_row }
 import server/scenarios { TestClient, becomes_true, wait }
-import ./counting { count, line_for, put_out_of_use }
-import ./day { add_round }
 import ./main { play }
-import ./rounds { on_date }
+import ./rounds
 import ./helpers/accounts { invited }
+import ./helpers/counts { add_round, count, line_for, on_date, put_out_of_use }
 import ./helpers/library { library_with_areas, move_to_area, renaming, small_library }
 
 with scenarios, test_tabs

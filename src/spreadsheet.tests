@@ -1,7 +1,7 @@
 import test_tabs
 import server/scenarios
 import ./main { play }
-import ./patterns { month_of_rounds }
+import ./helpers/counts { month_of_rounds }
 
 test "a viewer downloads a row for each finished round" with scenarios, test_tabs {
   play(() => {

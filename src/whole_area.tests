@@ -1,30 +1,17 @@
 // Putting a whole area out of use, on the server. Children has Oak and Elm, Silent has Ash and Yew,
 // and Fir has no area.
 import tasks
-import server/scenarios { TestClient, anonymous, kill, start, wait }
-import ./counting { count, line_for, put_out_of_use, saving, shutting }
+import server/scenarios { anonymous, kill, start, wait }
+import ./counting
 import ./main { play }
-import ./rounds { on_date }
+import ./rounds
 import ./helpers/accounts { invited }
-import ./helpers/library { area_id, library_with_areas, move_to_area }
+import ./helpers/counts {
+  count, counts_in, line_for, on_date, put_out_of_use, saving, saving_area, staffed_round,
+}
+import ./helpers/library { area_id, move_to_area }
 
 with scenarios
-
-// Each table that has a count, with its people and its counter.
-pub fn counts_in(client: TestClient, round_id: Str) -> List<Text> {
-  client.send(Server.counting.sheet_for(round_id)).lines.filter_map(line => {
-    saved = try line.count
-    people: Text = if saved.tally.is_out_of_use { "out" } else { "{saved.tally.people}" }
-    "{line.table.name} {people} {saved.counter}"
-  })
-}
-
-// Returns the manager, Ann, Bo and this hour's round.
-pub fn staffed_round() -> (TestClient, TestClient, TestClient, Text) {
-  manager = library_with_areas()
-  round = manager.send(Server.rounds.start())
-  (manager, invited("Ann", :staff).0, invited("Bo", :staff).0, round)
-}
 
 test "an area's numbers are replaced, and no other area or round changes" {
   play(() => {
@@ -32,7 +19,7 @@ test "an area's numbers are replaced, and no other area or round changes" {
     earlier = manager.send(Server.rounds.add_earlier(on_date("2027-03-01"), 8))
     count(manager, earlier, "Oak", 3)
     for name in ["Oak", "Ash"] { count(bo, round, name, 2) }
-    ann.send(shutting(ann, round, "Children"))
+    ann.send(saving_area(ann, round, "Children"))
     expect counts_in(ann, round) == ["Oak out Ann", "Elm out Ann", "Ash 2 Bo"]
     expect counts_in(ann, earlier) == ["Oak 3 Manager"]
     wait(1h)
@@ -43,11 +30,11 @@ test "an area's numbers are replaced, and no other area or round changes" {
 test "a table that's already out of use keeps its count, whether or not Ann had seen that" {
   play(() => {
     (_, ann, bo, round) = staffed_round()
-    unaware = shutting(ann, round, "Children")
+    unaware = saving_area(ann, round, "Children")
     put_out_of_use(bo, round, "Oak")
     oak = line_for(bo, round, "Oak")
     wait(5m)
-    ann.send(if each(true, false) { unaware } else { shutting(ann, round, "Children") })
+    ann.send(if each(true, false) { unaware } else { saving_area(ann, round, "Children") })
     expect counts_in(ann, round) == ["Oak out Bo", "Elm out Ann"]
     expect line_for(bo, round, "Oak") == oak
   })
@@ -62,7 +49,7 @@ test "numbers that Ann hasn't seen stop the whole area, unless they're in anothe
       else => {}
     }
 
-    (children, silent) = (shutting(ann, round, "Children"), shutting(ann, round, "Silent"))
+    (children, silent) = (saving_area(ann, round, "Children"), saving_area(ann, round, "Silent"))
     count(bo, round, "Elm", 2)
     expect ann.send(children) fails e and e.message.contains("someone has just counted Elm.")
     ann.send(silent)
@@ -77,7 +64,7 @@ test "an area is the tables that the round began with in it" {
     move_to_area(manager, "Oak", "")
     cafe = Server.counting.save_area_out_of_use(round, area_id(manager, "Café"), Set())
     expect ann.send(cafe) fails e and e.message == "That area isn't in this round."
-    ann.send(shutting(ann, round, "No area"))
+    ann.send(saving_area(ann, round, "No area"))
     expect counts_in(ann, round) == ["Fir out Ann"]
   })
 }
@@ -85,15 +72,15 @@ test "an area is the tables that the round began with in it" {
 test "only a manager puts an area out of use in a closed or paper round, and that lasts" {
   play(() => {
     (manager, ann, _, round) = staffed_round()
-    call = shutting(manager, round, "Silent")
+    call = saving_area(manager, round, "Silent")
     expect invited("vi").0.send(call) fails e and e.kind is :forbidden
     expect anonymous().send(call) fails e and e.kind is :signed_out
     wait(1h)
     both = [round, manager.send(Server.rounds.add_earlier(on_date("2027-02-28"), 9))]
     for id in both {
-      expect ann.send(shutting(ann, id, "Silent")) fails e and e.kind is :forbidden
+      expect ann.send(saving_area(ann, id, "Silent")) fails e and e.kind is :forbidden
       expect counts_in(ann, id).is_empty()
-      manager.send(shutting(manager, id, "Silent"))
+      manager.send(saving_area(manager, id, "Silent"))
     }
 
     kill()
@@ -107,7 +94,7 @@ test "only a manager puts an area out of use in a closed or paper round, and tha
 test "of an area and one of its tables that are saved at once, the second is refused" {
   play(() => {
     (_, ann, bo, round) = staffed_round()
-    presses = [shutting(ann, round, "Children"), saving(round, line_for(bo, round, "Elm"), 2)]
+    presses = [saving_area(ann, round, "Children"), saving(round, line_for(bo, round, "Elm"), 2)]
     replies = simulate(only: [], () => tasks.map_index(2, i => [ann, bo][i].post_call(presses[i])))
     expect replies.count(reply => reply.status() < 300) == 1
     expected: List<Text> = if replies[0].status() < 300 {
@@ -124,7 +111,7 @@ test "two people can put one area out of use at once, and it's all in one of the
   play(() => {
     (_, ann, bo, round) = staffed_round()
     count(bo, round, "Elm", 2)
-    call = shutting(ann, round, "Children")
+    call = saving_area(ann, round, "Children")
     simulate(only: [], () => { _ = tasks.map_index(2, i => [ann, bo][i].send(call)) })
     name = line_for(ann, round, "Oak").count?.counter else panic("not counted")
     expect counts_in(ann, round) == ["Oak out {name}", "Elm out {name}"]
@@ -135,7 +122,8 @@ test "however the server stops, the whole area is saved or none of it is" {
   play(() => {
     (_, ann, bo, round) = staffed_round()
     for name in ["Elm", "Ash"] { count(bo, round, name, 2) }
-    (call, retrying) = (shutting(ann, round, "Children"), ann.with_header("idempotency-key", "a"))
+    (call, retrying) =
+      (saving_area(ann, round, "Children"), ann.with_header("idempotency-key", "a"))
     reply = simulate(() => retrying.post_call(call))
     all_saved: List<Text> = ["Oak out Ann", "Elm out Ann", "Ash 2 Bo"]
     found = counts_in(ann, round)

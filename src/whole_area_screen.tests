@@ -4,13 +4,15 @@ import sim { always }
 import test_tabs { BrowserTab, css, in_row }
 import server/scenarios { TestClient, becomes_true, wait }
 import ./area_charts { choose, download, open_hour }
-import ./counting { count, put_out_of_use, saving, shutting }
+import ./counting
 import ./main { play }
-import ./rounds { on_date }
+import ./rounds
 import ./screens { fits_phone }
 import ./sheet_screen { finish, pick, saved_counts }
 import ./tables
-import ./whole_area { counts_in, staffed_round }
+import ./helpers/counts {
+  count, counts_in, on_date, put_out_of_use, saving, saving_area, staffed_round,
+}
 import ./helpers/library { library_of, move_to_area, renaming }
 
 with scenarios, test_tabs
@@ -227,7 +229,7 @@ test "if Bo puts the area out of use while Ann is being asked, the question goes
     tab = ann.open_tab("/rounds/{round}")
     pick(tab, "Oak", 1, 0)
     ask(tab, "Children")
-    bo.send(shutting(bo, round, "Children"))
+    bo.send(saving_area(bo, round, "Children"))
     expect becomes_true(5s, () => tab.screen().contains("changed before you could answer"))
     expect tab.texts(css(".clash p")) == ["Theirs: Out of use", "Yours: 1 person, 3 empty"]
   })
