@@ -1,15 +1,14 @@
 // One day in a library with areas, whose figures were worked out by hand. Children has Oak (4
 // seats) and Elm (6), Silent has Ash (4) and Yew (2), and Fir (4) has no area.
-import csv
 import test_tabs { BrowserTab, css, in_row, role }
 import server/scenarios { TestClient, kill, start, wait }
-import ./day_screen { bars, captions }
 import ./main { play }
-import ./sheet_screen { finish }
 import ./tables
 import ./helpers/accounts { invited }
+import ./helpers/charts { bars, captions, choose, download, open_hour, table_rows }
 import ./helpers/counts { Found, count, line_for, out_of_use, put_out_of_use, walk_round }
 import ./helpers/library { library_with_areas, move_to_area, renaming }
+import ./helpers/sheet { finish }
 
 with scenarios, test_tabs
 
@@ -31,34 +30,11 @@ fn three_rounds() -> TestClient {
   manager
 }
 
-// Adds an area to the choice.
-pub fn choose(tab: BrowserTab, name: Str) {
-  tab.click("Areas")
-  tab.click(role(:option, name))
-  tab.press("escape")
-}
-
 fn offered(tab: BrowserTab) -> List<Text> {
   tab.click("Areas")
   names = tab.texts(css("[role=option]"))
   tab.press("escape")
   names
-}
-
-// The open hour's empty seats and parties, and then its name and marks.
-pub fn open_hour(tab: BrowserTab) -> Text {
-  tab.texts(css(".chosen .bar, .chosen .caption > *")).join(", ")
-}
-
-fn table_uses(tab: BrowserTab) -> List<Text> {
-  tab.texts(css(".table-uses tbody tr > *")).chunks(7).map(row => row.join(" "))
-}
-
-// The rows of the file, without its titles or any quotes that are put around its cells.
-pub fn download(tab: BrowserTab) -> List<Text> {
-  tab.click("Download CSV")
-  file = tab.downloads().last() else panic("no file")
-  csv.rows(file.text().replace("\u{feff}", ""), ',')[1..].map(row => row.join(","))
 }
 
 test "a free table in the silent room no longer hides a packed children's corner" {
@@ -217,7 +193,7 @@ test "Patterns and its file go by the choice, which carries between the screens"
     _ = three_rounds()
     tab = invited("vi").0.open_tab("/patterns")
     expect tab.has_text(css(".finding"), "no table in 1 of 3 rounds")
-    expect table_uses(tab).has("Oak 4 2 100% 0% 0% 1") and table_uses(tab).size == 5
+    expect table_rows(tab).has("Oak 4 2 100% 0% 0% 1") and table_rows(tab).size == 5
     expect download(tab)[1] == "2027-03-01,11,16,6,2,yes,8,3,1,0,10,4,2,1,Whole library,4"
 
     tab.click("By day")
@@ -227,7 +203,7 @@ test "Patterns and its file go by the choice, which carries between the screens"
     expect tab.has_text(css(".finding"), "no table in 2 of 2 rounds")
     expect captions(tab) == "10 AM, 1 round, 11 AM, 1 round" and bars(tab, "empty") == "5 5"
     expect tab.texts(css(".heat")) == ["1 of 1", "1 of 1"]
-    expect table_uses(tab) == ["Elm 6 2 0% 100% 0% 1", "Oak 4 2 100% 0% 0% 1"]
+    expect table_rows(tab) == ["Elm 6 2 0% 100% 0% 1", "Oak 4 2 100% 0% 0% 1"]
     expect download(tab) == [
       "2027-03-01,10,10,3,2,yes,5,2,1,0,7,3,2,1,Children,0",
       "2027-03-01,11,10,3,2,yes,5,2,1,0,7,3,2,1,Children,0",
@@ -267,7 +243,7 @@ test "a reader can go back from an area that never had a table in use" {
     choose(tab, "Whole library")
     expect bars(tab, "empty") == "11 8 10 11"
     tab.click("Patterns")
-    expect table_uses(tab).last() == "Pine 4 0 – – – 1"
+    expect table_rows(tab).last() == "Pine 4 0 – – – 1"
   })
 }
 

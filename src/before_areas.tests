@@ -6,13 +6,12 @@ import server/saved_state
 import server/scenarios
 import server/store
 import ../share/hours { Slot }
-import ./area_charts { choose }
-import ./day_screen { bars }
 import ./main { play_after }
 import ./rounds
 import ./spreadsheet
 import ./state { Signature, store_options }
 import ./helpers/accounts { signed_in }
+import ./helpers/charts { bars, choose }
 import ./helpers/counts { count, on_date }
 import ./helpers/library { move_to_area }
 

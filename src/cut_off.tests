@@ -4,15 +4,9 @@ import test_tabs { BrowserTab, css, in_row }
 import server/scenarios { TestClient, becomes_true, wait }
 import ./main { play }
 import ./helpers/counts { count, counts_in, staffed_round }
+import ./helpers/sheet { wait_for_closing }
 
 with scenarios, test_tabs
-
-fn wait_for_closing(tab: BrowserTab) {
-  tab.hide()
-  wait(1h)
-  tab.show()
-  expect becomes_true(5s, () => tab.has_text(css("main"), "This round"))
-}
 
 // The name and the lines of each table that's in sight.
 fn in_sight(tab: BrowserTab) -> List<Text> { tab.texts(css(".sheet :is(h2, p)")) }

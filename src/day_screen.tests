@@ -4,6 +4,7 @@ import server/scenarios { becomes_true }
 import ./main { play }
 import ./rounds
 import ./helpers/accounts { invited, signed_in }
+import ./helpers/charts { bars, captions }
 import ./helpers/counts { add_round, count, out_of_use }
 import ./helpers/library { small_library }
 
@@ -19,12 +20,6 @@ fn busy_saturday() -> BrowserTab {
   add_round(manager, "2027-02-27", 15, [(0, 4), (5, 0), (2, 0)])  // 0 1 0, and 4 1 0
   invited("vi").0.open_tab("/?date=2027-02-27")
 }
-
-pub fn bars(tab: BrowserTab, series: Str) -> Text {
-  tab.texts(css(".bar.series-{series}")).join(" ")
-}
-
-pub fn captions(tab: BrowserTab) -> Text { tab.texts(css(".caption > *")).join(", ") }
 
 test "each finished hour has its empty seats and its parties, and the others have no bars" {
   play(() => {

@@ -2,8 +2,8 @@
 // Silent has Ash (4) and Yew (2), and Fir (4) has no area.
 import test_tabs { css }
 import server/scenarios { TestClient }
-import ./area_charts { choose }
 import ./main { play }
+import ./helpers/charts { choose }
 import ./helpers/counts { Found, add_round, out_of_use }
 import ./helpers/library { library_with_areas, move_to_area }
 

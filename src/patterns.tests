@@ -1,17 +1,18 @@
 import calls { Edit }
 import test_tabs { BrowserTab, css }
-import server/scenarios { TestClient, wait }
+import server/scenarios { wait }
 import ./main { play }
 import ./rounds
 import ./spreadsheet
 import ./tables { Details }
 import ./helpers/accounts { signed_in }
+import ./helpers/charts { table_rows }
 import ./helpers/counts { add_round, count, month_of_rounds, out_of_use }
 import ./helpers/library { small_library, table_named }
 
 with scenarios, test_tabs
 
-fn bars(tab: BrowserTab) -> Text { tab.texts(css(".bar")).join(" ") }
+fn all_bars(tab: BrowserTab) -> Text { tab.texts(css(".bar")).join(" ") }
 
 fn weekday(tab: BrowserTab, number: Int) -> List<Text> {
   tab.texts(css(".week tbody tr > *"))[3 * number - 3..3 * number]
@@ -23,27 +24,22 @@ fn share(tab: BrowserTab, selector: Str) -> F64? {
   (try style.cut_text("--share:").1).cut('%').0.trim().to_float()
 }
 
-fn table_rows(client: TestClient) -> List<Text> {
-  cells = client.open_tab("/patterns").texts(css(".table-uses tbody tr > *"))
-  cells.chunks(7).map(row => row.join(" "))
-}
-
 test "an average day is made of the finished rounds in the period" {
   play(() => {
     tab = month_of_rounds().open_tab("/patterns")
     expect tab.texts(css(".caption > *")) == ["2 PM", "2 rounds", "3 PM", "1 round"]
-    expect bars(tab) == "5.5 2 1 0 12 6 3 2"
+    expect all_bars(tab) == "5.5 2 1 0 12 6 3 2"
     expect tab.is_visible(
       "A family of four had no table in 2 of 3 rounds. With belongings cleared, that would be 1."
     )
     tab.click("Clear unattended belongings")
-    expect bars(tab) == "8 3 1.5 0.5 12 6 3 2"
+    expect all_bars(tab) == "8 3 1.5 0.5 12 6 3 2"
     tab.click("Parties won't share a table")
-    expect bars(tab) == "8 0.5 0 0 12 3 2 2"
+    expect all_bars(tab) == "8 0.5 0 0 12 3 2 2"
     tab.click("1 week")
-    expect bars(tab) == "6 0 0 0"
+    expect all_bars(tab) == "6 0 0 0"
     tab.click("12 weeks")
-    expect bars(tab) == "5.3 0.3 0 0 12 3 2 2"
+    expect all_bars(tab) == "5.3 0.3 0 0 12 3 2 2"
   })
 }
 
@@ -84,7 +80,7 @@ test "the headline is a warning unless a family always had a table" {
 
 test "the tables that most often had belongings come first" {
   play(() => {
-    expect table_rows(month_of_rounds())
+    expect table_rows(month_of_rounds().open_tab("/patterns"))
       == ["Nook 2 3 33% 67% 33% 0", "Window 4 3 67% 33% 33% 0", "Oak 6 3 33% 33% 33% 0"]
   })
 }
@@ -112,7 +108,7 @@ test "an average of ten or more is a whole number, and a smaller one isn't" {
     add_round(manager, "2027-02-25", 14, [(0, 0), (0, 0), (2, 0)])  // 4 6 0
     add_round(manager, "2027-02-26", 14, [(0, 0), (0, 0), (1, 0)])  // 4 6 1
     add_round(manager, "2027-02-27", 14, [(1, 0), (0, 0), (0, 0)])  // 3 6 2
-    expect bars(manager.open_tab("/patterns")) == "11 5 3 1.7"
+    expect all_bars(manager.open_tab("/patterns")) == "11 5 3 1.7"
   })
 }
 
@@ -124,11 +120,11 @@ test "a table that was renamed and resized has one row, as its last finished rou
     _ = manager.send(Server.tables.update(table_named(manager, "Oak").id, change))
     round = manager.send(Server.rounds.start())
     for name in ["Window", "Elm"] { count(manager, round, name, 0) }
-    expect table_rows(manager)
+    expect table_rows(manager.open_tab("/patterns"))
       == ["Oak 6 1 100% 100% 0% 0", "Window 4 1 0% 0% 100% 0", "Nook 2 1 0% 0% 0% 0"]
 
     count(manager, round, "Nook", 1)
-    expect table_rows(manager)
+    expect table_rows(manager.open_tab("/patterns"))
       == ["Elm 8 2 50% 50% 50% 0", "Window 4 2 0% 0% 100% 0", "Nook 2 2 50% 0% 0% 0"]
   })
 }
@@ -141,16 +137,17 @@ test "a round with no seats is in no average or count, but says which tables wer
     }
 
     tab = manager.open_tab("/patterns")
-    expect tab.is_visible("No seats in this time") and bars(tab) == ""
-    expect table_rows(manager) == ["Window 4 0 – – – 2", "Oak 6 0 – – – 2", "Nook 2 0 – – – 2"]
+    expect tab.is_visible("No seats in this time") and all_bars(tab) == ""
+    expect table_rows(manager.open_tab("/patterns"))
+      == ["Window 4 0 – – – 2", "Oak 6 0 – – – 2", "Nook 2 0 – – – 2"]
 
     add_round(manager, "2027-02-27", 14, [(1, 0), out_of_use, (0, 0)])  // 3 - 2
     tab.reload()
-    expect tab.texts(css(".caption > *")) == ["2 PM", "1 round"] and bars(tab) == "5 2 1 0"
+    expect tab.texts(css(".caption > *")) == ["2 PM", "1 round"] and all_bars(tab) == "5 2 1 0"
     expect tab.has_text(css(".finding"), "no table in 1 of 1 round.")
     expect tab.texts(css(".heat")) == ["1 of 1"]
     expect manager.send(Server.spreadsheet.of_rounds(4, false)).lines().size == 2
-    expect table_rows(manager)
+    expect table_rows(manager.open_tab("/patterns"))
       == ["Window 4 1 100% 0% 0% 2", "Nook 2 1 0% 0% 100% 2", "Oak 6 0 – – – 3"]
 
     shares = css(".table-uses tbody tr > :nth-child(4)")

@@ -2,7 +2,7 @@
 import test_tabs { css }
 import server/scenarios
 import ./main { play }
-import ./screens { has_overlapping_figures }
+import ./helpers/charts { has_overlapping_figures }
 import ./helpers/counts { Found, add_round, on_date }
 import ./helpers/library { library_of }
 

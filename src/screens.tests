@@ -1,15 +1,16 @@
 // What has to be true of every screen.
-import test_tabs { BrowserTab, css, in_row }
+import test_tabs { css, in_row }
 import server/scenarios
-import ./area_charts { choose }
 import ./counting
 import ./main { play }
 import ./people
 import ./rounds
 import ./tables
 import ./helpers/accounts { invited, signed_in }
+import ./helpers/charts { choose, has_overlapping_figures }
 import ./helpers/counts { add_round, count, on_date, put_out_of_use, saving }
 import ./helpers/library { library_of, small_library }
+import ./helpers/phone { fits_phone }
 
 with scenarios, test_tabs
 
@@ -89,14 +90,6 @@ test "every screen fits a small phone, with 200 tables in 20 areas that have the
   })
 }
 
-// Whether the page needs no scrolling sideways, and these parts of it aren't cut off.
-pub fn fits_phone(tab: BrowserTab, parts: Str) -> Bool {
-  boxes = tab.bounding_boxes(css(parts))
-  not tab.overflows_horizontally(css("html"))
-    and not boxes.is_empty()
-    and boxes.all(box => box.x >= 0.0 and box.x + box.width <= 360.0)
-}
-
 test "53 of 118 empty seats with no table is a warning" {
   play(() => {
     manager = library_of([])
@@ -136,11 +129,6 @@ test "each person's menu is in sight beside who invited them" {
       expect not tab.overflows_horizontally(css(":has(> table)"))
     }
   })
-}
-
-pub fn has_overlapping_figures(tab: BrowserTab) -> Bool {
-  boxes = tab.bounding_boxes(css(".bar b"))
-  boxes.any(box => boxes.count(other => other.overlaps(box)) > 1)
 }
 
 test "the averages of a thirteen-hour day can be read on a tablet" {

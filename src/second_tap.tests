@@ -3,11 +3,10 @@ import test_tabs { BoundingBox, BrowserTab, css, in_row }
 import server/scenarios { TestClient, becomes_true, wait }
 import ./main { play }
 import ./rounds
-import ./sheet_screen { saved_counts }
-import ./whole_area_screen { waiting }
 import ./helpers/accounts { invited }
 import ./helpers/counts { count, counts_in }
 import ./helpers/library { library_of, library_with_areas }
+import ./helpers/sheet { saved_counts, waiting }
 
 with scenarios, test_tabs
 

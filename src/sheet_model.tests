@@ -3,8 +3,8 @@
 import test_tabs { BrowserTab, css, in_row }
 import server/scenarios { TestClient, wait }
 import ./main { play }
-import ./sheet_screen { pick, shared_round }
 import ./helpers/counts { count, line_for }
+import ./helpers/sheet { pick, shared_round }
 
 with scenarios, test_tabs
 

@@ -1,33 +1,15 @@
 // The screen where a round is filled in, used by two people at once.
 import sim { always }
-import test_tabs { BrowserTab, css, in_row }
-import server/scenarios { TestClient, becomes_true, wait }
+import test_tabs { css, in_row }
+import server/scenarios { becomes_true, wait }
 import ./main { play }
 import ./rounds
 import ./helpers/accounts { invited }
 import ./helpers/counts { add_round, count, line_for, on_date, put_out_of_use }
 import ./helpers/library { library_with_areas, move_to_area, renaming, small_library }
+import ./helpers/sheet { finish, pick, saved_counts, shared_round }
 
 with scenarios, test_tabs
-
-// Returns a round's id, Ann's tab with that round open, and her colleague Bo.
-pub fn shared_round() -> (Text, BrowserTab, TestClient) {
-  round = small_library().send(Server.rounds.start())
-  (copy round, invited("Ann", :staff).0.open_tab("/rounds/{round}"), invited("Bo", :staff).0)
-}
-
-pub fn pick(tab: BrowserTab, name: Str, people: Int, belongings: Int) {
-  tab.click(in_row(name, "People: {people}"))
-  tab.click(in_row(name, "Only belongings: {belongings}"))
-}
-
-// Presses a button that ends a count, and waits until the tables take taps again.
-pub fn finish(tab: BrowserTab, button: Str) {
-  tab.click(button)
-  wait(1s)
-}
-
-pub fn saved_counts(tab: BrowserTab) -> List<Text> { tab.texts(css(".saved p")) }
 
 test "two people fill in one round, and each sees the other's tables" {
   play(() => {

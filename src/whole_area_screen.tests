@@ -3,17 +3,17 @@
 import sim { always }
 import test_tabs { BrowserTab, css, in_row }
 import server/scenarios { TestClient, becomes_true, wait }
-import ./area_charts { choose, download, open_hour }
 import ./counting
 import ./main { play }
 import ./rounds
-import ./screens { fits_phone }
-import ./sheet_screen { finish, pick, saved_counts }
 import ./tables
+import ./helpers/charts { choose, download, open_hour }
 import ./helpers/counts {
   count, counts_in, on_date, put_out_of_use, saving, saving_area, staffed_round,
 }
 import ./helpers/library { library_of, move_to_area, renaming }
+import ./helpers/phone { fits_phone }
+import ./helpers/sheet { finish, pick, saved_counts, waiting }
 
 with scenarios, test_tabs
 
@@ -26,33 +26,28 @@ fn ask(tab: BrowserTab, area: Str) {
 
 fn say_yes(tab: BrowserTab) { tab.click(css("dialog button", text: "Save as out of use")) }
 
-fn shut(tab: BrowserTab, area: Str) {
+fn ask_and_say_yes(tab: BrowserTab, area: Str) {
   ask(tab, area)
   say_yes(tab)
 }
 
 // Waits for the next hour, and returns its round and a tab that has it open.
-fn next_round(client: TestClient) -> (Text, BrowserTab) {
+fn open_next_round(client: TestClient) -> (Text, BrowserTab) {
   wait(1h)
   round = client.send(Server.rounds.start())
   (copy round, client.open_tab("/rounds/{round}"))
 }
 
-// The tables on show that have picks which aren't saved.
-pub fn waiting(tab: BrowserTab) -> List<Text> {
-  tab.texts(css("li:has(button.primary, .clash) h2"))
-}
-
 test "Ann narrows her screen, cancels, and then puts Children out of use" {
   play(() => {
     (_, ann, _, _) = staffed_round()
-    (round, tab) = next_round(ann)
+    (round, tab) = open_next_round(ann)
     expect not tab.is_visible(button)
     ask(tab, "Children")
     expect tab.texts(css("dialog :is(h2, p)")) == ["Save every table in Children as out of use?"]
     tab.click("Cancel")
     expect tab.is_visible("0 of 5 tables counted")
-    shut(tab, "Children")
+    ask_and_say_yes(tab, "Children")
     expect counts_in(ann, round) == ["Oak out Ann", "Elm out Ann"]
     expect tab.is_visible("2 of 5 tables counted") and not tab.is_visible(button)
 
@@ -71,13 +66,13 @@ test "Ann narrows her screen, cancels, and then puts Children out of use" {
 test "Ann's picks in the area are dropped, and those in the others wait" {
   play(() => {
     (_, ann, _, _) = staffed_round()
-    shut(next_round(ann).1, "Children")
-    (round, tab) = next_round(ann)
+    ask_and_say_yes(open_next_round(ann).1, "Children")
+    (round, tab) = open_next_round(ann)
     expect counts_in(ann, round).is_empty()
     pick(tab, "Ash", 2, 0)
     finish(tab, in_row("Ash", "Save"))
     for (name, people) in [("Yew", 1), ("Fir", 3)] { pick(tab, name, people, 0) }
-    shut(tab, "Silent")
+    ask_and_say_yes(tab, "Silent")
     tab.type("Area", "Whole library")
     expect saved_counts(tab) == ["Out of use", "Out of use"] and waiting(tab) == ["Fir"]
 
@@ -101,7 +96,7 @@ test "Bo's table keeps his name and time, and the button is back once a table is
     for people in [2, 3] {
       tab.click(in_row("Oak", "Change"))  // This is dropped too, though Oak isn't saved again.
       pick(tab, "Oak", 1, 0)
-      shut(tab, "Children")
+      ask_and_say_yes(tab, "Children")
       expect tab.texts(css(".saved small")) == ["Bo, 5 minutes ago", "Ann, now"]
       expect not tab.is_visible(button)
       tab.click(in_row("Elm", "Change"))
@@ -116,13 +111,13 @@ test "Bo's table keeps his name and time, and the button is back once a table is
 test "No area is the tables that had none when the round began" {
   play(() => {
     (manager, ann, _, _) = staffed_round()
-    (at_ten, tab) = next_round(ann)
+    (at_ten, tab) = open_next_round(ann)
     move_to_area(manager, "Fir", "Café")
-    shut(tab, "No area")
+    ask_and_say_yes(tab, "No area")
     expect counts_in(ann, at_ten) == ["Fir out Ann"]
 
-    for area in ["Children", "Silent"] { shut(tab, area) }
-    _ = next_round(ann)
+    for area in ["Children", "Silent"] { ask_and_say_yes(tab, area) }
+    _ = open_next_round(ann)
     tab.visit("/")
     choose(tab, "Café")
     tab.click("10 AM")
@@ -138,7 +133,7 @@ test "in a closed or paper round, only a manager has the button" {
       tab = ann.open_tab("/rounds/{round}")
       tab.type("Area", "Silent")
       expect not tab.is_visible(button)
-      shut(manager.open_tab("/rounds/{round}"), "Silent")
+      ask_and_say_yes(manager.open_tab("/rounds/{round}"), "Silent")
       expect counts_in(ann, round) == ["Ash out Manager", "Yew out Manager"]
     }
   })
@@ -148,7 +143,7 @@ test "the question has the area's name today, and the numbers that would go, eve
   play(() => {
     (manager, ann, bo, _) = staffed_round()
     manager.send(Server.tables.add("Pine", 2, 2, "Children"))
-    (round, tab) = next_round(ann)
+    (round, tab) = open_next_round(ann)
     tab.type("Area", "Children")
     tab.click("Hide counted tables")
     for name in ["Oak", "Elm", "Ash"] { count(bo, round, name, 2, 1) }
@@ -192,7 +187,7 @@ test "Ann's picks stay if she cancels or has no network, and she's told of the n
     ask(tab, "Children")
     tab.click("Cancel")
     tab.set_network(:offline)
-    shut(tab, "Children")
+    ask_and_say_yes(tab, "Children")
     wait(35s)
     expect tab.screen().contains("The server can't be reached.")
     tab.set_network(:ok)
@@ -244,7 +239,7 @@ test "on a bad network, the area that was asked about is saved, and Ann doesn't 
     always(
       () => tab.count(css(".clash")) == 0,
       () => {
-        shut(tab, "Children")
+        ask_and_say_yes(tab, "Children")
         tab.type("Area", each("Children", "Silent", "Whole library"))
         wait(45s)
       },
@@ -288,7 +283,7 @@ test "a refusal that has the longest table's name can be read on a phone" {
   play(() => {
     ((manager, ann, bo, _), name) = (staffed_round(), "W".repeat(40))
     manager.send(Server.tables.add(name, 4, 1, "Children"))
-    (round, tab) = next_round(ann)
+    (round, tab) = open_next_round(ann)
     tab.resize(360, 740)
     ask(tab, "Children")
     count(bo, round, name, 2)
