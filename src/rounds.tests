@@ -127,19 +127,6 @@ test "a manager adds a round from paper, which is listed by its hour, and delete
   })
 }
 
-test "staff can read a round from paper, but only a manager fills it in" with test_tabs {
-  play(() => {
-    (manager, (ann, _)) = (small_library(), invited("ann", :staff))
-    round = manager.send(Server.rounds.add_earlier(on_date("2027-02-20"), 14))
-    count(manager, round, "Oak", 5)
-    expect count(ann, round, each("Oak", "Nook"), 0) fails e and e.kind is :forbidden
-    tab = ann.open_tab("/rounds/{round}")
-    expect tab.count(css(".sheet button")) == 0
-    expect tab.texts(css("main .alert"))
-      == ["This round is from paper. Only a manager can fill it in."]
-  })
-}
-
 test "a round that's being counted is still offered after the time zone is corrected" {
   play(() => {
     manager = small_library()

@@ -105,17 +105,6 @@ test "53 of 118 empty seats with no table is a warning" {
   })
 }
 
-test "on a phone, Delete round comes after the tables" {
-  set_time_limit(2m)
-  play(() => {
-    manager = small_library()
-    tab = manager.open_tab("/rounds/{manager.send(Server.rounds.start())}")
-    tab.resize(360, 740)
-    cards = tab.bounding_box(css(".sheet"))
-    expect tab.bounding_box("Delete round").y >= cards.y + cards.height
-  })
-}
-
 test "each person's menu is in sight beside who invited them" {
   set_time_limit(2m)
   play(() => {

@@ -1,13 +1,16 @@
-// The screen where a round is filled in, used by two people at once.
+// The screen where a round is filled in, used by two people at once. The other sheet_screen files
+// have its taps, its button for a whole area and its model.
 import sim { always }
-import test_tabs { css, in_row }
-import server/scenarios { becomes_true, wait }
-import ./main { play }
-import ./rounds
-import ./helpers/accounts { invited }
-import ./helpers/counts { add_round, count, line_for, on_date, put_out_of_use }
-import ./helpers/library { library_with_areas, move_to_area, renaming, small_library }
-import ./helpers/sheet { finish, pick, saved_counts, shared_round }
+import test_tabs { BrowserTab, css, in_row }
+import server/scenarios { TestClient, becomes_true, wait }
+import ../main { play }
+import ../rounds
+import ../helpers/accounts { invited }
+import ../helpers/counts {
+  add_round, count, counts_in, line_for, on_date, put_out_of_use, staffed_round,
+}
+import ../helpers/library { library_with_areas, move_to_area, renaming, small_library }
+import ../helpers/sheet { finish, pick, saved_counts, shared_round, wait_for_closing }
 
 with scenarios, test_tabs
 
@@ -279,5 +282,123 @@ test "Ann isn't led to think that she kept Bo's count while her Replace is on it
     expect saved_counts(ann).is_empty()
     wait(5s)
     expect saved_counts(ann) == ["2 people, 4 empty"]
+  })
+}
+
+// The name and the lines of each table that's in sight.
+fn in_sight(tab: BrowserTab) -> List<Text> { tab.texts(css(".sheet :is(h2, p)")) }
+
+test "a correction and a pick in another area stay in sight when the round closes" {
+  play(() => {
+    (_, ann, bo, round) = staffed_round()
+    count(bo, round, "Oak", 3)
+    tab = ann.open_tab("/rounds/{round}")
+    tab.click("Change")
+    tab.click(in_row("Oak", "People: 1"))
+    tab.click(in_row("Fir", "People: 2"))
+    tab.type("Area", "Children")
+    tab.click("Hide counted tables")
+    wait_for_closing(tab)
+    expect in_sight(tab) == [
+      "Oak", "3 people, 1 empty", "Not saved: 1 person, 3 empty",
+      "Elm", "Not counted",
+      "Fir", "Not counted", "Not saved: 2 people, 2 empty",
+    ]
+    expect counts_in(ann, round) == ["Oak 3 Bo"]
+  })
+}
+
+test "a clash that Ann hadn't settled stays in sight when the round closes" {
+  play(() => {
+    (_, ann, bo, round) = staffed_round()
+    tab = ann.open_tab("/rounds/{round}")
+    tab.click("Hide counted tables")
+    tab.click(in_row("Elm", "People: 1"))
+    count(bo, round, "Elm", 4)
+    expect becomes_true(2s, () => tab.is_visible("Keep theirs"))
+    wait_for_closing(tab)
+    expect tab.texts(css("li[aria-label=Elm] p"))
+      == ["4 people, 2 empty", "Not saved: 1 person, 5 empty"]
+  })
+}
+
+// How far a table has got. Ann picks 1 person, and Bo counts 2.
+type Stage = untouched | counted | picked | being_corrected | clashing | given_up
+
+const areas: List<Text> = ["Whole library", "Children", "Silent", "No area"]
+
+const tables: List<(Text, Text)> = [
+  ("Oak", "Children"), ("Elm", "Children"), ("Ash", "Silent"), ("Yew", "Silent"),
+  ("Fir", "No area"),
+]
+
+test "a table with cut-off picks is in sight in every view, and the others follow the view" (
+  stages: [Stage; 5],
+) {
+  set_time_limit(5m)
+  play(() => {
+    (_, ann, bo, round) = staffed_round()
+    tab = ann.open_tab("/rounds/{round}")
+    for at, (name, _) in tables { reach(stages[at], tab, bo, round, name) }
+    wait_for_closing(tab)
+    for area in areas {
+      tab.type("Area", area)
+      has_switch = tab.is_visible("Hide counted tables")
+      for hides in [false, true] {
+        var names = List<Text>(), cut_off = List<Text>()
+        for at, (name, its_area) in tables {
+          is_cut_off = stages[at] is :picked | :being_corrected | :clashing
+          is_hidden = hides and has_switch and stages[at] is not :untouched
+          if is_cut_off or ((area == areas[0] or area == its_area) and not is_hidden) {
+            names.push(name)
+          }
+
+          if is_cut_off { cut_off.push(name) }
+        }
+
+        expect tab.texts(css(".sheet h2")) == names
+        expect names.filter(
+          name => tab.has_text(css("li[aria-label={name}]"), "Not saved: 1 person")
+        ) == cut_off
+        if has_switch { tab.click("Hide counted tables") }
+      }
+    }
+  })
+}
+
+fn reach(stage: Stage, tab: BrowserTab, bo: TestClient, round: Str, name: Str) {
+  if stage is :counted | :being_corrected | :given_up {
+    count(bo, round, name, 2)
+    wait(2s)
+  }
+
+  if stage is :being_corrected | :given_up { tab.click(in_row(name, "Change")) }
+  if stage is not :untouched | :counted { tab.click(in_row(name, "People: 1")) }
+  if stage is :given_up { tab.click(in_row(name, "Cancel")) }
+  if stage is :clashing { count(bo, round, name, 2) }
+  wait(2s)
+}
+
+test "on a phone, Delete round comes after the tables" {
+  set_time_limit(2m)
+  play(() => {
+    manager = small_library()
+    tab = manager.open_tab("/rounds/{manager.send(Server.rounds.start())}")
+    tab.resize(360, 740)
+    cards = tab.bounding_box(css(".sheet"))
+    expect tab.bounding_box("Delete round").y >= cards.y + cards.height
+  })
+}
+
+test "staff can read a round from paper, but only a manager fills it in" {
+  play(() => {
+    (manager, (ann, _)) = (small_library(), invited("ann", :staff))
+    round = manager.send(Server.rounds.add_earlier(on_date("2027-02-20"), 14))
+    count(manager, round, "Oak", 5)
+    expect count(ann, round, each("Oak", "Nook"), 0) fails e and e.kind is :forbidden
+    tab = ann.open_tab("/rounds/{round}")
+    expect tab.count(css(".sheet button")) == 0
+    expect tab.texts(css("main .alert"))
+      == ["This round is from paper. Only a manager can fill it in."]
   })
 }

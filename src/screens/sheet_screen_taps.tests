@@ -1,12 +1,12 @@
 // A second tap on the same spot of a phone, once the first has moved the tables about.
 import test_tabs { BoundingBox, BrowserTab, css, in_row }
 import server/scenarios { TestClient, becomes_true, wait }
-import ./main { play }
-import ./rounds
-import ./helpers/accounts { invited }
-import ./helpers/counts { count, counts_in }
-import ./helpers/library { library_of, library_with_areas }
-import ./helpers/sheet { saved_counts, waiting }
+import ../main { play }
+import ../rounds
+import ../helpers/accounts { invited }
+import ../helpers/counts { count, counts_in }
+import ../helpers/library { library_of, library_with_areas }
+import ../helpers/sheet { saved_counts, waiting }
 
 with scenarios, test_tabs
 

@@ -3,17 +3,17 @@
 import sim { always }
 import test_tabs { BrowserTab, css, in_row }
 import server/scenarios { TestClient, becomes_true, wait }
-import ./counting
-import ./main { play }
-import ./rounds
-import ./tables
-import ./helpers/charts { choose, download, open_hour }
-import ./helpers/counts {
+import ../counting
+import ../main { play }
+import ../rounds
+import ../tables
+import ../helpers/charts { choose, download, open_hour }
+import ../helpers/counts {
   count, counts_in, on_date, put_out_of_use, saving, saving_area, staffed_round,
 }
-import ./helpers/library { library_of, move_to_area, renaming }
-import ./helpers/phone { fits_phone }
-import ./helpers/sheet { finish, pick, saved_counts, waiting }
+import ../helpers/library { library_of, move_to_area, renaming }
+import ../helpers/phone { fits_phone }
+import ../helpers/sheet { finish, pick, saved_counts, waiting }
 
 with scenarios, test_tabs
 

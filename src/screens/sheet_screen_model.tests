@@ -2,9 +2,9 @@
 // what should still be on Ann's screen.
 import test_tabs { BrowserTab, css, in_row }
 import server/scenarios { TestClient, wait }
-import ./main { play }
-import ./helpers/counts { count, line_for }
-import ./helpers/sheet { pick, shared_round }
+import ../main { play }
+import ../helpers/counts { count, line_for }
+import ../helpers/sheet { pick, shared_round }
 
 with scenarios, test_tabs
 
