@@ -1,89 +1,10 @@
-import calls { Edit }
-import test_tabs { BrowserTab, css }
-import server/scenarios { wait }
+import server/scenarios
 import ./main { play }
-import ./rounds
 import ./spreadsheet
-import ./tables { Details }
-import ./helpers/accounts { signed_in }
-import ./helpers/charts { table_rows }
-import ./helpers/counts { add_round, count, month_of_rounds, out_of_use }
-import ./helpers/library { small_library, table_named }
+import ./helpers/counts { add_round }
+import ./helpers/library { small_library }
 
-with scenarios, test_tabs
-
-fn all_bars(tab: BrowserTab) -> Text { tab.texts(css(".bar")).join(" ") }
-
-fn weekday(tab: BrowserTab, number: Int) -> List<Text> {
-  tab.texts(css(".week tbody tr > *"))[3 * number - 3..3 * number]
-}
-
-// The percentage that an element is drawn by.
-fn share(tab: BrowserTab, selector: Str) -> F64? {
-  style = try tab.attribute(css(selector), "style")
-  (try style.cut_text("--share:").1).cut('%').0.trim().to_float()
-}
-
-test "an average day is made of the finished rounds in the period" {
-  play(() => {
-    tab = month_of_rounds().open_tab("/patterns")
-    expect tab.texts(css(".caption > *")) == ["2 PM", "2 rounds", "3 PM", "1 round"]
-    expect all_bars(tab) == "5.5 2 1 0 12 6 3 2"
-    expect tab.is_visible(
-      "A family of four had no table in 2 of 3 rounds. With belongings cleared, that would be 1."
-    )
-    tab.click("Clear unattended belongings")
-    expect all_bars(tab) == "8 3 1.5 0.5 12 6 3 2"
-    tab.click("Parties won't share a table")
-    expect all_bars(tab) == "8 0.5 0 0 12 3 2 2"
-    tab.click("1 week")
-    expect all_bars(tab) == "6 0 0 0"
-    tab.click("12 weeks")
-    expect all_bars(tab) == "5.3 0.3 0 0 12 3 2 2"
-  })
-}
-
-test "a bar is as tall as its average, and an hour of the week is as dark as its share" {
-  play(() => {
-    tab = month_of_rounds().open_tab("/patterns")
-
-    // The tallest bar is 12, so 2 PM's 5.5 seats reach 45.8% of the way.
-    expect share(tab, ".chart li:first-child .series-empty") == 45.8
-    expect share(tab, ".chart li:first-child .half") == 50.0
-    saturday = ".week tbody tr:nth-child(6) .heat"
-    expect share(tab, saturday) == 100.0
-    tab.click("Clear unattended belongings")
-    expect share(tab, saturday) == 50.0
-  })
-}
-
-test "each hour of the week says how often a family was shut out" {
-  play(() => {
-    tab = month_of_rounds().open_tab("/patterns")
-    expect weekday(tab, 1) == ["Mon", "–", "–"] and weekday(tab, 2) == ["Tue", "–", "0 of 1"]
-    expect weekday(tab, 6) == ["Sat", "2 of 2", "–"]
-    tab.click("Clear unattended belongings")
-    expect weekday(tab, 6) == ["Sat", "1 of 2", "–"]
-    tab.click("Family of 3")
-    expect weekday(tab, 6) == ["Sat", "0 of 2", "–"]
-  })
-}
-
-test "the headline is a warning unless a family always had a table" {
-  play(() => {
-    tab = month_of_rounds().open_tab("/patterns")
-    expect tab.is_visible(css(".finding h2.warning"))
-    tab.click("Family of 2")
-    expect tab.is_visible(css(".finding h2:not(.warning)"))
-  })
-}
-
-test "the tables that most often had belongings come first" {
-  play(() => {
-    expect table_rows(month_of_rounds().open_tab("/patterns"))
-      == ["Nook 2 3 33% 67% 33% 0", "Window 4 3 67% 33% 33% 0", "Oak 6 3 33% 33% 33% 0"]
-  })
-}
+with scenarios
 
 test "a week is today and the six days before it, from the first hour to the latest" {
   play(() => {
@@ -99,114 +20,5 @@ test "a week is today and the six days before it, from the first hour to the lat
       "2027-02-23,0,12,0,0,yes,12,6,3,2,12,6,3,2,Whole library,0",
       "2027-03-01,9,12,0,0,yes,12,6,3,2,12,6,3,2,Whole library,0",
     ]
-  })
-}
-
-test "an average of ten or more is a whole number, and a smaller one isn't" {
-  play(() => {
-    manager = small_library()
-    add_round(manager, "2027-02-25", 14, [(0, 0), (0, 0), (2, 0)])  // 4 6 0
-    add_round(manager, "2027-02-26", 14, [(0, 0), (0, 0), (1, 0)])  // 4 6 1
-    add_round(manager, "2027-02-27", 14, [(1, 0), (0, 0), (0, 0)])  // 3 6 2
-    expect all_bars(manager.open_tab("/patterns")) == "11 5 3 1.7"
-  })
-}
-
-test "a table that was renamed and resized has one row, as its last finished round found it" {
-  play(() => {
-    manager = small_library()
-    add_round(manager, "2027-02-26", 14, [(0, 0), (1, 2), (2, 0)])
-    change = Edit.of(Details { name: "Oak", seats: 6 }, Details { name: "Elm", seats: 8 })
-    _ = manager.send(Server.tables.update(table_named(manager, "Oak").id, change))
-    round = manager.send(Server.rounds.start())
-    for name in ["Window", "Elm"] { count(manager, round, name, 0) }
-    expect table_rows(manager.open_tab("/patterns"))
-      == ["Oak 6 1 100% 100% 0% 0", "Window 4 1 0% 0% 100% 0", "Nook 2 1 0% 0% 0% 0"]
-
-    count(manager, round, "Nook", 1)
-    expect table_rows(manager.open_tab("/patterns"))
-      == ["Elm 8 2 50% 50% 50% 0", "Window 4 2 0% 0% 100% 0", "Nook 2 2 50% 0% 0% 0"]
-  })
-}
-
-test "a round with no seats is in no average or count, but says which tables were out of use" {
-  play(() => {
-    manager = small_library()
-    for hour in [14, 15] {
-      add_round(manager, "2027-02-20", hour, [out_of_use, out_of_use, out_of_use])
-    }
-
-    tab = manager.open_tab("/patterns")
-    expect tab.is_visible("No seats in this time") and all_bars(tab) == ""
-    expect table_rows(manager.open_tab("/patterns"))
-      == ["Window 4 0 – – – 2", "Oak 6 0 – – – 2", "Nook 2 0 – – – 2"]
-
-    add_round(manager, "2027-02-27", 14, [(1, 0), out_of_use, (0, 0)])  // 3 - 2
-    tab.reload()
-    expect tab.texts(css(".caption > *")) == ["2 PM", "1 round"] and all_bars(tab) == "5 2 1 0"
-    expect tab.has_text(css(".finding"), "no table in 1 of 1 round.")
-    expect tab.texts(css(".heat")) == ["1 of 1"]
-    expect manager.send(Server.spreadsheet.of_rounds(4, false)).lines().size == 2
-    expect table_rows(manager.open_tab("/patterns"))
-      == ["Window 4 1 100% 0% 0% 2", "Nook 2 1 0% 0% 100% 2", "Oak 6 0 – – – 3"]
-
-    shares = css(".table-uses tbody tr > :nth-child(4)")
-    tab.click("Had one person")
-    expect tab.texts(shares) == ["–", "0%", "100%"]
-    tab.click("Had one person")
-    expect tab.texts(shares) == ["100%", "0%", "–"]
-  })
-}
-
-test "on a slow network, a family of two isn't given the figures for a family of four" {
-  play(() => {
-    tab = month_of_rounds().open_tab("/patterns")
-    tab.set_network(:late_reply(1s), only: "/_calls/")
-    tab.click("Family of 2")
-    expect not tab.has_text(css("main"), "A family of two had no table")
-    wait(2s)
-    expect tab.is_visible("A family of two had a table in every round.")
-  })
-}
-
-// The controls that make the page ask the server again.
-table Control  | label: Str {
-  two          | "Family of 2"
-  three        | "Family of 3"
-  four         | "Family of 4"
-  own_table    | "Parties won't share a table"
-  one_week     | "1 week"
-  twelve_weeks | "12 weeks"
-}
-
-type Presses = List<Control> where it.size <= 4
-
-fn findings(tab: BrowserTab) -> List<Text> { tab.texts(css("hgroup, .finding h2, section")) }
-
-test "Patterns shows one whole answer at a time, and says so if it's to an earlier question" (
-  presses: Presses,
-) {
-  set_time_limit(5m)
-  play(() => {
-    (slow, prompt) =
-      (month_of_rounds().open_tab("/patterns"), signed_in("manager").open_tab("/patterns"))
-    var answers: List<List<Text>> = [findings(prompt)]
-    for control in presses {
-      prompt.click(control.label)
-      answers.push(findings(prompt))
-      slow.set_network(:late_reply(1s), only: "/_calls/")
-      slow.click(control.label)
-      expect answers.has(findings(slow))
-      expect findings(slow) == findings(prompt) or slow.is_visible("Updating…")
-    }
-
-    wait(5s)
-    expect findings(slow) == findings(prompt) and not slow.is_visible("Updating…")
-  })
-}
-
-test "a new library has no patterns" {
-  play(() => {
-    expect signed_in("manager").open_tab("/patterns").is_visible("No finished rounds in this time")
   })
 }

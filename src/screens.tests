@@ -7,8 +7,8 @@ import ./people
 import ./rounds
 import ./tables
 import ./helpers/accounts { invited, signed_in }
-import ./helpers/charts { choose, has_overlapping_figures }
-import ./helpers/counts { add_round, count, on_date, put_out_of_use, saving }
+import ./helpers/charts { choose }
+import ./helpers/counts { count, put_out_of_use, saving }
 import ./helpers/library { library_of, small_library }
 import ./helpers/phone { fits_phone }
 
@@ -90,21 +90,6 @@ test "every screen fits a small phone, with 200 tables in 20 areas that have the
   })
 }
 
-test "53 of 118 empty seats with no table is a warning" {
-  play(() => {
-    manager = library_of([])
-    manager.send(Server.tables.add("T", 4, 29))
-    manager.send(Server.tables.add("Nook", 2, 1))
-    round = manager.send(Server.rounds.start())
-    for at, line in manager.send(Server.counting.sheet_for(round)).lines {
-      manager.send(saving(round, line, if at < 5 { 3 } else { 2 }))
-    }
-
-    expect manager.open_tab("/").texts(css(".finding h2.warning"))
-      == ["At 9 AM, 53 of 118 seats were empty, with nowhere for a family of four to sit."]
-  })
-}
-
 test "each person's menu is in sight beside who invited them" {
   set_time_limit(2m)
   play(() => {
@@ -116,45 +101,6 @@ test "each person's menu is in sight beside who invited them" {
     for width in [360, 900, 1024, 1200] {
       tab.resize(width, 800)
       expect not tab.overflows_horizontally(css(":has(> table)"))
-    }
-  })
-}
-
-test "the averages of a thirteen-hour day can be read on a tablet" {
-  set_time_limit(2m)
-  play(() => {
-    manager = small_library()
-    for hour in [9, 21] {
-      add_round(manager, "2027-02-26", hour, [(0, 0), (6, 0), (2, 0)])
-      add_round(manager, "2027-02-27", hour, [(4, 0), (6, 0), (2, 0)])
-    }
-
-    tab = manager.open_tab("/patterns")
-    tab.resize(1024, 768)
-    expect not has_overlapping_figures(tab)
-  })
-}
-
-test "no figure on either chart covers another, however long the day or wide the screen" {
-  set_time_limit(5m)
-  play(() => {
-    manager = small_library()
-    manager.send(Server.tables.add("Long", 20, 100))  // These give figures of up to four digits.
-    for hour in [0, each(11, 23)] {
-      round = manager.send(Server.rounds.add_earlier(on_date("2027-02-27"), hour))
-      for line in manager.send(Server.counting.sheet_for(round)).lines {
-        manager.send(saving(round, line, 0))
-      }
-    }
-
-    tab = manager.open_tab("/?date=2027-02-27")
-    tab.click("Parties won't share a table")  // The parties' bars are then level with each other.
-    for is_patterns in [false, true] {
-      if is_patterns { tab.click("Patterns") }
-      for width in [360, 768, 960, 1280, 1920] {
-        tab.resize(width, 800)
-        expect not has_overlapping_figures(tab) and not tab.overflows_horizontally(css("html"))
-      }
     }
   })
 }

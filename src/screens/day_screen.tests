@@ -1,12 +1,14 @@
 // These read the day's chart back, and compare it with figures that were worked out by hand.
 import test_tabs { BrowserTab, css }
 import server/scenarios { becomes_true }
-import ./main { play }
-import ./rounds
-import ./helpers/accounts { invited, signed_in }
-import ./helpers/charts { bars, captions }
-import ./helpers/counts { add_round, count, out_of_use }
-import ./helpers/library { small_library }
+import ../counting
+import ../main { play }
+import ../rounds
+import ../tables
+import ../helpers/accounts { invited, signed_in }
+import ../helpers/charts { bars, captions }
+import ../helpers/counts { add_round, count, out_of_use, saving }
+import ../helpers/library { library_of, small_library }
 
 with scenarios, test_tabs
 
@@ -239,5 +241,20 @@ test "a new manager is shown where to begin" {
     tab.click("Set up the library")
     expect tab.address() == "/tables"
     expect small_library().open_tab("/").is_visible("Go and count")
+  })
+}
+
+test "53 of 118 empty seats with no table is a warning" {
+  play(() => {
+    manager = library_of([])
+    manager.send(Server.tables.add("T", 4, 29))
+    manager.send(Server.tables.add("Nook", 2, 1))
+    round = manager.send(Server.rounds.start())
+    for at, line in manager.send(Server.counting.sheet_for(round)).lines {
+      manager.send(saving(round, line, if at < 5 { 3 } else { 2 }))
+    }
+
+    expect manager.open_tab("/").texts(css(".finding h2.warning"))
+      == ["At 9 AM, 53 of 118 seats were empty, with nowhere for a family of four to sit."]
   })
 }
