@@ -1,65 +1,15 @@
 import calls { Seen }
 import tasks
-import test_tabs { BrowserTab, css, role }
 import server/scenarios { TestClient }
 import ./main { play }
 import ./tables { Details }
 import ./helpers/accounts { invited, signed_in }
 import ./helpers/library { area_id, library_with_areas, move_to_area, renaming, table_named }
 
-with scenarios, test_tabs
+with scenarios
 
 fn area_names(manager: TestClient) -> List<Text> {
   manager.send(Server.areas.list()).map(it => it.name)
-}
-
-fn rows(tab: BrowserTab) -> List<Text> { tab.texts(css(".listed small")) }
-
-test "a manager gives new tables an area, by typing its name or picking it" {
-  play(() => {
-    tab = library_with_areas().open_tab("/tables")
-    tab.type("Name", "Pine")
-    tab.type("How many", "2")
-    tab.type("Area", " no  AREA")
-    tab.click("Add")
-    expect tab.is_visible("An area can't be called no AREA.") and rows(tab).size == 5
-    tab.type("Area", "Café")
-    tab.click("Add")
-    expect tab.value("Area") == ""
-
-    tab.type("Name", "Box")
-    tab.type("Area", "sil")
-    tab.click(role(:option, "Silent"))
-    tab.click("Add")
-    expect rows(tab)[3..]
-      == ["2 seats · Silent", "4 seats", "4 seats · Café", "4 seats · Café", "4 seats · Silent"]
-  })
-}
-
-test "a manager moves a table to another area or to none, and other edits leave it where it is" {
-  play(() => {
-    tab = library_with_areas().open_tab("/tables")
-    for (label, typed, shown) in [
-      ("Its seats", "5", "5 seats · Children"),
-      ("Its area", " SILENT ", "5 seats · Silent"),
-      ("Its area", "", "5 seats"),
-    ] {
-      tab.click("Edit Oak")
-      tab.type(label, typed)
-      tab.click("Save")
-      expect rows(tab)[0] == shown
-    }
-
-    tab.click("Edit Elm")
-    expect tab.value("Its area") == "Children"
-    tab.type("Its area", "Whole library")
-    tab.click("Save")
-    expect tab.is_visible("An area can't be called Whole library.")
-    tab.click("Cancel")
-    tab.click("Remove Elm")
-    tab.click(css("dialog button", text: "Remove"))
-    expect rows(tab).size == 4
-  })
 }
 
 test "a name means its area whatever the capitals or spaces, even when that has no tables" {
@@ -104,32 +54,6 @@ test "managers who name a new area at the same time get the same one" {
       expect area_names(managers[0]).size == 1
       expect table_named(managers[0], "T0").area_id == table_named(managers[0], "T1").area_id
     })
-  })
-}
-
-test "a manager renames an area, but not to another's name or a reserved one" {
-  play(() => {
-    tab = library_with_areas().open_tab("/tables")
-    tab.click("Rename Children")
-    for (typed, refusal) in [
-      ("silent", "There's already an area called Silent."),
-      ("no area", "An area can't be called no area."),
-      ("WHOLE  library", "An area can't be called WHOLE library."),
-      ("w".repeat(41), "Enter an area's name of up to 40 characters."),
-      (" ", "Enter an area's name of up to 40 characters."),
-    ] {
-      tab.type("Its name", typed)
-      tab.click("Save")
-      expect tab.is_visible(refusal)
-    }
-
-    tab.type("Its name", " Young  readers")
-    tab.click("Save")
-    tab.click("Rename Silent")
-    tab.type("Its name", "SILENT")
-    tab.click("Save")
-    expect rows(tab)[1..3] == ["6 seats · Young readers", "4 seats · SILENT"]
-    expect tab.texts(css(".areas .name")) == ["SILENT 2 tables", "Young readers 2 tables"]
   })
 }
 

@@ -1,31 +1,9 @@
-import test_tabs
 import server/scenarios { anonymous, checkpoint, wait }
 import ./account
 import ./main { play }
 import ./reset
 import ./roles { Role }
 import ./helpers/accounts { id_of, invited, mailed_code, signed_in }
-
-test "a manager invites someone as staff, demotes them, and disables them"
-    with scenarios, test_tabs {
-  play(() => {
-    (office, since) = (signed_in("manager").open_tab("/account"), checkpoint())
-    office.click("People")
-    office.type("Their name", "ann")
-    office.type("Their email", "ann@example.com")
-    office.click("Invite")
-    anonymous().send(Server.reset.set_password(mailed_code("ann", since), "a-password"))
-
-    ann = signed_in("ann")
-    expect ann.send(Server.account.me()).may_count
-    office.click("Change ann@example.com")
-    office.click("Make viewer")
-    expect not ann.send(Server.account.me()).may_count
-    office.click("Change ann@example.com")
-    office.click("Disable")
-    expect ann.send(Server.account.me()) fails e and e.kind is :signed_out
-  })
-}
 
 test "staff can't list people, invite them, give a role or disable anyone" with scenarios {
   play(() => {

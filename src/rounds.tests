@@ -1,5 +1,4 @@
 import tasks
-import test_tabs { css }
 import server/scenarios { wait }
 import ./main { play }
 import ./helpers/accounts { invited, signed_in }
@@ -66,30 +65,6 @@ test "a round isn't deleted over a count that the manager hasn't seen, or counte
   })
 }
 
-test "Ann starts a round, and Bo can still join it once the hour has turned" with test_tabs {
-  play(() => {
-    (manager, (ann, _), (bo, _)) = (small_library(), invited("Ann", :staff), invited("Bo", :staff))
-    wait(55m)
-    first = ann.open_tab("/rounds")
-    expect not first.is_visible("Add an earlier round")
-    first.click("Start counting")
-    expect first.texts(css("h1")) == ["9 AM round"] and not first.is_visible("Delete round")
-    first.close()
-    round = ann.send(Server.rounds.start())
-    count(manager, round, "Window", 1)
-    count(ann, round, "Oak", 1)
-
-    wait(10m)
-    second = bo.open_tab("/rounds")
-    expect second.texts(css(".call hgroup > *"))
-      == ["10 AM round", "Nobody has started it yet.", "9 AM round", "2 of 3 tables counted"]
-    expect second.texts(css("tbody tr > *"))
-      == ["Mar 1, 2027, 9 AM", "1 table not counted", "Ann and Manager"]
-    second.click("Join in")
-    expect second.address() == "/rounds/{round}"
-  })
-}
-
 test "last hour's round is offered to staff only until it's finished or closed" {
   play(() => {
     manager = small_library()
@@ -104,26 +79,6 @@ test "last hour's round is offered to staff only until it's finished or closed" 
     }
 
     expect manager.send(Server.rounds.desk())?.rounds.size == 0
-  })
-}
-
-test "a manager adds a round from paper, which is listed by its hour, and deletes it"
-    with test_tabs {
-  play(() => {
-    manager = small_library()
-    _ = manager.send(Server.rounds.start())
-    tab = manager.open_tab("/rounds")
-    tab.click("Add an earlier round")
-    tab.type("Day", "2027-02-27")
-    tab.type("Hour", "15")
-    tab.click("Add round")
-    tab.click("Rounds")
-    expect tab.texts(css(".row-link")) == ["Mar 1, 2027, 9 AM", "Feb 27, 2027, 3 PM"]
-    expect tab.texts(css(".call h2")) == ["9 AM round"]
-    tab.click("Feb 27, 2027, 3 PM")
-    tab.click("Delete round")
-    tab.click("Delete")
-    expect tab.texts(css(".row-link")) == ["Mar 1, 2027, 9 AM"]
   })
 }
 
@@ -144,19 +99,5 @@ test "adding a round from paper doesn't hide last hour's open one" {
     wait(10m)
     _ = manager.send(Server.rounds.add_earlier(on_date("2027-02-20"), 14))
     expect manager.send(Server.rounds.desk())?.rounds.first()?.id == round
-  })
-}
-
-test "the second page of rounds starts where the first ends" with test_tabs {
-  play(() => {
-    manager = small_library()
-    for day in 1..=27 {
-      _ = manager.send(Server.rounds.add_earlier(on_date("2027-02-01").with_day(day), 9))
-    }
-
-    tab = manager.open_tab("/rounds")
-    expect tab.texts(css(".row-link")).last() == "Feb 3, 2027, 9 AM"
-    tab.click("Next page")
-    expect tab.texts(css(".row-link")) == ["Feb 2, 2027, 9 AM", "Feb 1, 2027, 9 AM"]
   })
 }

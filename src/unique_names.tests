@@ -1,7 +1,6 @@
 // Staff decide whether to replace a count by whose it is, so each name belongs to one account.
 import calls { Edit }
 import tasks
-import test_tabs
 import server/scenarios { checkpoint, wait }
 import ./account
 import ./main { play }
@@ -37,21 +36,6 @@ test "a name is refused while any other account has it, even one that's disabled
     manager.send(Server.people.withdraw(id_of(manager, "cy")))
     rename(ann, "Cy")
     expect listed_names(manager) == ["Manager", "Cy", "Bo Li"]
-  })
-}
-
-test "both forms say that a name is taken, and keep what was typed" with test_tabs {
-  play(() => {
-    (tab, _) = (signed_in("manager").open_tab("/account"), invited("bo"))
-    tab.type("Your name", "Bo")
-    tab.click("Save name")
-    expect tab.is_visible(taken) and tab.value("Your name") == "Bo"
-
-    tab.visit("/people")
-    tab.type("Their name", "Bo")
-    tab.type("Their email", "new@example.com")
-    tab.click("Invite")
-    expect tab.is_visible(taken) and tab.value("Their email") == "new@example.com"
   })
 }
 

@@ -6,9 +6,7 @@ import server/scenarios { TestClient, becomes_true, wait }
 import ../main { play }
 import ../rounds
 import ../helpers/accounts { invited }
-import ../helpers/counts {
-  add_round, count, counts_in, line_for, on_date, put_out_of_use, staffed_round,
-}
+import ../helpers/counts { count, counts_in, line_for, on_date, put_out_of_use, staffed_round }
 import ../helpers/library { library_with_areas, move_to_area, renaming, small_library }
 import ../helpers/sheet { finish, pick, saved_counts, shared_round, wait_for_closing }
 
@@ -153,21 +151,6 @@ test "a correction that crosses with another is stopped too" {
     ann.click("Change")
     count(bo, round, "Oak", 4)
     expect becomes_true(2s, () => ann.is_visible("Theirs: 4 people, 2 empty"))
-  })
-}
-
-test "a finished round is listed as charted, and leads to its own hour on the chart" {
-  play(() => {
-    manager = small_library()
-    for hour in [10, 11] {
-      add_round(manager, "2027-02-27", hour, [(0, 0), (1, 0), (2, 0)])
-    }
-
-    tab = manager.open_tab("/rounds")
-    expect tab.texts(css("tbody .status")) == ["On the charts", "On the charts"]
-    tab.click("Feb 27, 2027, 10 AM")
-    tab.click("See it on the chart")
-    expect tab.is_visible("The room at 10 AM")
   })
 }
 

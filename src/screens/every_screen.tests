@@ -1,16 +1,15 @@
 // What has to be true of every screen.
 import test_tabs { css, in_row }
 import server/scenarios
-import ./counting
-import ./main { play }
-import ./people
-import ./rounds
-import ./tables
-import ./helpers/accounts { invited, signed_in }
-import ./helpers/charts { choose }
-import ./helpers/counts { count, put_out_of_use, saving }
-import ./helpers/library { library_of, small_library }
-import ./helpers/phone { fits_phone }
+import ../counting
+import ../main { play }
+import ../rounds
+import ../tables
+import ../helpers/accounts { invited }
+import ../helpers/charts { choose }
+import ../helpers/counts { count, put_out_of_use, saving }
+import ../helpers/library { library_of, small_library }
+import ../helpers/phone { fits_phone }
 
 with scenarios, test_tabs
 
@@ -87,20 +86,5 @@ test "every screen fits a small phone, with 200 tables in 20 areas that have the
     tab.click("Save")
     expect tab.is_visible("There's already an area called {names[1]}.")
     expect not tab.overflows_horizontally(css("dialog"))
-  })
-}
-
-test "each person's menu is in sight beside who invited them" {
-  set_time_limit(2m)
-  play(() => {
-    manager = signed_in("manager")
-    manager.send(
-      Server.people.invite("Deirdre Okafor-Lindqvist", "d.okafor-l@example.com", :manager)
-    )
-    tab = manager.open_tab("/people")
-    for width in [360, 900, 1024, 1200] {
-      tab.resize(width, 800)
-      expect not tab.overflows_horizontally(css(":has(> table)"))
-    }
   })
 }

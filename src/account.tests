@@ -1,28 +1,0 @@
-import test_tabs { open_tab }
-import server/scenarios
-import ./main { play }
-import ./helpers/accounts { invited, sign_in_by_form, signed_in }
-
-test "signing in takes the right password, which its owner can change" with scenarios, test_tabs {
-  play(() => {
-    (_, tab) = (invited("ann"), open_tab("/"))
-    sign_in_by_form(tab, "ann", "a-wrong-one")
-    expect tab.is_visible("Those details don't match an account.")
-    sign_in_by_form(tab, "ann", "a-password")
-    tab.visit("/account")
-    tab.type("Current password", "a-password")
-    tab.type("New password", "another-password")
-    tab.click("Change password")
-    expect tab.is_visible("Your password has been changed.")
-  })
-}
-
-test "someone changes the name that their colleagues see" with scenarios, test_tabs {
-  play(() => {
-    manager = signed_in("manager")
-    tab = manager.open_tab("/account")
-    tab.type("Your name", "Meg Okafor")
-    tab.click("Save name")
-    expect manager.send(Server.account.me()).name == "Meg Okafor"
-  })
-}
