@@ -37,7 +37,7 @@ pub fn mailed_code(name: Str, since: Checkpoint) -> Text {
 }
 
 // Returns the code in their link.
-pub fn invite(sender: TestClient, name: Str, role: Role = :staff) -> Text {
+pub fn send_invitation(sender: TestClient, name: Str, role: Role = :staff) -> Text {
   since = checkpoint()
   sender.send(Server.people.invite(name, "{name}@example.com", role))
   mailed_code(name, since)
@@ -50,7 +50,7 @@ pub fn link_works(code: Str) -> Bool {
 // Returns someone whom the manager has invited, and their account's id.
 pub fn invited(name: Str, role: Role = :viewer) -> (TestClient, Text) {
   manager = signed_in("manager")
-  anonymous().send(Server.reset.set_password(invite(manager, name, role), "a-password"))
+  anonymous().send(Server.reset.set_password(send_invitation(manager, name, role), "a-password"))
   (signed_in(name), id_of(manager, name))
 }
 
@@ -59,9 +59,9 @@ pub fn id_of(staff: TestClient, name: Str) -> Text {
   copy (everyone.first_where(it => it.email == "{name}@example.com") else panic("not listed")).id
 }
 
-pub fn own_name(client: TestClient) -> Text { client.send(Server.account.me()).name }
+pub fn shown_name(client: TestClient) -> Text { client.send(Server.account.me()).name }
 
-pub fn rename(client: TestClient, wanted: UserName) {
+pub fn change_name(client: TestClient, wanted: UserName) {
   _ = client.send(Server.account.rename(Edit.of(client.send(Server.account.me()).name, wanted)))
 }
 

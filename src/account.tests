@@ -2,11 +2,10 @@
 import calls { Edit }
 import tasks
 import server/scenarios { checkpoint, wait }
-import ./account
 import ./main { play }
 import ./people
 import ./helpers/accounts {
-  added_at_start, id_of, invite, invited, listed_names, own_name, rename, signed_in,
+  added_at_start, change_name, id_of, invited, listed_names, send_invitation, shown_name, signed_in,
 }
 
 with scenarios
@@ -16,16 +15,16 @@ const taken = "Someone already has that name."
 test "a name is refused while any other account has it, even one that's disabled or invited" {
   play(() => {
     (manager, (ann, _), (bo, bo_id)) = (signed_in("manager"), invited("ann", :staff), invited("bo"))
-    rename(ann, "Ann")
-    rename(bo, "Bo Li")
+    change_name(ann, "Ann")
+    change_name(bo, "Bo Li")
     manager.send(Server.people.set_disabled(bo_id, true))
-    _ = invite(manager, "cy")
+    _ = send_invitation(manager, "cy")
     for wanted in ["manager", " bo   li ", "CY"] {
-      expect rename(ann, wanted) fails e and e.message == taken
-      expect own_name(ann) == "Ann"
+      expect change_name(ann, wanted) fails e and e.message == taken
+      expect shown_name(ann) == "Ann"
     }
 
-    rename(ann, "ANN")
+    change_name(ann, "ANN")
 
     since = checkpoint()
     expect manager.send(Server.people.invite("Bo Li", "new@example.com", :staff)) fails e
@@ -34,7 +33,7 @@ test "a name is refused while any other account has it, even one that's disabled
     expect since.outgoing_calls("MAIL").is_empty()
 
     manager.send(Server.people.withdraw(id_of(manager, "cy")))
-    rename(ann, "Cy")
+    change_name(ann, "Cy")
     expect listed_names(manager) == ["Manager", "Cy", "Bo Li"]
   })
 }
@@ -57,11 +56,11 @@ test "of three people who ask for one free name at once, just one gets it" {
 
 test "a manager who's added at start-up gets the first name that's free" {
   play(() => {
-    rename(invited("ann").0, "manager  3")
-    expect own_name(added_at_start("second")) == "Manager 2"
-    expect own_name(added_at_start("third")) == "Manager 4"
-    rename(signed_in("manager"), "Meg")
-    expect own_name(added_at_start("fourth")) == "Manager"
+    change_name(invited("ann").0, "manager  3")
+    expect shown_name(added_at_start("second")) == "Manager 2"
+    expect shown_name(added_at_start("third")) == "Manager 4"
+    change_name(signed_in("manager"), "Meg")
+    expect shown_name(added_at_start("fourth")) == "Manager"
   })
 }
 
@@ -85,14 +84,14 @@ test "a name is refused exactly when another account has it, however it's asked 
   set_time_limit(5m)
   play(() => {
     (manager, (ann, _)) = (signed_in("manager"), invited("ann"))
-    rename(ann, Spelling.zoe.text)
+    change_name(ann, Spelling.zoe.text)
     var held = Map<Asker, Spelling>()
     (held[:manager], held[:ann]) = (:manager, :zoe)
     for (asker, wanted) in asks {
       refusal = {
         match asker {
-          :manager => rename(manager, wanted.text)
-          :ann => rename(ann, wanted.text)
+          :manager => change_name(manager, wanted.text)
+          :ann => change_name(ann, wanted.text)
           else =>
             manager.send(Server.people.invite(wanted.text, "{asker.name}@example.com", :staff))
         }

@@ -4,7 +4,7 @@ import server/scenarios { TestClient, kill, start }
 import ./main { play }
 import ./people
 import ./roles { Role }
-import ./helpers/accounts { id_of, invite, invited, link_works, signed_in }
+import ./helpers/accounts { id_of, invited, link_works, send_invitation, signed_in }
 
 with scenarios
 
@@ -36,7 +36,7 @@ data Model { accounts: Map<Someone, Account>, links: Map<Someone, Text>, sent: L
 fn Model.send(edit self, sender: Someone?, to: Someone, role: Role) {
   if sender is some(it) and @accounts.get(it)?.can_invite() != true { return }
   if @accounts.get(to) is some(it) and (it.is_disabled or not it.is_invited) { return }
-  code = invite(signed_in(sender?.name else "manager"), to.name, role)
+  code = send_invitation(signed_in(sender?.name else "manager"), to.name, role)
   @accounts[to] = Account { role, sender, is_invited: true }
   @links[to] = code
   @sent.push(code)
