@@ -28,6 +28,14 @@ test "a name means its area whatever the capitals or spaces, even when that has 
   })
 }
 
+test "a table and its new area are saved without extra spaces, and with their own capitals" {
+  play(() => {
+    manager = library_with_areas()
+    manager.send(Server.tables.add("  Big   Oak ", 4, 1, " big   OAK "))
+    expect table_named(manager, "Big Oak").area_id == area_id(manager, "big OAK")
+  })
+}
+
 test "a screen that's behind doesn't move a table back, or remove one that has moved" {
   play(() => {
     manager = library_with_areas()

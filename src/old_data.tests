@@ -16,6 +16,7 @@ import ./roles { Role }
 import ./rounds
 import ./spreadsheet
 import ./state { Signature, UserName, store_options }
+import ./tables
 import ./helpers/accounts {
   added_at_start, change_name, id_of, inviters, link_works, listed_names, mailed_code,
   send_invitation, shown_name, signed_in,
@@ -217,6 +218,29 @@ test "old rounds have the same figures, and stay under No area once their tables
       (area, empty_seats) = each(("No area", "5"), ("Children", "10"))
       choose(tab, area)
       expect bars(tab, "empty") == empty_seats
+    },
+  )
+}
+
+// Extra spaces were once saved as part of a table's name.
+fn save_old_twins() {
+  with saved_state.Store = library_database.open(store_options) {
+    library_database.change(rules.no_caller(), (db, _) => {
+      for position, name in ["Big oak", "Big  oak"] {
+        db.tables.put(name, OldListedTable { name, seats: 4, position })
+      }
+    })
+
+    library_database.close()
+  }
+}
+
+test "tables whose names differ only in their spaces still open" {
+  play_after(
+    () => save_old_twins() catch e { panic("{e}") },
+    () => {
+      listed = signed_in("manager").send(Server.tables.list())
+      expect listed.map(it => it.name) == ["Big oak", "Big  oak"]
     },
   )
 }

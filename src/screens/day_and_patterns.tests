@@ -158,6 +158,19 @@ test "an area can be found by typing, and a hidden choice of No area is still na
   })
 }
 
+test "areas that are called all and none are chosen like any others" {
+  play(() => {
+    manager = library_with_areas()
+    for (name, area) in [("Oak", "all"), ("Ash", "none")] { move_to_area(manager, name, area) }
+    _ = walk_round(manager, [(1, 0), (0, 0), (0, 0), (0, 0), (0, 0)])
+    tab = manager.open_tab("/")
+    choose(tab, "all")
+    expect tab.is_visible("At 9 AM, 3 of 4 seats were empty, too few for a family of four.")
+    choose(tab, "none")
+    expect tab.is_visible("At 9 AM, 7 of 8 seats were empty, with room for a family of four.")
+  })
+}
+
 test "a move changes no round that has begun, and a new name shows in all of them" {
   play(() => {
     manager = three_rounds()
@@ -317,6 +330,29 @@ test "the rounds that are left out are counted, but not one that's unfinished" {
     add_round(manager, yesterday, 12, children_out_of_use[..4])
     words = "A family of four had no table in 1 of 1 round. Clearing belongings wouldn't have changed that. 2 rounds with no seats are left out."
     expect summaries(manager, "Children") == [words, words]
+  })
+}
+
+test "a day opens on the later of two equal hours, and no figure or row has its hour with no seats" {
+  play(() => {
+    manager = library_with_areas()
+    for hour in [9, 10] {
+      add_round(manager, yesterday, hour, [(1, 0), (3, 0), (1, 0), (0, 0), (1, 0)])
+    }
+
+    add_round(manager, yesterday, 11, all_empty)
+    add_round(manager, yesterday, 12, List.filled(5, out_of_use))
+    words = "A family of four had no table in 2 of 3 rounds. Clearing belongings wouldn't have changed that. 1 round with no seats is left out."
+    tab = manager.open_tab("/?date={yesterday}")
+    expect tab.texts(css(".finding > *"))
+      == ["At 10 AM, 14 of 20 seats were empty, with nowhere for a family of four to sit.", words]
+    tab.click("Patterns")
+    expect tab.texts(css(".finding h2")) == [words]
+    expect download(tab) == [
+      "2027-02-28,9,20,6,0,yes,14,5,4,0,14,5,4,0,Whole library,0",
+      "2027-02-28,10,20,6,0,yes,14,5,4,0,14,5,4,0,Whole library,0",
+      "2027-02-28,11,20,0,0,yes,20,10,5,4,20,10,5,4,Whole library,0",
+    ]
   })
 }
 

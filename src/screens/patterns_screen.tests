@@ -1,5 +1,5 @@
 // These read Patterns back, and compare it with figures that were worked out by hand.
-import calls { Edit }
+import calls { Edit, Seen }
 import test_tabs { BrowserTab, css }
 import server/scenarios { wait }
 import ../main { play }
@@ -8,8 +8,10 @@ import ../spreadsheet
 import ../tables { Details }
 import ../helpers/accounts { signed_in }
 import ../helpers/charts { has_overlapping_figures, table_rows }
-import ../helpers/counts { Found, add_round, count, month_of_rounds, on_date, out_of_use }
-import ../helpers/library { library_of, small_library, table_named }
+import ../helpers/counts {
+  Found, add_round, count, month_of_rounds, on_date, out_of_use, walk_round,
+}
+import ../helpers/library { library_of, library_with_areas, small_library, table_named }
 
 with scenarios, test_tabs
 
@@ -110,6 +112,19 @@ test "a table that was renamed and resized has one row, as its last finished rou
     count(manager, round, "Nook", 1)
     expect table_rows(manager.open_tab("/patterns"))
       == ["Elm 8 2 50% 50% 50% 0", "Window 4 2 0% 0% 100% 0", "Nook 2 2 50% 0% 0% 0"]
+  })
+}
+
+test "a table that's removed and listed again has two rows" {
+  play(() => {
+    manager = library_with_areas()
+    _ = walk_round(manager, [(1, 0), (0, 0), (0, 0), (0, 0), (0, 0)])
+    manager.send(Server.tables.remove(Seen.of(table_named(manager, "Oak"))))
+    manager.send(Server.tables.add("Oak", 4, 1, "Children"))
+    wait(1h)
+    _ = walk_round(manager, [(0, 0), (0, 0), (0, 0), (0, 0), (0, 0)])
+    expect table_rows(manager.open_tab("/patterns")).filter(row => row.starts_with("Oak"))
+      == ["Oak 4 1 100% 0% 0% 0", "Oak 4 1 0% 0% 100% 0"]
   })
 }
 

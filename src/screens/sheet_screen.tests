@@ -131,6 +131,18 @@ test "Ann narrows her screen to an area, and keeps her picks and the whole round
   })
 }
 
+test "areas that are called all and none narrow the screen like any others" {
+  play(() => {
+    manager = library_with_areas()
+    for (name, area) in [("Oak", "all"), ("Ash", "none")] { move_to_area(manager, name, area) }
+    tab = manager.open_tab("/rounds/{manager.send(Server.rounds.start())}")
+    for (area, name) in [("all", "Oak"), ("none", "Ash"), ("No area", "Fir")] {
+      tab.type("Area", area)
+      expect tab.texts(css(".sheet h2")) == [name]
+    }
+  })
+}
+
 test "a round with no areas offers none, and a paper round has today's" {
   play(() => {
     manager = small_library()

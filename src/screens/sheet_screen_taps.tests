@@ -4,7 +4,7 @@ import server/scenarios { TestClient, becomes_true, wait }
 import ../main { play }
 import ../rounds
 import ../helpers/accounts { invited }
-import ../helpers/counts { count, counts_in }
+import ../helpers/counts { count, counts_in, walk_round }
 import ../helpers/library { library_of, library_with_areas }
 import ../helpers/sheet { saved_counts, waiting }
 
@@ -174,5 +174,20 @@ test "keys work in that second, and someone else's save holds up no tap" {
     expect becomes_true(1s, () => ann.is_visible("3 of 4 tables counted"))
     tap_at(ann, middle_of(ann.bounding_box(in_row("Ash", "People: 1"))))
     expect waiting(ann) == ["Ash"]
+  })
+}
+
+test "Change starts no pause, and Cancel starts one but drops no other table's pick" {
+  play(() => {
+    manager = library_with_areas()
+    round = walk_round(manager, [(3, 0)])
+    tab = manager.open_tab("/rounds/{round}")
+    tab.click(in_row("Oak", "Change"))
+    expect not tab.is_visible(css(".sheet.unready"))
+    tab.click(in_row("Elm", "People: 2"))
+    tab.click(in_row("Oak", "Cancel"))
+    expect waiting(tab) == ["Elm"] and saved_counts(tab) == ["3 people, 1 empty"]
+    expect tab.is_visible(css("li[aria-label=Elm] [aria-label='People: 2'][aria-pressed=true]"))
+    expect counts_in(manager, round) == ["Oak 3 Manager"] and tab.is_visible(css(".sheet.unready"))
   })
 }

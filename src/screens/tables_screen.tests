@@ -1,6 +1,7 @@
 // The manager's screen of tables, with their areas and the time zone.
 import test_tabs { BrowserTab, css, open_blank_tab, role }
 import server/scenarios { TestClient, anonymous }
+import ../areas
 import ../main { play }
 import ../tables
 import ../time_zone
@@ -53,6 +54,20 @@ test "a mistake in a new table is explained, and nothing is added" {
     add_by_form(tab, "n".repeat(40), 2, how_many: 2)
     expect tab.is_visible("Enter a name of up to 40 characters, with its number.")
     expect tab.texts(css(".listed strong")) == ["Café"]
+  })
+}
+
+test "if the last of ten names is too long, no table is added, and nor is their new area" {
+  play(() => {
+    manager = library_with_areas()
+    tab = open_tables(manager)
+    tab.type("Area", "Teens")
+    add_by_form(tab, "n".repeat(38), 4, how_many: 10)
+    expect tab.is_visible("Enter a name of up to 40 characters, with its number.")
+    expect manager.send(Server.tables.list()).size == 5
+    expect manager.send(Server.areas.list()).map(it => it.name) == ["Children", "Silent"]
+    add_by_form(tab, "n".repeat(38), 4, how_many: 9)
+    expect rows(tab)[5..] == List.filled(9, Text("4 seats · Teens"))
   })
 }
 
