@@ -1,4 +1,5 @@
 li { display: flex; flex-direction: column; gap: 0.75rem; padding: 1rem; overflow-wrap: anywhere }
+li[hidden] { display: none }
 li.settled { border-color: transparent; background: var(--muted); box-shadow: none }
 h2, p { margin: 0 }
 h2 { font-size: 1.125rem }

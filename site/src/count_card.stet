@@ -6,11 +6,9 @@ import widgets/relative_time { RelativeTime }
 import ../../share/furniture { Area, Table }
 import ../../share/seating { Tally }
 import ../../src/counting { Line, ShownCount }
+import ./card_stage { Picks, Stage }
 import ./table_picture { TablePicture }
 import ./words { table_words, tally_words }
-
-// A count that hasn't been saved. `seen` is the id of the one that was showing when it was begun.
-data Entry { tally: Tally, seen: Text? }
 
 // The result of a press can move another table under the finger, so the tables take no taps while
 // this runs.
@@ -20,41 +18,47 @@ pub action pause_taps() {
   await sleep(1s)
 }
 
+// The screen keeps the picks. `on.pick` gives it this table's new ones, or none to drop them.
 pub view CountCard(
   round_id: Text,
   line: Line,
   areas: List<Area>,
   may_count: Bool,
-  is_elsewhere: Bool,
+  stage: Stage,
+  is_in_sight: Bool,
+  picks: Picks?,
+  on.pick: Picks?,
 ) {
-  var begun: Entry? = none
-  live entry = @begun else Entry { tally: line.count?.tally else Tally {}, seen: line.count?.id }
-  live is_counting = may_count and (@begun is not none or line.count is none)
-  live is_cut_off = @begun is not none and not may_count
-  live shown = if @is_counting { some(@entry.tally) } else { line.count?.tally }
+  // Until something is picked, the buttons start from the saved count, or from an empty table.
+  live entry = picks else Picks { tally: line.count?.tally else Tally {}, seen: line.count?.id }
+  live pictured = match stage {
+    :uncounted | :picked | :clashing(_) => some(@entry.tally)
+    :missed | :saved | :cut_off => line.count?.tally
+  }
 
   task ask_before_leaving {
-    run while may_count and @begun is not none
+    run while stage is :picked | :clashing(_)
 
     await router.ask_before_leaving("Your count of {line.table.name} isn't saved. Leave anyway?")
   }
 
   fn save(seen: Seen<Text?>) {
-    @begun = @entry  // An empty table takes no picks, but it too has to outlast a refusal.
+    on.pick(@entry)  // An empty table takes no picks, but it too has to outlast a refusal.
     on_exit(() => pause_taps())  // A refusal moves the tables too.
     await Server.counting.save_count(round_id, line.table.id, seen, @entry.tally)
-    @begun = none
+    on.pick(none)
   }
 
   fn give_up() {
-    @begun = none
+    on.pick(none)
     pause_taps()
   }
 
+  // A card that's out of sight is still drawn, so that it asks before its picks are left.
   <li
     class="card"
-    class.settled={line.count is not none and @begun is none}
-    class.elsewhere={is_elsewhere and not @is_cut_off}
+    class.settled={stage is :saved}
+    hidden={not is_in_sight}
     aria-label={line.table.name}
     tabindex="-1"
   >
@@ -63,7 +67,7 @@ pub view CountCard(
         <h2>{line.table.name}</h2>
         <small class="muted">{table_words(line.table, areas)}</small>
       </div>
-      if @shown is some(tally) {
+      if @pictured is some(tally) {
         <TablePicture
           seats={line.table.seats}
           people={tally.people}
@@ -72,44 +76,42 @@ pub view CountCard(
         />
       }
     </div>
-    if not @is_counting {
-      <Saved line={line} may_count={may_count} on.recount={@begun = @entry}/>
-      if @begun is some(cut_off) {
-        <p class="danger">"Not saved: {tally_words(line.table.seats, cut_off.tally)}"</p>
+    match stage {
+      :missed | :saved => <Saved line={line} may_count={may_count} on.recount={on.pick(@entry)}/>
+      :cut_off => {
+        <Saved line={line} may_count={false}/>
+        <p class="danger">"Not saved: {tally_words(line.table.seats, @entry.tally)}"</p>
       }
-    } else if line.count is some(theirs) and theirs.id != @entry.seen {
-      <Clash
+      :clashing(theirs) => <Clash
         seats={line.table.seats}
         theirs={theirs}
         mine={@entry.tally}
         on.keep={give_up()}
         on.replace={await save(value)}
       />
-    } else {
-      // allow(unchecked-edit): an entry keeps the id that it began with, whatever a refresh brings.
-      <form on.submit={await save(Seen.of(@entry.seen))}>
-        <TallyPicker
-          counted={line.table}
-          tally={@entry.tally}
-          on.pick={@begun = Entry { tally: value, seen: @entry.seen }}
-        />
-        <div class="buttons">
-          if line.count is not none {
-            <button type="button" on.click={give_up()}>"Cancel"</button>
-          }
-          <button class.primary={@begun is not none}>
-            if @entry.tally.is_out_of_use {
-              "Save as out of use"
-            } else if @entry.tally == Tally {} {
-              "Save as empty"
-            } else {
-              "Save"
+      :uncounted | :picked => {
+        // allow(unchecked-edit): picks keep the id that they began with, whatever a refresh brings.
+        <form on.submit={await save(Seen.of(@entry.seen))}>
+          <TallyPicker
+            counted={line.table}
+            tally={@entry.tally}
+            on.pick={on.pick(Picks { tally: value, seen: @entry.seen })}
+          />
+          <div class="buttons">
+            if line.count is not none {
+              <button type="button" on.click={give_up()}>"Cancel"</button>
             }
-          </button>
-        </div>
-      </form>
+            <button class.primary={stage is :picked}>{save_label(@entry.tally)}</button>
+          </div>
+        </form>
+      }
     }
   </li>
+}
+
+fn save_label(tally: Tally) -> Str {
+  if tally.is_out_of_use { return "Save as out of use" }
+  if tally == Tally {} { "Save as empty" } else { "Save" }
 }
 
 view Saved(line: Line, may_count: Bool, on.recount) {

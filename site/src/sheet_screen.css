@@ -23,7 +23,6 @@ progress { width: 100% }
 .tools { justify-content: space-between }
 .tools label:has(select) { display: flex; align-items: center; gap: 0.5rem; max-width: 100% }
 .tools select { min-width: 0; text-overflow: ellipsis }
-.hides-counted :global(.settled), .sheet :global(.elsewhere) { display: none }
 .progress p { margin: 0 }
 
 /* Unlike `disabled` or `inert`, this leaves the keys and the focus alone. */

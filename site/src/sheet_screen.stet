@@ -8,6 +8,7 @@ import ../../share/furniture { Area, whole_library }
 import ../../share/hours { hour_name }
 import ../../src/counting { Line, Sheet }
 import ../../src/rounds
+import ./card_stage { Filter, is_in_area, Picks, stage_of }
 import ./count_card { CountCard }
 import ./layout { Shell }
 import ./table_picture { SeatKey }
@@ -17,24 +18,33 @@ view SheetScreen(id: Text) at "/rounds/{id}" in Shell {
   live sheet = await Server.counting.sheet_for(id)
   var only: Area? = none
   live narrowed_to = @sheet.areas.first_where(area => @only is some(it) and it.id == area.id)
-  live has_in_use = @sheet.lines.any(line => is_shown(line, @only) and not is_out_of_use(line))
-  live has_uncounted = @sheet.lines.any(line => line.count is none and is_shown(line, @only))
+  live has_in_use = @sheet.lines.any(line => is_in_area(line, @only) and not is_out_of_use(line))
+  live has_uncounted = @sheet.lines.any(line => line.count is none and is_in_area(line, @only))
   var hides_counted = false
-
-  // How often this screen has put each area out of use. Its cards then start over, with no picks.
-  var times_shut = Map<Text?, Int>()
+  live filter = Filter { area: @only, hides_counted: @hides_counted and @has_uncounted }
+  var unsaved = Map<Text, Picks>()  // by table id
 
   task live { await Server.follow_changes() }
+
+  fn set_picks(table_id: Text, picks: Picks?) {
+    if picks is some(it) { @unsaved[table_id] = it } else { _ = @unsaved.swap_remove(table_id) }
+  }
+
+  fn drop_picks_in(area: Area) {
+    for line in @sheet.lines {
+      if is_in_area(line, area) { set_picks(line.table.id, none) }
+    }
+  }
 
   // The question lists the numbers that would go, since their cards may be hidden. Only those are
   // sent as seen, whatever a refresh brings while it's open.
   fn put_out_of_use(area: Area) {
-    lines = @sheet.lines.filter(line => is_shown(line, area) and not is_out_of_use(line))
+    lines = @sheet.lines.filter(line => is_in_area(line, area) and not is_out_of_use(line))
     seen_ids = Set.of(lines.filter_map(line => line.count?.id))
     question = "Save every table in {area.name} as out of use?"
     if await dialog.confirm(question, replaced_words(lines), accept: "Save as out of use") {
       await Server.counting.save_area_out_of_use(id, area.id, seen_ids)
-      @times_shut.get_or_insert(area.id, 0) += 1
+      drop_picks_in(area)
     }
   }
 
@@ -64,31 +74,29 @@ view SheetScreen(id: Text) at "/rounds/{id}" in Shell {
       </button>
     </div>
   }
-
-  // A style does the hiding, so that a table stays if someone else counts it during an entry, and
-  // one in another area keeps its picks.
   <ul
     class="sheet"
-    class.hides-counted={@hides_counted and @has_uncounted}
     class.unready={count_card.pause_taps.running}
     // A touch that fell through an unready table mustn't count if the finger is lifted later.
     on.touchend={if event.target_is_self { event.prevent_default() }}
   >
     for line in @sheet.lines key line.table.id {
+      picks = @unsaved.get(line.table.id)
+      stage = stage_of(line, picks, @sheet.may_count)
       <CountCard
-        key={@times_shut.get(line.table.area_id) else 0}
         round_id={id}
         line={line}
         areas={@sheet.areas}
         may_count={@sheet.may_count}
-        is_elsewhere={not is_shown(line, @only)}
+        stage={stage}
+        is_in_sight={@filter.shows(line, stage)}
+        picks={picks}
+        on.pick={set_picks(line.table.id, value)}
       />
     }
   </ul>
   if @sheet.may_delete { <div><DeleteButton sheet={@sheet}/></div> }
 }
-
-fn is_shown(line: Line, only: Area?) -> Bool { line.table.area_id == (only else return true).id }
 
 fn is_out_of_use(line: Line) -> Bool { line.count?.tally.is_out_of_use == true }
 
