@@ -76,6 +76,21 @@ pub fn by_hour(rounds: [(time.Hour, Room?)], needs_own_table: Bool) -> List<Hour
   all
 }
 
+// The finished rounds that have figures, and the number that are left out because they had no
+// seats. `When` is whatever tells the rounds apart, such as their hours.
+pub data Charted<When> { rounds: List<(When, Room)>, left_out: Int }
+
+// Every average, "no table" count and row of the CSV file is made from this.
+pub fn charted<When>(take finished: List<(When, Room)>) -> Charted<When> {
+  claim identical(result.rounds, (old finished).filter(round => round.1.has_seats()))
+  claim result.rounds.size + result.left_out == (old finished).size
+
+  total = finished.size
+  finished.retain(round => round.1.has_seats())
+  left_out = total - finished.size
+  Charted { rounds: finished, left_out }
+}
+
 // Out of some rounds, how many had no table for a family, as found and with belongings cleared.
 pub data ShutOut { rounds: Int = 0, found: Int = 0, cleared: Int = 0 }
 
@@ -104,12 +119,16 @@ pub fn ShutOut.add(edit self, room: Room, family: PartySize, needs_own_table: Bo
   if room.parties(family, WhatIf { is_cleared: true, needs_own_table }) == 0 { @cleared += 1 }
 }
 
-pub fn shut_out_of(rooms: [Room], family: PartySize, needs_own_table: Bool) -> ShutOut {
-  claim result.is_count_of(rooms, family, needs_own_table)
+pub fn shut_out_of<When>(
+  rounds: [(When, Room)],
+  family: PartySize,
+  needs_own_table: Bool,
+) -> ShutOut {
+  claim result.is_count_of(rounds.map(round => round.1), family, needs_own_table)
   claim result.cleared <= result.found <= result.rounds
 
   var shut_out = ShutOut {}
-  for room in rooms { shut_out.add(room, family, needs_own_table) }
+  for round in rounds { shut_out.add(round.1, family, needs_own_table) }
 
   shut_out
 }

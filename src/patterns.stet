@@ -2,8 +2,7 @@
 import time
 import server/backend { Now, User }
 import ../share/choices { AreaMenu, Choice }
-import ../share/figures
-import ../share/figures { HourFigures, ShutOut }
+import ../share/figures { Charted, HourFigures, ShutOut }
 import ../share/hours { Slot }
 import ../share/seating { CountedTable, PartySize, Room }
 import ./access
@@ -65,21 +64,17 @@ export query over_weeks(
   // No finished round goes unmentioned.
   claim if succeeds { result.shut_out.rounds + result.left_out == finished.size }
 
-  var rounds = finished_rounds(db, user, now, weeks)
-  areas = AreaMenu { all: access.all_areas(db, user), on_show: area_ids(rounds) }
-  rounds = narrowed(rounds, choice)
-  tables = table_uses(rounds)
-  left_out = rounds.count(round => not round.1.has_seats())
-  rounds.retain(round => round.1.has_seats())
-  var shut_out = ShutOut {}
-  for round in rounds { shut_out.add(round.1, family, needs_own_table) }
-
+  whole_rounds = finished_rounds(db, user, now, weeks)
+  areas = AreaMenu { all: access.all_areas(db, user), on_show: area_ids(whole_rounds) }
+  in_chosen_areas = narrowed(whole_rounds, choice)
+  tables = table_uses(in_chosen_areas)
+  Charted { rounds, left_out } = figures.charted(in_chosen_areas)
   Patterns {
     weeks,
     family,
     choice,
     areas,
-    shut_out,
+    shut_out: figures.shut_out_of(rounds, family, needs_own_table),
     left_out,
     hours: average_day(rounds, needs_own_table),
     week: week_hours(rounds, family, needs_own_table),

@@ -4,6 +4,7 @@ import csv
 import extra/text_order
 import server/backend { Now, User }
 import ../share/choices { Choice }
+import ../share/figures
 import ../share/furniture { Area, whole_library }
 import ../share/seating { party_sizes, Room, WhatIf }
 import ./access
@@ -26,9 +27,8 @@ export query of_rounds(
   areas = areas_cell(choice, access.all_areas(db, user))
   var sheet = csv.Writer.for_people(',')
   sheet.write_row(titles + figure_titles + cleared_titles + ["Areas", "Seats out of use"])
-  for round in patterns.narrowed(patterns.finished_rounds(db, user, now, weeks), choice) {
-    (slot, room) = round
-    if not room.has_seats() { continue }
+  finished = patterns.narrowed(patterns.finished_rounds(db, user, now, weeks), choice)
+  for (slot, room) in figures.charted(finished).rounds {
     var row: List<Text> = ["{slot.date}"]
     for number in [Int(slot.hour), room.seats(), room.people(), room.belongings()] {
       row.push("{number}")
@@ -36,7 +36,7 @@ export query of_rounds(
 
     row.push(if needs_own_table { "no" } else { "yes" })
     for is_cleared in [false, true] {
-      row.append(figures(room, WhatIf { is_cleared, needs_own_table }))
+      row.append(figure_cells(room, WhatIf { is_cleared, needs_own_table }))
     }
 
     sheet.write_row(row + [areas, "{room.seats_out_of_use()}"])
@@ -52,7 +52,7 @@ fn areas_cell(choice: Choice, areas: [Area]) -> Text {
   chosen.map(area => area.name).join("; ")
 }
 
-fn figures(room: Room, what_if: WhatIf) -> List<Text> {
+fn figure_cells(room: Room, what_if: WhatIf) -> List<Text> {
   numbers = [room.empty_seats(what_if)] + party_sizes.map(size => room.parties(size, what_if))
   numbers.map(number => "{number}")
 }

@@ -1,6 +1,6 @@
 // A day that has finished rounds: what they come to in a sentence, and their chart.
 import time
-import ../../share/figures
+import ../../share/figures { Charted }
 import ../../share/furniture { Area }
 import ../../share/hours { hour_name }
 import ../../share/seating { Outcome, PartySize, Room, WhatIf }
@@ -10,35 +10,43 @@ import ./room_plan { RoomPlan }
 import ./what_if
 import ./words { family_name, shut_out_words }
 
+// `rounds` go from the earliest hour to the latest.
 pub view DayChart(rounds: List<HourRound>, areas: List<Area>, edit wanted_hour: Int?) {
-  live hours =
-    figures.by_hour(rounds.map(it => (it.hour, charted_room(it))), what_if.switches.needs_own_table)
-  live chosen = rounds.first_where(it => it.hour == @wanted_hour and it.room is not none)
-    else most_telling(rounds, what_if.family)
+  live finished = rounds.filter_map(round => round.room.map(room => (round.hour, room)))
+  live charted = figures.charted(@finished)
 
-  if @chosen is some(chosen) and chosen.room is some(room) {
+  // A round that isn't charted keeps its hour on the chart, with no bars.
+  live hours = figures.by_hour(
+    rounds.map(round => (round.hour, @charted.rounds.first_where(it => it.0 == round.hour)?.1)),
+    what_if.switches.needs_own_table,
+  )
+  live chosen = @finished.first_where(((hour, _)) => hour == @wanted_hour)
+    else most_telling(@charted, what_if.family)
+    else @finished.last()
+
+  if @chosen is some((chosen_hour, room)) {
     <div class="finding">
       <h2 class.warning={room.outcome(what_if.family, what_if.switches) is not :seated}>
-        {headline(chosen.hour, room, what_if.family, what_if.switches)}
+        {headline(chosen_hour, room, what_if.family, what_if.switches)}
       </h2>
-      if summary(rounds, what_if.family, what_if.switches.needs_own_table) is some(words) {
+      if summary(@charted, what_if.family, what_if.switches.needs_own_table) is some(words) {
         <p>{words}</p>
       }
     </div>
     <what_if.Controls/>
-    <HourChart hours={@hours} is_cleared={what_if.switches.is_cleared} chosen={chosen.hour}>
+    <HourChart hours={@hours} is_cleared={what_if.switches.is_cleared} chosen={chosen_hour}>
       view caption(column) {
         hour = column.hour
         <Caption
           hour={hour}
           round={rounds.first_where(it => it.hour == hour)}
-          is_chosen={hour == chosen.hour}
+          is_chosen={hour == chosen_hour}
           on.pick={@wanted_hour = hour}
         />
       }
     </HourChart>
     if not room.tables.is_empty() {
-      <RoomPlan hour={chosen.hour} room={room} areas={areas}/>
+      <RoomPlan hour={chosen_hour} room={room} areas={areas}/>
     }
   }
 }
@@ -68,21 +76,13 @@ view Flags(outcome: Outcome) {
   }
 }
 
-// A round only has figures if it's finished, and found a table in use.
-fn charted_room(round: HourRound) -> Room? {
-  room = try round.room
-  if room.has_seats() { room } else { none }
-}
-
-// The emptiest hour that had no table for a family, or else the latest that's finished, with seats
-// if any has them. It doesn't depend on the switches, so that flipping one compares the same hour.
-fn most_telling(rounds: [HourRound], family: PartySize) -> HourRound? {
-  rounds.max_by(round => {
-    room = round.room else return (-2, round.hour)
-    if not room.has_seats() { return (-1, round.hour) }
-    is_shut_out = room.outcome(family, WhatIf {}) is :scattered | :half_empty
-    (if is_shut_out { room.empty_seats(WhatIf {}) } else { 0 }, round.hour)
-  })
+// The emptiest hour that had no table for a family, or else the latest that had seats. It doesn't
+// depend on the switches, so that flipping one compares the same hour.
+fn most_telling(charted: Charted<time.Hour>, family: PartySize) -> (time.Hour, Room)? {
+  as_found = WhatIf {}
+  no_table =
+    charted.rounds.filter(((_, room)) => room.outcome(family, as_found) is :scattered | :half_empty)
+  no_table.max_by(((hour, room)) => (room.empty_seats(as_found), hour)) else charted.rounds.last()
 }
 
 fn headline(hour: time.Hour, room: Room, family: PartySize, switches: WhatIf) -> Text {
@@ -104,9 +104,8 @@ fn headline(hour: time.Hour, room: Room, family: PartySize, switches: WhatIf) ->
   }
 }
 
-fn summary(rounds: [HourRound], family: PartySize, needs_own_table: Bool) -> Text? {
-  rooms = rounds.filter_map(round => charted_room(round))
-  if rooms.is_empty() { return none }
-  left_out = rounds.count(round => round.room is not none) - rooms.size
-  shut_out_words(figures.shut_out_of(rooms, family, needs_own_table), left_out, family)
+fn summary(charted: Charted<time.Hour>, family: PartySize, needs_own_table: Bool) -> Text? {
+  if charted.rounds.is_empty() { return none }
+  shut_out = figures.shut_out_of(charted.rounds, family, needs_own_table)
+  shut_out_words(shut_out, charted.left_out, family)
 }
