@@ -1,5 +1,7 @@
-// What the server saves, and the rules that it follows. Rows are held in memory, and each change is
-// synced to a log on disk before the reply is sent.
+// What the server saves. Rows are held in memory, and each change is synced to a log on disk before
+// the reply is sent. state_rules.stet has the rules that every change has to follow.
+part state_rules
+
 import time
 import tzdata
 import unicode
@@ -173,165 +175,4 @@ pub const store_options: saved_state.Options = saved_state.Options {
     // So that a manager who leaves can be removed by another.
     top_role: Role.manager.rank(),
   },
-}
-
-pub State is saved_state.Stored {
-  keeps_members = true
-  keeps_jobs = true
-  staff_role = Role.staff.rank()  // The lowest rank for an export that takes `Staff`.
-
-  // This runs after every change, whichever mutation made it. If a rule is broken, nothing is
-  // saved.
-  fn rules(before: State, after: State, edit tx: saved_state.Tx) {
-    State { names, inviters, tables, areas, zone_name, rounds, counts } = after
-    is_staff = tx.role >= Role.staff.rank()
-    is_manager = tx.role >= Role.manager.rank()
-
-    only_own_name = names.all_changes(before.names, (member_id, _, _) => member_id == tx.user_id)
-    tx.guard_rule("only a manager sets someone else's name", is_manager or only_own_name)
-
-    is_unshared = names.all_changes(before.names, (_, old_name, new_name) => {
-      key = name_key(new_name else return true)
-      (old_name is some(had) and name_key(had) == key) or names.count_by(it => it.name, key) == 1
-    })
-
-    kept_unshared = tx.keeps_rule("no account is given a name that another has", is_unshared)
-    proved require kept_unshared
-
-    is_own_invitation = inviters.all_changes(before.inviters, (_, _, sender_id) => {
-      is_manager and (sender_id is none or sender_id == tx.user_id)
-    })
-
-    kept_own = tx.keeps_rule("an invitation belongs to the manager who sent it", is_own_invitation)
-    proved require kept_own
-
-    same_tables = tables.all_changes(before.tables, (_, _, _) => false)
-    same_areas = areas.all_changes(before.areas, (_, _, _) => false)
-    kept_tables = tx.keeps_rule(
-      "only a manager changes the tables, the areas or the time zone",
-      is_manager or (same_tables and same_areas and zone_name == before.zone_name),
-    )
-    proved require kept_tables
-
-    // Past rounds go on using an area that has no tables now.
-    areas_stay = areas.all_changes(before.areas, (_, _, new_name) => {
-      new_name is some(name) and not is_reserved_name(name)
-    })
-
-    kept_areas = tx.keeps_rule("an area is never removed, or given a reserved name", areas_stay)
-    proved require kept_areas
-
-    is_in_area = tables.all_new_values(
-      before.tables,
-      listed => listed.area_id,
-      area_id => areas.has(area_id else return true),
-    )
-    kept_in_area = tx.keeps_rule("a table is only put in an area that's there", is_in_area)
-    proved require kept_in_area
-
-    is_timely = rounds.all_new_values(
-      before.rounds,
-      round => round.slot,
-      slot => {
-        current = before.slot_at(tx.now) else return false
-        if is_manager { slot <= current } else { is_staff and slot == current }
-      },
-    )
-    kept_timely =
-      tx.keeps_rule("staff start this hour's round, and only a manager an earlier one", is_timely)
-    proved require kept_timely
-
-    is_recent = rounds.all_new_values(
-      before.rounds,
-      round => round.slot.date,
-      date => before.slot_at(tx.now) is some(current)
-        and time.days_between(date, current.date) <= 364,
-    )
-    kept_recent = tx.keeps_rule("no round is added for a day over 364 days ago", is_recent)
-    proved require kept_recent
-
-    is_fresh = rounds.all_changes(before.rounds, (_, _, new_round) => {
-      round = new_round else return true
-      round.started_at == tx.now and after.lists_just(round.tables)
-    })
-
-    kept_fresh = tx.keeps_rule("a round begins now, with the tables that are listed", is_fresh)
-    proved require kept_fresh
-
-    // Staff count the room as it is now, and that mustn't be charted under an earlier hour.
-    is_open_if_current = rounds.all_changes(before.rounds, (_, _, new_round) => {
-      round = new_round else return true
-      round.is_open(tx.now) == (before.slot_at(tx.now) == round.slot)
-    })
-
-    kept_open = tx.keeps_rule("a new round is open just if it's this hour's", is_open_if_current)
-    proved require kept_open
-
-    kept_in_past = tx.keeps_rule(
-      "a new time zone puts no round in the future",
-      zone_name == before.zone_name or not after.has_future_round(tx.now),
-    )
-    proved require kept_in_past
-
-    is_fixed = rounds.all_changes(before.rounds, (_, old_round, new_round) => {
-      old_round is none or (new_round is none and is_manager)
-    })
-
-    kept_fixed = tx.keeps_rule("a round is never edited, and only a manager deletes one", is_fixed)
-    proved require kept_fixed
-
-    was_seen = counts.all_changes(before.counts, (key, old_count, new_count) => match new_count {
-      some(count) => count.replaces == old_count?.id
-      none => not rounds.has(key.0)
-    })
-
-    kept_seen = tx.keeps_rule(
-      "a count stays until someone who saw it replaces it, or its round goes",
-      was_seen,
-    )
-    proved require kept_seen
-
-    // A screen that's behind holds an earlier count's id. If an id could stay, or come back, that
-    // screen's save would replace a count that it had never shown.
-    is_later = counts.all_changes(before.counts, (_, old_count, new_count) => {
-      (some(replaced), some(count)) = (old_count, new_count) else return true
-      count.id > replaced.id
-    })
-
-    kept_later = tx.keeps_rule("a count has a later id than the one that it replaces", is_later)
-    proved require kept_later
-
-    is_in_time = counts.all_changes(before.counts, (key, _, _) => {
-      is_manager or (is_staff and rounds.get(key.0) is some(round) and round.is_open(tx.now))
-    })
-
-    kept_in_time =
-      tx.keeps_rule("only staff count, and only a manager in a closed round", is_in_time)
-    proved require kept_in_time
-
-    is_signed = counts.all_changes(before.counts, (_, _, new_count) => {
-      count = new_count else return true
-      count.signature.read(private_rows.read_as("staff"))?.counter_id == tx.user_id
-    })
-
-    kept_signed = tx.keeps_rule("a count is in the name of whoever made it", is_signed)
-    proved require kept_signed
-  }
-
-  fn invariants(before: State, after: State, edit checks: saved_state.Checks) {
-    State { rounds, counts, .. } = after
-
-    fits = counts.all_changes(before.counts, (key, _, new_count) => {
-      count = new_count else return true
-      round = rounds.get(key.0) else return false
-      round.seats_at(key.1) is some(seats) and count.tally.people + count.tally.belongings <= seats
-    })
-
-    kept_fits = checks.keeps_rule("a count fits a table in its round", fits)
-    proved require kept_fits
-
-    none_left =
-      rounds.all_changes(before.rounds, (id, _, _) => rounds.has(id) or counts.count_under(id) == 0)
-    checks.guard_rule("a round's counts go with it", none_left)
-  }
 }
