@@ -2,7 +2,8 @@
 import calls { Edit }
 import server/backend { Password, Session, User }
 import ./access
-import ./state { database, name_key, State }
+import ./naming { name_key }
+import ./state { database, State }
 
 pub type UserName = state.UserName
 

@@ -1,10 +1,10 @@
 // The parts of the library. An area is made when a table is first given its name, and then stays.
 import calls { Edit }
-import unicode
 import server/backend { Tx, User }
 import ../share/furniture { Area }
 import ./access
-import ./state { AreaName, is_reserved_name, name_key, State }
+import ./naming { name_key, tidied }
+import ./state { AreaName, is_reserved_name, State }
 
 export query list(user: User, db: State) -> List<Area> {
   access.permit(user.role, :manage)
@@ -26,7 +26,7 @@ export mutation rename(edit db: State, edit tx: Tx, id: Text, change: Edit<Text>
 // Returns the id of the area that has this name, which is added if there's none. A blank name
 // means no area.
 pub fn find_or_add(edit db: State, edit tx: Tx, typed: Str) -> Text? {
-  if unicode.words(typed).is_empty() { return none }
+  if tidied(typed).is_empty() { return none }
   if id_by_name(db, typed) is some(id) { return id }
   id = tx.new_id()
   db.areas.insert(id, allowed_name(typed, field: "area"))
@@ -41,7 +41,7 @@ pub fn name_of(db: State, area_id: Text?) -> Text {
 fn id_by_name(db: State, name: Str) -> Text? { db.areas.find(it => it.name, name_key(name))?.0 }
 
 fn allowed_name(typed: Str, field: Str? = none) -> AreaName {
-  name = AreaName.of(unicode.words(typed).join(" "))
+  name = AreaName.of(tidied(typed))
     else fail calls.invalid("Enter an area's name of up to 40 characters.", field: field)
   if is_reserved_name(name) {
     fail calls.invalid("An area can't be called {name}.", field: field)

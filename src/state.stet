@@ -4,7 +4,6 @@ part state_rules
 
 import time
 import tzdata
-import unicode
 import zone
 import server/members
 import server/private_rows { Private }
@@ -13,14 +12,12 @@ import server/store
 import ../share/furniture { no_area, Seats, Table, TableName, whole_library }
 import ../share/hours { Slot }
 import ../share/seating { Tally }
+import ./naming { name_key, table_name_key }
 import ./roles { Role }
 
 // A form shows the message that follows each `where`.
 pub type UserName = Text
   where not it.is_blank() and it.char_count() <= 100, "Enter a name of up to 100 characters."
-
-// Names are the same if they differ only in capitals or extra spaces.
-pub fn name_key(name: Str) -> Text { unicode.name_key(unicode.words(name).join(" ")) }
 
 // This isn't a unique index, since accounts that were saved earlier may share a name.
 pub data NameIndexes { name: store.Index<Text> }
@@ -52,7 +49,7 @@ pub data TableIndexes { name: store.Index<Text> }
 
 pub TableIndexes is store.Indexes<Text, ListedTable> {
   fn add_keys(edit self, _id: Text, listed: ListedTable) {
-    @name.add_unique(unicode.name_key(listed.name))
+    @name.add_unique(table_name_key(listed.name))
   }
 }
 

@@ -1,10 +1,10 @@
 // The manager's list of the library's tables.
 import calls { Edit, Seen }
-import unicode
 import server/backend { Tx, User }
 import ../share/furniture { max_tables, Seats, Table, TableName }
 import ./access
 import ./areas
+import ./naming { table_name_key, tidied }
 import ./state { ListedTable, State }
 
 pub type HowMany = Int where 1 <= it <= max_tables, "Add from 1 to 200 tables."
@@ -84,11 +84,8 @@ fn listed_table(db: State, id: Str) -> ListedTable {
 }
 
 fn id_by_name(db: State, name: Str) -> Text? {
-  db.tables.find(it => it.name, unicode.name_key(name))?.0
+  db.tables.find(it => it.name, table_name_key(name))?.0
 }
-
-// A page draws any run of spaces as one, so that's how a name is saved.
-fn tidied(name: Str) -> Text { unicode.words(name).join(" ") }
 
 // Tidies a name for the table with this id, and refuses it if another table has it.
 fn free_name(db: State, id: Str, wanted: Str) -> TableName {
