@@ -17,6 +17,9 @@ pub const whole_library = "Whole library"
 // The id is none for "No area".
 pub data Area { id: Text?, name: Text }
 
+// Whether there's any area here but "No area".
+pub fn has_named_area(areas: [Area]) -> Bool { areas.any(area => area.id is not none) }
+
 // It's blank for a table that has no area.
 pub fn Table.area_name(self, areas: [Area]) -> Text {
   if @area_id is none { "" } else { areas.first_where(it => it.id == @area_id)?.name else "" }

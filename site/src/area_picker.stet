@@ -3,16 +3,17 @@ import locale
 import text_search
 import widgets/combobox { Option }
 import ../../share/choices { AreaMenu, Choice }
-import ../../share/furniture { Area, whole_library }
+import ../../share/furniture { Area, has_named_area, whole_library }
+import ./area_options { area_value, whole_library_value }
 import ./what_if
 
-const everywhere = Option { value: "all", label: whole_library }
+const everywhere = Option { value: whole_library_value, label: whole_library }
 
 // `showing` is the choice that the screen's figures go by, which lags while Patterns asks again.
 pub view AreaPicker(menu: AreaMenu, showing: Choice) {
   var typed = ""
   live offered = menu.offered(what_if.choice)
-  live has_choice = @offered.any(area => area.id is not none)
+  live has_choice = has_named_area(@offered)
   live options = ([everywhere] + @offered.map(area => option_for(area))).filter(
     it => text_search.contains(it.label, @typed)
   )
@@ -44,7 +45,7 @@ pub view AreaPicker(menu: AreaMenu, showing: Choice) {
   }
 }
 
-fn option_for(area: Area) -> Option { Option { value: area.id else "none", label: area.name } }
+fn option_for(area: Area) -> Option { Option { value: area_value(area), label: area.name } }
 
 fn choice_words(choice: Choice, areas: [Area]) -> Text {
   if choice.is_whole_library() { return "the whole library" }

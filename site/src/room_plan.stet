@@ -1,6 +1,6 @@
 // Every table as one round found it, which shows why a room with empty seats had no room.
 import time
-import ../../share/furniture { Area }
+import ../../share/furniture { Area, has_named_area }
 import ../../share/hours { hour_name }
 import ../../share/seating { CountedTable, Room }
 import ./table_picture { SeatKey, TablePicture }
@@ -11,7 +11,7 @@ pub view RoomPlan(hour: time.Hour, room: Room, areas: List<Area>) {
   live is_cleared = what_if.switches.is_cleared
   live with_room = room.tables.count(it => it.parties(what_if.family, what_if.switches) > 0)
   live in_room = areas.filter(area => room.tables.any(it => it.area_id == area.id))
-  live has_areas = @in_room.any(area => area.id is not none)
+  live has_areas = has_named_area(@in_room)
 
   <section>
     <h2>

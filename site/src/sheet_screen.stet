@@ -4,10 +4,11 @@ import icons { Icon }
 import router
 import widgets/dialog
 import widgets/relative_time { RelativeTime }
-import ../../share/furniture { Area, whole_library }
+import ../../share/furniture { Area, has_named_area, whole_library }
 import ../../share/hours { hour_name }
 import ../../src/counting { Line, Sheet }
 import ../../src/rounds
+import ./area_options { area_value, whole_library_value }
 import ./card_stage { Filter, is_in_area, Picks, stage_of }
 import ./count_card { CountCard }
 import ./layout { Shell }
@@ -58,7 +59,7 @@ view SheetScreen(id: Text) at "/rounds/{id}" in Shell {
   <Progress sheet={@sheet}/>
   <div class="row tools">
     <SeatKey/>
-    if @sheet.areas.any(area => area.id is not none) {
+    if has_named_area(@sheet.areas) {
       <AreaSelect areas={@sheet.areas} only={edit @only}/>
     }
     if @has_uncounted {
@@ -111,18 +112,15 @@ fn replaced_words(lines: [Line]) -> Text {
   "This replaces {counts.size.with_noun("count", "counts")}.\n{counts.join("\n")}"
 }
 
-// An option's value is its area's id, which a rename leaves alone.
 view AreaSelect(areas: List<Area>, edit only: Area?) {
-  fn option_value(area: Area) -> Text { area.id else "none" }
-
   <label>
     "Area"
     <select
-      value={@only.map(area => option_value(area)) else "all"}
-      on.change={@only = areas.first_where(area => option_value(area) == value)}
+      value={@only.map(area => area_value(area)) else whole_library_value}
+      on.change={@only = areas.first_where(area => area_value(area) == value)}
     >
-      <option value="all">{whole_library}</option>
-      for area in areas key area.id { <option value={option_value(area)}>{area.name}</option> }
+      <option value={whole_library_value}>{whole_library}</option>
+      for area in areas key area.id { <option value={area_value(area)}>{area.name}</option> }
     </select>
   </label>
 }
