@@ -1,5 +1,5 @@
-// Who may see and do what. Queries and mutations get their rows from these functions, and don't
-// test the user themselves.
+// Who may see and do what. Queries and mutations leave every test of a user's role to these
+// functions. Some of those fetch rows too, and an export reads any others itself.
 import calls
 import time
 import extra/text_order

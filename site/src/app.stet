@@ -12,7 +12,7 @@ import ./sheet_screen
 import ./sign_in { FrontDoor }
 import ./tables_screen
 
-// The page's settings, which an ordinary app leaves as they are.
+// The page keeps all of Stet's default settings.
 const config = site.Config {}
 
 // This takes a screen's place if there's no such address, or if a query that the screen awaits is

@@ -4,10 +4,11 @@ import test_tabs { BrowserTab, css }
 import server/scenarios {
   Checkpoint, TestClient, anonymous, as_user, becomes_true, checkpoint, last_as_reply, start,
 }
-import ../account { UserName }
+import ../account
 import ../people
 import ../reset
 import ../roles { Role }
+import ../state { UserName }
 
 // The settings in `play` add a manager, who is `signed_in("manager")`.
 pub fn signed_in(name: Str) -> TestClient {

@@ -20,7 +20,7 @@ TABLES = [
     ("Oak", 4, "Children"), ("Elm", 6, "Children"), ("Ash", 4, "Silent"), ("Yew", 2, "Silent"),
     ("Fir", 4, ""),
 ]
-EMPTY, SHUT = {}, {"is_out_of_use": True}
+EMPTY, OUT = {}, {"is_out_of_use": True}
 SERIES = ["empty", "twos", "threes", "fours"]
 YESTERDAY = str(datetime.datetime.now(datetime.timezone.utc).date() - datetime.timedelta(1))
 
@@ -54,8 +54,8 @@ def fill(manager):
     manager.call("time_zone/choose", change={"was": None, "now": "UTC"})
     for name, seats, area in TABLES:
         manager.call("tables/add", name=name, seats=seats, how_many=1, area=area)
-    mixed = [{"people": 1, "belongings": 2}, {"belongings": 5}, SHUT, {"people": 2}, EMPTY]
-    for hour, tallies in [(9, [EMPTY] * 5), (10, [SHUT, SHUT, EMPTY, EMPTY, EMPTY]), (11, mixed)]:
+    mixed = [{"people": 1, "belongings": 2}, {"belongings": 5}, OUT, {"people": 2}, EMPTY]
+    for hour, tallies in [(9, [EMPTY] * 5), (10, [OUT, OUT, EMPTY, EMPTY, EMPTY]), (11, mixed)]:
         count(manager, manager.call("rounds/add_earlier", date=YESTERDAY, hour=hour), tallies)
     round_id = manager.call("rounds/start")
     count(manager, round_id, mixed[:3])

@@ -61,7 +61,7 @@ def check_areas(manager, dates):
     assert [(row["Seats"], row["Areas"]) for row in rows] == [expected] * days * 24
 
 
-def shut_largest_area(manager, date):
+def rope_off_largest_area(manager, date):
     """Counts a round with all 200 tables in one area, puts that out of use, and returns its id."""
     names = {area["id"]: area["name"] for area in manager.call("areas/list")}
     for table in manager.call("tables/list"):
@@ -89,7 +89,7 @@ def main(program, days):
         with running(program, folder) as manager:
             check(manager, dates)
             check_areas(manager, dates)
-            round_id = shut_largest_area(manager, str(today - datetime.timedelta(days + 1)))
+            round_id = rope_off_largest_area(manager, str(today - datetime.timedelta(days + 1)))
         with running(program, folder) as manager:
             lines = manager.call("counting/sheet_for", round_id=round_id)["lines"]
             assert [line["count"]["tally"]["is_out_of_use"] for line in lines] == [True] * 200
